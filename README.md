@@ -1,0 +1,3 @@
+# Graves in Order of Fashion
+
+Orders excavated graves so that each artifact style keeps to one unbroken stretch.

@@ -1,0 +1,134 @@
+// Reads an excavator's table, which has a row for each grave and a column for each style.
+import bitset { BitSet }
+import csv
+import unicode
+import ./cemetery { Cemetery, Grave, Style }
+
+// What's wrong with a table. A line is missing if the fault is in the table as a whole.
+pub data BadTable { line: Size?, message: Text }
+
+// A row's cells are trimmed, and at least one of them isn't blank.
+data Row { line: Size, cells: List<Text> } where cells.size > 0
+
+fn Row.fault(self, message: Str) -> BadTable { BadTable { line: @line, message } }
+
+pub fn parse(bytes: [u8]) -> Cemetery {
+  text = bytes.utf8() else fail BadTable { line: none, message: "the table isn't UTF-8 text" }
+  var reader = csv.reader(text, separator_of(text))
+  headings = next_row(edit reader) else fail BadTable { line: none, message: "the table is empty" }
+  var survey = Survey {}
+  survey.read_grid(headings, edit reader)
+  if survey.graves.is_empty() {
+    fail BadTable { line: none, message: "the table has no graves" }
+  }
+
+  Cemetery {
+    graves: survey.graves.keys(),
+    styles: survey.styles.map((name, graves) => Style { name, graves }),
+  }
+}
+
+// Returns the first comma, semicolon or tab that isn't in quotes, which is in the headings.
+fn separator_of(text: Str) -> csv.Separator {
+  var is_quoted = false
+  for byte in text.bytes {
+    match byte {
+      '"' => is_quoted = not is_quoted
+      ',' if not is_quoted => return ','
+      ';' if not is_quoted => return ';'
+      '\t' if not is_quoted => return '\t'
+      else => {}
+    }
+  }
+
+  ','
+}
+
+// Skips rows of blank cells, which spreadsheets often export.
+fn next_row(edit reader: csv.Reader) -> Row? {
+  loop {
+    has_row = reader.next() catch e {
+      fail BadTable { line: e.line, message: "{e.kind.message()}" }
+    }
+
+    if not has_row { return none }
+    cells: List<Text> = reader.row.map(cell => copy unicode.trim(cell))
+    if cells.any(cell => not cell.is_empty()) { return Row { line: reader.line, cells } }
+  }
+}
+
+// Returns a cell as a name, in a form in which the two ways to encode an accent are equal.
+fn Row.name(self, cell: Str, noun: Str) -> Text {
+  if cell.is_empty() { fail @fault("a {noun} has no name") }
+  if cell.chars.any(char => char.is_unsafe_to_print()) {
+    fail @fault("a {noun}'s name has a line break or another control character")
+  }
+
+  unicode.nfc(cell)
+}
+
+// What the rows so far have said. Both maps are in the order of the table.
+type Survey { graves: Map<Text, Grave> = Map(), styles: Map<Text, BitSet> = Map() }
+
+// Reads a table that has a row for each grave and a column for each style.
+fn Survey.read_grid(edit self, headings: Row, edit reader: csv.Reader) {
+  styles = @add_columns(headings)
+  while next_row(edit reader) is some(row) {
+    if row.cells.size != headings.cells.size {
+      fail row.fault("expected {headings.cells.size} cells, but found {row.cells.size}")
+    }
+
+    name = row.name(row.cells[0], "grave")
+    if @graves.has(name) { fail row.fault("grave {name} already has a row") }
+    grave = @add_grave(name)
+    for column, cell in row.cells[1..] {
+      if cell.is_empty() { continue }
+      style = styles[column] else fail row.fault("column {column + 2} has no heading")
+      is_found = parse_mark(cell)
+        else fail row.fault("under {style}, expected x, a count or a blank, but found \"{cell}\"")
+      if is_found { @add_find(grave, style) }
+    }
+  }
+}
+
+// Returns the style of each column after the first, or none for one with a blank heading.
+fn Survey.add_columns(edit self, headings: Row) -> List<Text?> {
+  var columns = List<Text?>()
+  for heading in headings.cells[1..] {
+    if heading.is_empty() {
+      columns.push(none)
+      continue
+    }
+
+    name = headings.name(heading, "style")
+    if @styles.has(name) { fail headings.fault("style {name} already has a column") }
+    @styles[name] = BitSet.new()
+    columns.push(name)
+  }
+
+  if @styles.is_empty() {
+    fail headings.fault("expected the styles' names, separated by commas, semicolons or tabs")
+  }
+
+  columns
+}
+
+// Returns whether a cell says that its style was found, or none if it says something else.
+fn parse_mark(cell: Str) -> Bool? {
+  if cell.bytes.all(byte => byte.is_digit()) { return cell.bytes.any(byte => byte != '0') }
+  match cell.lower_ascii() {
+    "x" | "yes" => true
+    "-" | "no" => false
+    else => none
+  }
+}
+
+// Returns the grave with this name, and adds it if it's new.
+fn Survey.add_grave(edit self, name: Str) -> Grave {
+  next = @graves.size
+  @graves.get_or_insert(name, next)
+}
+
+fn Survey.add_find(edit self, grave: Grave, style: Str) {
+  @styles.get_or_insert(style, BitSet.new()).add(grave)
+}

@@ -1,0 +1,61 @@
+// Returns what was read, as in "A: bead pin | B: pin", or else what's wrong.
+fn reading(bytes: [u8]) -> Text {
+  site = parse(bytes) catch e {
+    return if e.line is some(line) { "line {line}: {e.message}" } else { e.message }
+  }
+
+  List
+    .filled_by(site.graves.size, grave => {
+      "{site.graves[grave]}: {site.styles_in(grave).join(" ")}"
+    })
+    .join(" | ")
+}
+
+test "a grid may use commas, semicolons or tabs, and either line ending" {
+  text = "grave,bead,pin\nA,x,x\nB,,x\n".replace(",", each(",", ";", "\t"))
+  expect reading(text.replace("\n", each("\n", "\r\n"))) == "A: bead pin | B: pin"
+}
+
+test "each way to mark a cell" {
+  expect reading(",bead\nA,{each("x", "X", "1", "12", "07", "Yes", "9".repeat(30))}") == "A: bead"
+  expect reading(",bead\nA,{each("", " ", "0", "00", "-", "No")}") == "A: "
+}
+
+test "a doubtful mark is refused" {
+  mark = each("?", "-1", "0.5", "maybe")
+  expect reading("grave,bead\nA,x\n\nB,{mark}")
+    == "line 4: under bead, expected x, a count or a blank, but found \"{mark}\""
+}
+
+test "a spreadsheet's byte-order mark, quotes, spaces and unused cells are allowed" {
+  expect reading("\u{feff}\"no., site\";bead, blue;\n;;\n\"A; north\"; x\u{a0};\n")
+    == "A; north: bead, blue"
+}
+
+test "names differ by case, but not by how an accent is encoded" {
+  expect reading("grave,bead\n1a,x\n1A,") == "1a: bead | 1A: "
+  expect reading("grave,bead\n\u{e9},x\ne\u{301},") == "line 3: grave \u{e9} already has a row"
+}
+
+test "a faulty grid is refused" {
+  expect reading("") == "the table is empty"
+  expect reading("grave,bead\n") == "the table has no graves"
+  expect reading([0xff]) == "the table isn't UTF-8 text"
+  expect reading("grave bead\nA x")
+    == "line 1: expected the styles' names, separated by commas, semicolons or tabs"
+  expect reading("grave,bead,bead\nA,x,") == "line 1: style bead already has a column"
+  expect reading("grave,bead,pin\nA,x") == "line 2: expected 3 cells, but found 2"
+  expect reading("grave,bead\nA,x,x") == "line 2: expected 2 cells, but found 3"
+  expect reading("grave,,pin\nA,x,x") == "line 2: column 2 has no heading"
+  expect reading("grave,bead\n,x") == "line 2: a grave has no name"
+  expect reading("grave,bead\nA,\"x").starts_with("line 2: ")
+  expect reading("grave,bead\n\"A{each("\n", "\t", "\u{1b}")}B\",x")
+    == "line 2: a grave's name has a line break or another control character"
+}
+
+test "a damaged table is read or refused, and never panics" (position: u8, new_byte: u8?) {
+  var bytes = copy "grave,bead,\"pin\",\nA,x,2,\r\nB,,no,\n".bytes
+  at = Int(position) % bytes.size
+  if new_byte is some(byte) { bytes[at] = byte } else { bytes.truncate(at) }
+  expect not reading(bytes).is_empty()
+}
