@@ -1,4 +1,4 @@
-// Reads an excavator's table, which has a row for each grave and a column for each style.
+// Reads an excavator's table, which is either a grid or a list. README.md describes both.
 import bitset { BitSet }
 import csv
 import unicode
@@ -17,7 +17,12 @@ pub fn parse(bytes: [u8]) -> Cemetery {
   var reader = csv.reader(text, separator_of(text))
   headings = next_row(edit reader) else fail BadTable { line: none, message: "the table is empty" }
   var survey = Survey {}
-  survey.read_grid(headings, edit reader)
+  if is_list(headings) {
+    survey.read_list(edit reader)
+  } else {
+    survey.read_grid(headings, edit reader)
+  }
+
   if survey.graves.is_empty() {
     fail BadTable { line: none, message: "the table has no graves" }
   }
@@ -69,6 +74,29 @@ fn Row.name(self, cell: Str, noun: Str) -> Text {
 
 // What the rows so far have said. Both maps are in the order of the table.
 type Survey { graves: Map<Text, Grave> = Map(), styles: Map<Text, BitSet> = Map() }
+
+// A list's only heading after the first is "style" or "styles". If it has another, such as "count",
+// that column would be misread as styles.
+fn is_list(headings: Row) -> Bool {
+  [_, second, ..] = headings.cells else return false
+  second.lower_ascii() is "style" | "styles" and headings.cells[2..].all(cell => cell.is_empty())
+}
+
+// Reads rows that each name a grave and then any number of styles. A grave may have several rows.
+fn Survey.read_list(edit self, edit reader: csv.Reader) {
+  while next_row(edit reader) is some(row) {
+    grave = @add_grave(row.name(row.cells[0], "grave"))
+    for cell in row.cells[1..] {
+      if cell.is_empty() { continue }
+      style = row.name(cell, "style")
+      if style.has(',') or style.has(';') {
+        fail row.fault("\"{style}\" may be several styles, so give each its own cell")
+      }
+
+      @add_find(grave, style)
+    }
+  }
+}
 
 // Reads a table that has a row for each grave and a column for each style.
 fn Survey.read_grid(edit self, headings: Row, edit reader: csv.Reader) {

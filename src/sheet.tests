@@ -53,8 +53,24 @@ test "a faulty grid is refused" {
     == "line 2: a grave's name has a line break or another control character"
 }
 
+test "a list names each grave's styles, on one row or on several" {
+  headings = each("grave,style", "Tomb,Styles", "grave,styles,,")
+  expect reading("{headings}\nA,bead,,pin\nB\nC,pin\nA,urn\nC,pin\n")
+    == "A: bead pin urn | B:  | C: pin"
+}
+
+test "a list that could be misread is refused" {
+  cell = each("bead; pin", "bead, pin")
+  expect reading("grave,styles\nA,\"{cell}\"")
+    == "line 2: \"{cell}\" may be several styles, so give each its own cell"
+  expect reading("grave,style,count\nA,bead,3")
+    == "line 2: under style, expected x, a count or a blank, but found \"bead\""
+  expect reading("grave,style\n,bead") == "line 2: a grave has no name"
+}
+
 test "a damaged table is read or refused, and never panics" (position: u8, new_byte: u8?) {
-  var bytes = copy "grave,bead,\"pin\",\nA,x,2,\r\nB,,no,\n".bytes
+  headings = each("grave,bead,\"pin\",", "grave,styles")
+  var bytes = copy "{headings}\nA,x,2,\r\nB,,no,\n".bytes
   at = Int(position) % bytes.size
   if new_byte is some(byte) { bytes[at] = byte } else { bytes.truncate(at) }
   expect not reading(bytes).is_empty()
