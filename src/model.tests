@@ -1,0 +1,51 @@
+// A slow model of the spec, which tries every order, and the tables that tests compare it on.
+import bitset { BitSet }
+import random
+import ./cemetery { Grave, Style }
+
+// Returns true if no grave without the style lies between two that have it.
+pub fn is_unbroken(order: [Grave], style: Style) -> Bool {
+  first = order.find_where(grave => style.graves.has(grave)) else return true
+  last = order.find_last_where(grave => style.graves.has(grave)) else return true
+  order[first..last].all(grave => style.graves.has(grave))
+}
+
+pub fn permutations(count: Size) -> List<List<Size>> {
+  if count == 0 { return [[]] }
+  permutations(count - 1).flat_map(shorter => List.filled_by(count, at => {
+    var longer = copy shorter
+    longer.insert(at, count - 1)
+    longer
+  }))
+}
+
+// Returns every order that keeps the styles together, in both of its directions.
+pub fn valid_orders(grave_count: Size, styles: [Style]) -> List<List<Grave>> {
+  permutations(grave_count).filter(order => styles.all(style => is_unbroken(order, style))).sorted()
+}
+
+pub fn style_of(graves: [Grave]) -> Style { Style { name: "{graves}", graves: BitSet.of(graves) } }
+
+// Reads styles such as "01 12", in which each digit is a grave.
+pub fn styles_of(text: Str) -> List<Style> {
+  text.words().map(word => style_of(word.bytes.map(digit => Size(digit - '0'))))
+}
+
+pub fn indexes(count: Size) -> List<Size> { List.filled_by(count, at => at) }
+
+// Returns styles that don't conflict, since each is a stretch of one hidden order.
+pub fn solvable_styles(edit rng: random.Rng, grave_count: Size, style_count: Size) -> List<Style> {
+  var hidden = indexes(grave_count)
+  rng.shuffle(edit hidden)
+  List.filled_by(style_count, _ => {
+    start = rng.below(grave_count)
+    style_of(hidden[start..start + 1 + rng.below(grave_count - start)])
+  })
+}
+
+// Returns a style that's in any graves at all.
+pub fn stray_style(edit rng: random.Rng, grave_count: Size) -> Style {
+  var graves = indexes(grave_count)
+  rng.shuffle(edit graves)
+  style_of(graves[..rng.below(grave_count + 1)])
+}
