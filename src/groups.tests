@@ -1,5 +1,5 @@
 import random
-import ./model { styles_of }
+import ./model { GraveCount, styles_of }
 
 // Shows a shuffled group in parentheses, and a reversible one in square brackets.
 fn Group.shape(self) -> Text {
@@ -69,8 +69,6 @@ test "adding any style to any tree of five graves keeps just the orders that it 
 
   expect seen.size == 941
 }
-
-type GraveCount = Int where 1 <= it <= 7
 
 test "the tree permits the model's orders" (seed: u64, grave_count: GraveCount) {
   var rng = random.new(seed)

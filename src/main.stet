@@ -2,29 +2,52 @@
 import cli
 import io
 import system
+import ./groups
+import ./numbering
 import ./sheet
 
-// Reads a table of graves and the styles found in them.
-data Options { file: cli.FileOrDash }
+// Orders excavated graves so that each style keeps to one unbroken stretch.
+// An ordering and its reversal count as one, and neither end is known to be the older.
+type Command =
+  | count(table: cli.FileOrDash)  // print how many orderings there are
 
-Options is cli.Cli { file as "TABLE" }
+Command is cli.Cli
 
+const exit_conflict: u8 = 1
 const exit_bad_input: u8 = 2
+
+fn Command.table(self) -> cli.FileOrDash {
+  match self {
+    :count(table) => table
+  }
+}
+
+// Returns the exit code.
+fn run(command: Command) -> u8 {
+  site = sheet.parse(io.reader_or_stdin(command.table().path()).read_all())
+  tree = groups.build(site.graves.size, site.styles) else {
+    Console.print("No ordering keeps every style together.")
+    return exit_conflict
+  }
+
+  match command {
+    :count(_) => Console.print(numbering.count(tree).decimal())
+  }
+
+  0
+}
 
 fn refuse(message: Str) -> u8 {
   io.report(exit_bad_input, "graves: {system.unquoted_line(message)}")
 }
 
 fn main() -> u8 {
-  options = cli.read<Options>("graves") catch e { return cli.report(e) }
-  site = sheet.parse(io.reader_or_stdin(options.file.path()).read_all()) catch e {
-    return match e {
+  command = cli.read<Command>("graves") catch e { return cli.report(e) }
+  run(command) catch e {
+    match e {
       io.Error(reason) => refuse("{reason}")
       sheet.BadTable { line: some(line), message } => refuse("line {line}: {message}")
       sheet.BadTable { line: none, message } => refuse(message)
     }
   }
-
-  Console.print("{site.graves.size.with_noun("grave", "graves")}")
-  0
 }

@@ -1,24 +1,36 @@
 // These tests run the real main on a simulated machine.
 import server/scenarios { CommandResult, run_command }
 
+const hillside: [u8] = embed "../examples/hillside.csv"
+
 fn with_tool(scene: fn()) {
-  scenarios.run(main, autostart: false, files: [("two.csv", "grave,bead\nA,x\nB,x\n")], scene)
+  scenarios.run(main, autostart: false, () => {
+    scenarios.write_file("hillside.csv", hillside)
+    scene()
+  })
 }
 
-test "a table comes from a file or from standard input" with scenarios {
+test "count reads a table from a file or from standard input" with scenarios {
   with_tool(() => {
-    expect run_command("two.csv") == CommandResult { stdout: "2 graves\n" }
-    expect run_command("-", input: "grave,bead\nA,x\n") == CommandResult { stdout: "1 grave\n" }
+    expect run_command("count hillside.csv") == CommandResult { stdout: "8\n" }
+    expect run_command("count -", input: "grave,bead\nA,x\n") == CommandResult { stdout: "1\n" }
+  })
+}
+
+test "a conflict exits with 1" with scenarios {
+  with_tool(() => {
+    expect run_command("count -", input: "grave,styles\nA,bead,pin\nB,pin,urn\nC,urn,bead\n")
+      == CommandResult { exit_code: 1, stdout: "No ordering keeps every style together.\n" }
   })
 }
 
 test "a missing or faulty table exits with 2" with scenarios {
   with_tool(() => {
-    expect run_command("x")
+    expect run_command("count x")
       == CommandResult { exit_code: 2, stderr: "graves: \"x\": no such file or folder\n" }
-    expect run_command("-", input: "")
+    expect run_command("count -", input: "")
       == CommandResult { exit_code: 2, stderr: "graves: the table is empty\n" }
-    expect run_command("-", input: "grave,bead\n,x")
+    expect run_command("count -", input: "grave,bead\n,x")
       == CommandResult { exit_code: 2, stderr: "graves: line 2: a grave has no name\n" }
   })
 }

@@ -3,6 +3,9 @@ import bitset { BitSet }
 import random
 import ./cemetery { Grave, Style }
 
+// As many graves as the model can handle quickly.
+pub type GraveCount = Int where 1 <= it <= 7
+
 // Returns true if no grave without the style lies between two that have it.
 pub fn is_unbroken(order: [Grave], style: Style) -> Bool {
   first = order.find_where(grave => style.graves.has(grave)) else return true
@@ -22,6 +25,11 @@ pub fn permutations(count: Size) -> List<List<Size>> {
 // Returns every order that keeps the styles together, in both of its directions.
 pub fn valid_orders(grave_count: Size, styles: [Style]) -> List<List<Grave>> {
   permutations(grave_count).filter(order => styles.all(style => is_unbroken(order, style))).sorted()
+}
+
+// Returns each ordering once, in whichever of its directions sorts first.
+pub fn orderings(grave_count: Size, styles: [Style]) -> List<List<Grave>> {
+  valid_orders(grave_count, styles).filter(order => order <= order.reversed())
 }
 
 pub fn style_of(graves: [Grave]) -> Style { Style { name: "{graves}", graves: BitSet.of(graves) } }
