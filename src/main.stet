@@ -4,11 +4,13 @@ import io
 import system
 import ./groups
 import ./numbering
+import ./report
 import ./sheet
 
 // Orders excavated graves so that each style keeps to one unbroken stretch.
 // An ordering and its reversal count as one, and neither end is known to be the older.
 type Command =
+  | tree(table: cli.FileOrDash)   // print the groups that may be shuffled or only reversed
   | count(table: cli.FileOrDash)  // print how many orderings there are
 
 Command is cli.Cli
@@ -18,20 +20,23 @@ const exit_bad_input: u8 = 2
 
 fn Command.table(self) -> cli.FileOrDash {
   match self {
-    :count(table) => table
+    :tree(table) | :count(table) => table
   }
 }
+
+fn print(line: Str) { Console.print(line) }
 
 // Returns the exit code.
 fn run(command: Command) -> u8 {
   site = sheet.parse(io.reader_or_stdin(command.table().path()).read_all())
   tree = groups.build(site.graves.size, site.styles) else {
-    Console.print("No ordering keeps every style together.")
+    print("No ordering keeps every style together.")
     return exit_conflict
   }
 
   match command {
-    :count(_) => Console.print(numbering.count(tree).decimal())
+    :tree(_) => report.tree(site, tree, print)
+    :count(_) => print(numbering.count(tree).decimal())
   }
 
   0

@@ -17,6 +17,44 @@ test "count reads a table from a file or from standard input" with scenarios {
   })
 }
 
+test "tree prints the groups and the count" with scenarios {
+  stdout = """
+    9 graves, 6 styles, 8 orderings
+    An ordering and its reversal count as one. Either end may be the older.
+
+    [may only be reversed]
+    ├── G15
+    ├── G7
+    ├── [may be shuffled]
+    │   ├── G18
+    │   └── G24
+    ├── G3
+    ├── [may be shuffled]
+    │   ├── [may be shuffled]
+    │   │   ├── G12
+    │   │   └── G30
+    │   └── G31
+    └── G21
+
+    """
+  with_tool(() => {
+    expect run_command("tree hillside.csv") == CommandResult { stdout }
+  })
+}
+
+test "a lone grave is a tree by itself" with scenarios {
+  stdout = """
+    1 grave, 1 style, 1 ordering
+    An ordering and its reversal count as one. Either end may be the older.
+
+    A
+
+    """
+  with_tool(() => {
+    expect run_command("tree -", input: "grave,bead\nA,x\n") == CommandResult { stdout }
+  })
+}
+
 test "a conflict exits with 1" with scenarios {
   with_tool(() => {
     expect run_command("count -", input: "grave,styles\nA,bead,pin\nB,pin,urn\nC,urn,bead\n")
