@@ -1,4 +1,5 @@
 // The command line. This is the only module that reads or prints.
+import big { Nat }
 import cli
 import io
 import system
@@ -10,17 +11,22 @@ import ./sheet
 // Orders excavated graves so that each style keeps to one unbroken stretch.
 // An ordering and its reversal count as one, and neither end is known to be the older.
 type Command =
-  | tree(table: cli.FileOrDash)   // print the groups that may be shuffled or only reversed
+  | tree(table: cli.FileOrDash)  // print the groups that may be shuffled or only reversed
   | count(table: cli.FileOrDash)  // print how many orderings there are
+  | order(table: cli.FileOrDash, number: Number)  // print an ordering, from 1 to the count
 
 Command is cli.Cli
+
+// This isn't a Nat, since those are only parsed up to 5,000 digits, and a count can have more.
+type Number = Text
+  where not it.is_empty() and it.bytes.all(byte => byte.is_digit()), "expected only digits"
 
 const exit_conflict: u8 = 1
 const exit_bad_input: u8 = 2
 
 fn Command.table(self) -> cli.FileOrDash {
   match self {
-    :tree(table) | :count(table) => table
+    :tree(table) | :count(table) | :order(table, _) => table
   }
 }
 
@@ -37,6 +43,12 @@ fn run(command: Command) -> u8 {
   match command {
     :tree(_) => report.tree(site, tree, print)
     :count(_) => print(numbering.count(tree).decimal())
+    :order(_, digits) => {
+      number = Nat.parse_decimal(digits, system.no_limit) else panic("a Number has only digits")
+      order = numbering.ordering(tree, site.styles, number)
+        else return refuse("the orderings are numbered from 1 to {numbering.count(tree)}")
+      report.ordering(site, order, print)
+    }
   }
 
   0

@@ -55,6 +55,43 @@ test "a lone grave is a tree by itself" with scenarios {
   })
 }
 
+test "order prints an ordering, with each grave's styles" with scenarios {
+  stdout = """
+    An ordering and its reversal count as one. Either end may be the older.
+
+    position  grave  styles
+           1  G15    saucer brooch
+           2  G7     saucer brooch, amber bead
+           3  G24    amber bead, spearhead
+           4  G18    amber bead, spearhead
+           5  G3     spearhead, shield boss
+           6  G31    shield boss, claw beaker
+           7  G12    shield boss, claw beaker, silver pin
+           8  G30    shield boss, claw beaker, silver pin
+           9  G21    claw beaker
+
+    """
+  with_tool(() => {
+    expect run_command("order hillside.csv 4") == CommandResult { stdout }
+  })
+}
+
+test "a number that has no ordering exits with 2" with scenarios {
+  with_tool(() => {
+    for number in ["0", "9", "1".repeat(6000)] {
+      expect run_command("order hillside.csv {number}") == CommandResult {
+        exit_code: 2,
+        stderr: "graves: the orderings are numbered from 1 to 8\n",
+      }
+    }
+
+    for number in ["", "-1", "1.5", "first"] {
+      outcome = run_command("order hillside.csv {number}")
+      expect outcome.exit_code == 2 and outcome.stdout == ""
+    }
+  })
+}
+
 test "a conflict exits with 1" with scenarios {
   with_tool(() => {
     expect run_command("count -", input: "grave,styles\nA,bead,pin\nB,pin,urn\nC,urn,bead\n")

@@ -1,13 +1,62 @@
-// Counts the orderings that a tree permits.
+// Counts and numbers the orderings that a tree permits.
 //
 // An ordering is a series of choices. A reversible group runs forward or backward. A shuffled group
 // is laid out a part at a time, and each part goes into one of the gaps among those before it. The
 // first choice of the whole tree is left out, since reversing an ordering always changes it. That's
-// how an ordering and its reversal come to count as one.
+// how an ordering and its reversal come to count as one. The other choices are the digits of an
+// ordering's number.
 import big { Nat }
+import ./cemetery { Grave, Style }
 import ./groups { Group }
+import ./rules
 
 pub fn count(tree: Group) -> Nat { product(choices(tree)) }
+
+// Returns the ordering with this number, or none unless the number is from 1 to the count. Number 1
+// has the graves as they're written in the tree. The tree has to be the one for these styles.
+pub fn ordering(tree: Group, styles: [Style], number: Nat) -> List<Grave>? {
+  claim if result is some(order) { rules.is_ordering(order, tree.size, styles) }
+
+  var picks = try picks_for(try number.checked_sub(Nat.from_u64(1)), choices(tree))
+  picks.push_front(0)  // This is for the choice that's left out.
+  order = arrange(tree, edit picks)
+  if not rules.check_ordering(order, tree.size, styles) { panic("the tree permits a bad order") }
+  order
+}
+
+// Splits an index into a pick for each choice. Returns none if the index is too large.
+fn picks_for(take index: Nat, options: [Size]) -> Deque<Size>? {
+  var picks = Deque<Size>()
+  for option_count in options {
+    division = index.div_rem(Nat.from_u64(u64(option_count))) else panic("a choice has options")
+    picks.push_back(Size(division.remainder.to_u64() else panic("a remainder is small")))
+    index = division.quotient
+  }
+
+  if index.is_zero() { picks } else { none }
+}
+
+// Uses up a pick for each choice, in the same order as `add_choices`. A pick of 0 moves nothing.
+fn arrange(group: Group, edit picks: Deque<Size>) -> List<Grave> {
+  var layout: List<Size> = [0]
+  match group.kind {
+    :grave(grave) => return [grave]
+    :shuffled => for part in 1..group.parts.size {
+      layout.insert(part - next_pick(edit picks), part)
+    }
+    :reversible => {
+      for part in 1..group.parts.size { layout.push(part) }
+      if next_pick(edit picks) == 1 { layout.reverse() }
+    }
+  }
+
+  stretches = group.parts.map(part => arrange(part, edit picks))
+  layout.flat_map(part => stretches[part])
+}
+
+fn next_pick(edit picks: Deque<Size>) -> Size {
+  picks.pop_front() else panic("there's a pick for each choice")
+}
 
 // Returns how many options each choice has.
 fn choices(tree: Group) -> List<Size> {

@@ -1,6 +1,7 @@
 // Words the answers. Each function passes its lines to `print`, since there may be very many.
 import big { Nat }
-import ./cemetery { Cemetery }
+import unicode
+import ./cemetery { Cemetery, Grave }
 import ./groups { Group }
 import ./numbering
 
@@ -33,4 +34,15 @@ fn branches(site: Cemetery, group: Group, margin: Str, print: fn(Str)) {
     print("{margin}{fork}{label(site, part)}")
     branches(site, part, margin + stem, print)
   }
+}
+
+pub fn ordering(site: Cemetery, order: [Grave], print: fn(Str)) {
+  var rows: List<List<Text>> = [["position", "grave", "styles"]]
+  for at, grave in order {
+    rows.push(["{at + 1}", site.graves[grave], site.styles_in(grave).join(", ")])
+  }
+
+  print(direction_note)
+  print("")
+  for line in unicode.format_table(rows, [:right]).lines() { print(line) }
 }
