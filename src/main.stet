@@ -14,6 +14,7 @@ type Command =
   | tree(table: cli.FileOrDash)  // print the groups that may be shuffled or only reversed
   | count(table: cli.FileOrDash)  // print how many orderings there are
   | order(table: cli.FileOrDash, number: Number)  // print an ordering, from 1 to the count
+  | positions(table: cli.FileOrDash)  // print the positions that each grave can have
 
 Command is cli.Cli
 
@@ -26,7 +27,7 @@ const exit_bad_input: u8 = 2
 
 fn Command.table(self) -> cli.FileOrDash {
   match self {
-    :tree(table) | :count(table) | :order(table, _) => table
+    :tree(table) | :count(table) | :order(table, _) | :positions(table) => table
   }
 }
 
@@ -49,6 +50,7 @@ fn run(command: Command) -> u8 {
         else return refuse("the orderings are numbered from 1 to {numbering.count(tree)}")
       report.ordering(site, order, print)
     }
+    :positions(_) => report.possible_positions(site, tree, print)
   }
 
   0

@@ -92,6 +92,27 @@ test "a number that has no ordering exits with 2" with scenarios {
   })
 }
 
+test "positions counts from either end" with scenarios {
+  stdout = """
+    Positions are counted from either end, since either may be the older.
+
+    grave  positions
+    G15    1, 9
+    G7     2, 8
+    G18    3-4, 6-7
+    G24    3-4, 6-7
+    G3     5
+    G12    2-4, 6-8
+    G30    2-4, 6-8
+    G31    2, 4, 6, 8
+    G21    1, 9
+
+    """
+  with_tool(() => {
+    expect run_command("positions hillside.csv") == CommandResult { stdout }
+  })
+}
+
 test "a conflict exits with 1" with scenarios {
   with_tool(() => {
     expect run_command("count -", input: "grave,styles\nA,bead,pin\nB,pin,urn\nC,urn,bead\n")

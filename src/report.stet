@@ -4,6 +4,7 @@ import unicode
 import ./cemetery { Cemetery, Grave }
 import ./groups { Group }
 import ./numbering
+import ./positions { Span }
 
 const direction_note = "An ordering and its reversal count as one. Either end may be the older."
 
@@ -45,4 +46,19 @@ pub fn ordering(site: Cemetery, order: [Grave], print: fn(Str)) {
   print(direction_note)
   print("")
   for line in unicode.format_table(rows, [:right]).lines() { print(line) }
+}
+
+pub fn possible_positions(site: Cemetery, root: Group, print: fn(Str)) {
+  widest = site.graves.map(name => unicode.display_width(name)).max() else panic("there are graves")
+  width = max(widest, "grave".size)
+  print("Positions are counted from either end, since either may be the older.")
+  print("")
+  print("{unicode.pad_end("grave", width)}  positions")
+  positions.each_grave(root, (grave, spans) => {
+    print("{unicode.pad_end(site.graves[grave], width)}  {spans.map(span_text).join(", ")}")
+  })
+}
+
+fn span_text(span: Span) -> Text {
+  if span.first == span.last { "{span.first}" } else { "{span.first}-{span.last}" }
 }

@@ -1,0 +1,74 @@
+import big { Nat }
+import random
+import ./cemetery { Style }
+import ./model { GraveCount }
+import ./numbering
+
+// Returns each grave's positions one by one.
+fn listed(grave_count: Size, styles: [Style]) -> List<List<Int>> {
+  tree = groups.build(grave_count, styles) else panic("the styles are solvable")
+  var by_grave = List.filled(grave_count, List<Int>())
+  each_grave(tree, (grave, spans) => {
+    expect every at in 1..spans.size { spans[at - 1].last + 1 < spans[at].first }
+    for span in spans {
+      for position in span.first..=span.last { by_grave[grave].push(position) }
+    }
+  })
+
+  by_grave
+}
+
+// Returns the positions that each grave has in these orders, counted from either end.
+fn seen_in(orders: [List<Grave>], grave_count: Size) -> List<List<Int>> {
+  var seen = List.filled(grave_count, Set<Int>())
+  for order in orders {
+    for at, grave in order { seen[grave].extend([at + 1, grave_count - at]) }
+  }
+
+  seen.map(positions => positions.keys().sorted())
+}
+
+expect listed(1, [])[0] == [1]
+expect listed(5, model.styles_of("01 12 23 34")) == [[1, 5], [2, 4], [3], [2, 4], [1, 5]]
+
+// A grave with no finds can't break into a style's stretch.
+expect listed(7, model.styles_of("012 345"))[6] == [1, 4, 7]
+
+test "the positions are the model's" (seed: u64, grave_count: GraveCount) {
+  var rng = random.new(seed)
+  styles = model.solvable_styles(edit rng, grave_count, rng.below(8))
+  expect listed(grave_count, styles) == seen_in(model.orderings(grave_count, styles), grave_count)
+}
+
+test "in a larger tree, the positions are those of the numbered orderings" (seed: u64) {
+  var rng = random.new(seed)
+  loop {
+    styles = model.solvable_styles(edit rng, 16, 16)
+    tree = groups.build(16, styles) else panic("the styles are solvable")
+    if numbering.count(tree).to_u64() is some(count) and count <= 2000 {
+      orders = List.filled_by(Size(count), at => {
+        numbering.ordering(tree, styles, Nat.from_u64(u64(at + 1))) else panic("it's in range")
+      })
+
+      expect listed(16, styles) == seen_in(orders, 16)
+      return
+    }
+  }
+}
+
+test "a lone grave can follow any number of threes and fives" {
+  threes = each(0..13)
+  fives = each(0..7)
+  var styles = List<Style>(), next: Size = 1
+  for size in List.filled(threes, 3) + List.filled(fives, 5) {
+    styles.push(model.style_of(model.indexes(next + size)[next..]))
+    next += size
+  }
+
+  var expected = Set<Int>()
+  for a in 0..=threes {
+    for b in 0..=fives { expected.add(1 + 3 * a + 5 * b) }
+  }
+
+  expect listed(next, styles)[0] == expected.keys().sorted()
+}
