@@ -3,6 +3,7 @@ import big { Nat }
 import cli
 import io
 import system
+import ./conflict
 import ./groups
 import ./numbering
 import ./report
@@ -10,6 +11,7 @@ import ./sheet
 
 // Orders excavated graves so that each style keeps to one unbroken stretch.
 // An ordering and its reversal count as one, and neither end is known to be the older.
+// If there's no ordering, every command prints a set of conflicting styles, and exits with 1.
 type Command =
   | tree(table: cli.FileOrDash)  // print the groups that may be shuffled or only reversed
   | count(table: cli.FileOrDash)  // print how many orderings there are
@@ -37,7 +39,7 @@ fn print(line: Str) { Console.print(line) }
 fn run(command: Command) -> u8 {
   site = sheet.parse(io.reader_or_stdin(command.table().path()).read_all())
   tree = groups.build(site.graves.size, site.styles) else {
-    print("No ordering keeps every style together.")
+    report.conflicting_styles(site, conflict.find(site.graves.size, site.styles), print)
     return exit_conflict
   }
 

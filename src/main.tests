@@ -2,6 +2,7 @@
 import server/scenarios { CommandResult, run_command }
 
 const hillside: [u8] = embed "../examples/hillside.csv"
+const disturbed: [u8] = embed "../examples/disturbed.csv"
 
 fn with_tool(scene: fn()) {
   scenarios.run(main, autostart: false, () => {
@@ -113,10 +114,20 @@ test "positions counts from either end" with scenarios {
   })
 }
 
-test "a conflict exits with 1" with scenarios {
+test "every command reports a conflict, and exits with 1" with scenarios {
+  stdout = """
+    No ordering keeps these 3 styles together. Without any one of them, the others fit.
+
+    style        graves
+    spearhead    G3, G18, G24
+    shield boss  G3, G7, G12, G30, G31
+    amber bead   G7, G18, G24
+
+    """
   with_tool(() => {
-    expect run_command("count -", input: "grave,styles\nA,bead,pin\nB,pin,urn\nC,urn,bead\n")
-      == CommandResult { exit_code: 1, stdout: "No ordering keeps every style together.\n" }
+    for command in ["tree -", "count -", "order - 1", "positions -"] {
+      expect run_command(command, input: disturbed) == CommandResult { exit_code: 1, stdout }
+    }
   })
 }
 

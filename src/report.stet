@@ -1,7 +1,7 @@
 // Words the answers. Each function passes its lines to `print`, since there may be very many.
 import big { Nat }
 import unicode
-import ./cemetery { Cemetery, Grave }
+import ./cemetery { Cemetery, Grave, Style }
 import ./groups { Group }
 import ./numbering
 import ./positions { Span }
@@ -45,7 +45,7 @@ pub fn ordering(site: Cemetery, order: [Grave], print: fn(Str)) {
 
   print(direction_note)
   print("")
-  for line in unicode.format_table(rows, [:right]).lines() { print(line) }
+  print_table(rows, [:right], print)
 }
 
 pub fn possible_positions(site: Cemetery, root: Group, print: fn(Str)) {
@@ -61,4 +61,21 @@ pub fn possible_positions(site: Cemetery, root: Group, print: fn(Str)) {
 
 fn span_text(span: Span) -> Text {
   if span.first == span.last { "{span.first}" } else { "{span.first}-{span.last}" }
+}
+
+pub fn conflicting_styles(site: Cemetery, styles: [Style], print: fn(Str)) {
+  var rows: List<List<Text>> = [["style", "graves"]]
+  for style in styles {
+    rows.push([style.name, style.graves.list().map(grave => site.graves[grave]).join(", ")])
+  }
+
+  print(
+    "No ordering keeps these {styles.size} styles together. Without any one of them, the others fit."
+  )
+  print("")
+  print_table(rows, [], print)
+}
+
+fn print_table(rows: [List<Text>], alignments: [unicode.Align], print: fn(Str)) {
+  for line in unicode.format_table(rows, alignments).lines() { print(line) }
 }
