@@ -1,5 +1,6 @@
 import random
 import ./model { styles_of }
+import ./obstacle
 
 fn found_in(grave_count: Size, styles: Str) -> List<Style> { find(grave_count, styles_of(styles)) }
 
@@ -15,9 +16,10 @@ table Pattern | grave_count: Size | styles: Str {
   fork        | 5                 | "01 0123 23 034"
 }
 
-test "each of Tucker's patterns is reported whole" {
+test "each of Tucker's patterns is reported whole, with an obstacle" {
   pattern = each(Pattern.all)
   expect found_in(pattern.grave_count, pattern.styles) == styles_of(pattern.styles)
+  _ = obstacle.find(pattern.grave_count, styles_of(pattern.styles))
 }
 
 // Returns styles that conflict.
@@ -41,4 +43,13 @@ test "the model can't order a conflict, but can if any one style is removed" (se
   for at in 0..found.size {
     expect not model.valid_orders(grave_count, found[..at] + found[at + 1..]).is_empty()
   }
+}
+
+// An obstacle is proved to rule out every ordering, so this needs no model.
+test "a conflict among many graves has an obstacle, which uses every style" (seed: u64) {
+  var rng = random.new(seed)
+  grave_count = 3 + rng.below(60)
+  found = find(grave_count, spoiled_styles(edit rng, grave_count))
+  links = obstacle.find(grave_count, found).chains.flat_map(chain => chain.links)
+  expect Set.of(links).size == found.size
 }

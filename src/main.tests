@@ -123,6 +123,11 @@ test "every command reports a conflict, and exits with 1" with scenarios {
     shield boss  G3, G7, G12, G30, G31
     amber bead   G7, G18, G24
 
+    One of G3, G7 and G18 has to lie between the other two, but none can:
+      G3 lacks what links G7 to G18: amber bead
+      G7 lacks what links G3 to G18: spearhead
+      G18 lacks what links G3 to G7: shield boss
+
     """
   with_tool(() => {
     for command in ["tree -", "count -", "order - 1", "positions -"] {

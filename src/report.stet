@@ -4,6 +4,7 @@ import unicode
 import ./cemetery { Cemetery, Grave, Style }
 import ./groups { Group }
 import ./numbering
+import ./obstacle { Obstacle }
 import ./positions { Span }
 
 const direction_note = "An ordering and its reversal count as one. Either end may be the older."
@@ -63,7 +64,8 @@ fn span_text(span: Span) -> Text {
   if span.first == span.last { "{span.first}" } else { "{span.first}-{span.last}" }
 }
 
-pub fn conflicting_styles(site: Cemetery, styles: [Style], print: fn(Str)) {
+// `reason` has to be an obstacle in these styles.
+pub fn conflict(site: Cemetery, styles: [Style], reason: Obstacle, print: fn(Str)) {
   var rows: List<List<Text>> = [["style", "graves"]]
   for style in styles {
     rows.push([style.name, style.graves.list().map(grave => site.graves[grave]).join(", ")])
@@ -74,6 +76,17 @@ pub fn conflicting_styles(site: Cemetery, styles: [Style], print: fn(Str)) {
   )
   print("")
   print_table(rows, [], print)
+
+  names = reason.graves.map(grave => site.graves[grave])
+  print("")
+  print(
+    "One of {names[0]}, {names[1]} and {names[2]} has to lie between the other two, but none can:"
+  )
+  for at, chain in reason.chains {
+    ends = "{site.graves[chain.from()]} to {site.graves[chain.to()]}"
+    links = chain.links.map(link => styles[link].name).join(", ")
+    print("  {names[at]} lacks what links {ends}: {links}")
+  }
 }
 
 fn print_table(rows: [List<Text>], alignments: [unicode.Align], print: fn(Str)) {

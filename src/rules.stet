@@ -1,4 +1,4 @@
-// What the spec means by an ordering, and a check of it that owes nothing to the tree of groups.
+// What the spec means by an ordering, and a check of one that owes nothing to the tree of groups.
 import ./cemetery { Grave, Style }
 
 // The order has each of the graves once, and nothing else.
@@ -73,4 +73,8 @@ fn check_together(order: [Grave], places: [Size], style: Style) -> Bool {
   }
 
   every at in first..last { style.graves.has(order[at]) }
+}
+
+pub spec fn is_solvable(grave_count: Int, styles: [Style]) -> Bool {
+  any order: List<Grave> { is_ordering(order, grave_count, styles) }
 }
