@@ -1,8 +1,9 @@
 import random
 import ./model { styles_of }
-import ./obstacle
 
-fn found_in(grave_count: Size, styles: Str) -> List<Style> { find(grave_count, styles_of(styles)) }
+fn found_in(grave_count: Size, styles: Str) -> List<Style> {
+  find(grave_count, styles_of(styles)).styles
+}
 
 expect found_in(5, "01 34 12 012 02 4") == styles_of("01 12 02")
 expect found_in(4, "01 01 02 02 03 03") == styles_of("01 02 03")
@@ -19,7 +20,6 @@ table Pattern | grave_count: Size | styles: Str {
 test "each of Tucker's patterns is reported whole, with an obstacle" {
   pattern = each(Pattern.all)
   expect found_in(pattern.grave_count, pattern.styles) == styles_of(pattern.styles)
-  _ = obstacle.find(pattern.grave_count, styles_of(pattern.styles))
 }
 
 // Returns styles that conflict.
@@ -37,7 +37,7 @@ test "the model can't order a conflict, but can if any one style is removed" (se
   var rng = random.new(seed)
   grave_count = 3 + rng.below(5)
   styles = spoiled_styles(edit rng, grave_count)
-  found = find(grave_count, styles)
+  found = find(grave_count, styles).styles
   expect found.all(style => styles.has(style))
   expect model.valid_orders(grave_count, found).is_empty()
   for at in 0..found.size {
@@ -50,6 +50,6 @@ test "a conflict among many graves has an obstacle, which uses every style" (see
   var rng = random.new(seed)
   grave_count = 3 + rng.below(60)
   found = find(grave_count, spoiled_styles(edit rng, grave_count))
-  links = obstacle.find(grave_count, found).chains.flat_map(chain => chain.links)
-  expect Set.of(links).size == found.size
+  links = found.obstacle.chains.flat_map(chain => chain.links)
+  expect Set.of(links).size == found.styles.size
 }

@@ -48,6 +48,11 @@ pub fn Group.restricted(take self, styles: [Style]) -> Group? {
   self
 }
 
+// Returns the graves in the order that they're written, which is one that the tree permits.
+pub fn Group.graves(self) -> List<Grave> {
+  if @kind is :grave(grave) { [grave] } else { @parts.flat_map(part => part.graves()) }
+}
+
 // No ordering keeps the style together. This leaves the tree half rebuilt.
 type Broken {}
 

@@ -6,7 +6,6 @@ import system
 import ./conflict
 import ./groups
 import ./numbering
-import ./obstacle
 import ./report
 import ./sheet
 
@@ -40,9 +39,7 @@ fn print(line: Str) { Console.print(line) }
 fn run(command: Command) -> u8 {
   site = sheet.parse(io.reader_or_stdin(command.table().path()).read_all())
   tree = groups.build(site.graves.size, site.styles) else {
-    styles = conflict.find(site.graves.size, site.styles)
-    reason = obstacle.find(site.graves.size, styles)
-    report.conflict(site, styles, reason, print)
+    report.conflicting_styles(site, conflict.find(site.graves.size, site.styles), print)
     return exit_conflict
   }
 

@@ -1,10 +1,10 @@
 // Words the answers. Each function passes its lines to `print`, since there may be very many.
 import big { Nat }
 import unicode
-import ./cemetery { Cemetery, Grave, Style }
+import ./cemetery { Cemetery, Grave }
+import ./conflict { Conflict }
 import ./groups { Group }
 import ./numbering
-import ./obstacle { Obstacle }
 import ./positions { Span }
 
 const direction_note = "An ordering and its reversal count as one. Either end may be the older."
@@ -64,8 +64,8 @@ fn span_text(span: Span) -> Text {
   if span.first == span.last { "{span.first}" } else { "{span.first}-{span.last}" }
 }
 
-// `reason` has to be an obstacle in these styles.
-pub fn conflict(site: Cemetery, styles: [Style], reason: Obstacle, print: fn(Str)) {
+pub fn conflicting_styles(site: Cemetery, found: Conflict, print: fn(Str)) {
+  Conflict { styles, obstacle } = found
   var rows: List<List<Text>> = [["style", "graves"]]
   for style in styles {
     rows.push([style.name, style.graves.list().map(grave => site.graves[grave]).join(", ")])
@@ -77,12 +77,12 @@ pub fn conflict(site: Cemetery, styles: [Style], reason: Obstacle, print: fn(Str
   print("")
   print_table(rows, [], print)
 
-  names = reason.graves.map(grave => site.graves[grave])
+  names = obstacle.graves.map(grave => site.graves[grave])
   print("")
   print(
     "One of {names[0]}, {names[1]} and {names[2]} has to lie between the other two, but none can:"
   )
-  for at, chain in reason.chains {
+  for at, chain in obstacle.chains {
     ends = "{site.graves[chain.from()]} to {site.graves[chain.to()]}"
     links = chain.links.map(link => styles[link].name).join(", ")
     print("  {names[at]} lacks what links {ends}: {links}")
