@@ -18,7 +18,7 @@ pub fn parse(bytes: [u8]) -> Cemetery {
   headings = next_row(edit reader) else fail BadTable { line: none, message: "the table is empty" }
   var survey = Survey {}
   if is_list(headings) {
-    survey.read_list(edit reader)
+    survey.read_list(headings, edit reader)
   } else {
     survey.read_grid(headings, edit reader)
   }
@@ -75,15 +75,18 @@ fn Row.name(self, cell: Str, noun: Str) -> Text {
 // What the rows so far have said. Both maps are in the order of the table.
 type Survey { graves: Map<Text, Grave> = Map(), styles: Map<Text, BitSet> = Map() }
 
-// A list's only heading after the first is "style" or "styles". If it has another, such as "count",
-// that column would be misread as styles.
 fn is_list(headings: Row) -> Bool {
   [_, second, ..] = headings.cells else return false
-  second.lower_ascii() is "style" | "styles" and headings.cells[2..].all(cell => cell.is_empty())
+  second.lower_ascii() is "style" | "styles"
 }
 
 // Reads rows that each name a grave and then any number of styles. A grave may have several rows.
-fn Survey.read_list(edit self, edit reader: csv.Reader) {
+fn Survey.read_list(edit self, headings: Row, edit reader: csv.Reader) {
+  // Another column, such as "count", would be misread as styles.
+  if headings.cells[2..].first_where(cell => not cell.is_empty()) is some(extra) {
+    fail headings.fault("a list of styles can't have another column, such as \"{extra}\"")
+  }
+
   while next_row(edit reader) is some(row) {
     grave = @add_grave(row.name(row.cells[0], "grave"))
     for cell in row.cells[1..] {

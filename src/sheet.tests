@@ -63,8 +63,8 @@ test "a list that could be misread is refused" {
   cell = each("bead; pin", "bead, pin")
   expect reading("grave,styles\nA,\"{cell}\"")
     == "line 2: \"{cell}\" may be several styles, so give each its own cell"
-  expect reading("grave,style,count\nA,bead,3")
-    == "line 2: under style, expected x, a count or a blank, but found \"bead\""
+  expect reading("grave,style,count\nA,{each("bead", "12")},3")
+    == "line 1: a list of styles can't have another column, such as \"count\""
   expect reading("grave,style\n,bead") == "line 2: a grave has no name"
 }
 
