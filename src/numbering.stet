@@ -14,13 +14,13 @@ pub fn count(tree: Group) -> Nat { product(choices(tree)) }
 
 // Returns the ordering with this number, or none unless the number is from 1 to the count. Number 1
 // has the graves as they're written in the tree. The tree has to be the one for these styles.
-pub fn ordering(tree: Group, styles: [Style], number: Nat) -> List<Grave>? {
-  claim if result is some(order) { rules.is_ordering(order, tree.size, styles) }
+pub fn ordering(tree: Group, grave_count: Size, styles: [Style], number: Nat) -> List<Grave>? {
+  claim if result is some(order) { rules.is_ordering(order, grave_count, styles) }
 
   var picks = try picks_for(try number.checked_sub(Nat.from_u64(1)), choices(tree))
   picks.push_front(0)  // This is for the choice that's left out.
   order = arrange(tree, edit picks)
-  if not rules.check_ordering(order, tree.size, styles) { panic("the tree permits a bad order") }
+  if not rules.check_ordering(order, grave_count, styles) { panic("the tree permits a bad order") }
   order
 }
 
