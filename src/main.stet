@@ -12,6 +12,8 @@ import ./sheet
 // Orders excavated graves so that each style keeps to one unbroken stretch.
 // An ordering and its reversal count as one, and neither end is known to be the older.
 // If there's no ordering, every command prints a set of conflicting styles, and exits with 1.
+// TABLE is a CSV file, or - for standard input. Each row begins with a grave. Under the headings
+// "grave,styles", the row then names its styles. Otherwise each heading is a style, marked with x.
 type Command =
   | tree(table: cli.FileOrDash)  // print the groups that may be shuffled or only reversed
   | count(table: cli.FileOrDash)  // print how many orderings there are

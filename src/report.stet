@@ -13,9 +13,8 @@ pub fn tree(site: Cemetery, root: Group, print: fn(Str)) {
   graves = site.graves.size.with_noun("grave", "graves")
   styles = site.styles.size.with_noun("style", "styles")
   count = numbering.count(root)
-  print(
-    "{graves}, {styles}, {count} {if count == Nat.from_u64(1) { "ordering" } else { "orderings" }}"
-  )
+  noun = if count == Nat.from_u64(1) { "ordering" } else { "orderings" }
+  print("{graves}, {styles}, {count} {noun}")
   print(direction_note)
   print("")
   print(label(site, root))
@@ -71,17 +70,15 @@ pub fn conflicting_styles(site: Cemetery, found: Conflict, print: fn(Str)) {
     rows.push([style.name, style.graves.list().map(grave => site.graves[grave]).join(", ")])
   }
 
-  print(
-    "No ordering keeps these {styles.size} styles together. Without any one of them, the others fit."
-  )
+  verdict = "No ordering keeps these {styles.size} styles together."
+  print("{verdict} Without any one of them, the others fit.")
   print("")
   print_table(rows, [], print)
 
   names = obstacle.graves.map(grave => site.graves[grave])
+  trio = "{names[0]}, {names[1]} and {names[2]}"
   print("")
-  print(
-    "One of {names[0]}, {names[1]} and {names[2]} has to lie between the other two, but none can:"
-  )
+  print("One of {trio} has to lie between the other two, but none can:")
   for at, chain in obstacle.chains {
     ends = "{site.graves[chain.from()]} to {site.graves[chain.to()]}"
     links = chain.links.map(link => styles[link].name).join(", ")
