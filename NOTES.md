@@ -13,3 +13,12 @@
 5. A reported conflict really has no ordering, and has one when any one of its styles is removed.
 6. Nothing that's printed says which end is older.
 7. A table that can't be understood is refused, with the line at fault. It's never guessed at.
+
+## Other rules
+- Names are trimmed, and case matters: `12a` and `12A` are two graves. The two ways to encode an accent are equal. A name can't hold a control character.
+- A grave with no finds still counts. It may go anywhere that doesn't break a style's stretch.
+- A doubtful mark, such as `?`, is refused, since either reading could change the answer.
+- In a grid, every row has as many cells as the headings, and no grave or style appears twice. Blank rows, and blank columns with no heading, are skipped.
+- In a list, a style's name can't hold a comma or a semicolon, since that may be two styles. A third heading, such as `count`, is refused.
+- The tree and the orderings' numbers depend on the order of the graves in the table, and not on the order of the styles. Which way round they're printed comes from that order too, and means nothing.
+- An ordering's number is only limited by how long a command line can be, which on Linux is about 131,000 digits.

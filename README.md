@@ -1,3 +1,83 @@
 # Graves in Order of Fashion
 
-Orders excavated graves so that each artifact style keeps to one unbroken stretch.
+If each style of object came into use, lasted a while and disappeared, then graves can be put in an order that keeps every style in one unbroken stretch. This command counts those orderings, and shows which groups of graves can still be reversed or shuffled. An ordering and its reversal count as one, and it never says which end is older.
+
+Build it with `stet build`, and copy tmp/main to a folder on your PATH as `graves`.
+
+| Command | What it prints |
+|-|-|
+| `graves tree TABLE` | the groups that may be shuffled or only reversed, and the count |
+| `graves count TABLE` | just the count, exactly, however large |
+| `graves order TABLE NUMBER` | one ordering, numbered from 1 to the count. Number 1 is the tree as it's printed |
+| `graves positions TABLE` | the positions that each grave can have, counted from either end |
+
+If there's no ordering, each of them prints a conflict instead, and exits with 1. A faulty table or command line exits with 2.
+
+## The table
+TABLE is a UTF-8 file, or `-` for standard input, with cells separated by commas, semicolons or tabs. Its first row has the headings, and every other row begins with a grave's name. It can be:
+- **A grid,** such as examples/hillside.csv, with a column for each style. `x`, `yes` or a count above 0 means that the style was found. A blank, `0`, `-` or `no` means that it wasn't.
+- **A list,** such as examples/disturbed.csv, whose second heading is `styles` or `style`. Each row names any number of styles, one to a cell, and a grave may have several rows.
+
+## Examples
+    $ graves tree examples/hillside.csv
+    9 graves, 6 styles, 8 orderings
+    An ordering and its reversal count as one. Either end may be the older.
+
+    [may only be reversed]
+    ├── G15
+    ├── G7
+    ├── [may be shuffled]
+    │   ├── G18
+    │   └── G24
+    ├── G3
+    ├── [may be shuffled]
+    │   ├── [may be shuffled]
+    │   │   ├── G12
+    │   │   └── G30
+    │   └── G31
+    └── G21
+
+A group's graves always stay together. Its branches may be shuffled into any order, or else only reversed as a whole, and each group inside it can be rearranged separately.
+
+    $ graves positions examples/hillside.csv
+    Positions are counted from either end, since either may be the older.
+
+    grave  positions
+    G15    1, 9
+    G7     2, 8
+    G18    3-4, 6-7
+    G24    3-4, 6-7
+    G3     5
+    G12    2-4, 6-8
+    G30    2-4, 6-8
+    G31    2, 4, 6, 8
+    G21    1, 9
+
+One more find, a shield boss in G7, leaves no ordering:
+
+    $ graves tree examples/disturbed.csv
+    No ordering keeps these 3 styles together. Without any one of them, the others fit.
+
+    style        graves
+    spearhead    G3, G18, G24
+    shield boss  G3, G7, G12, G30, G31
+    amber bead   G7, G18, G24
+
+    One of G3, G7 and G18 has to lie between the other two, but none can:
+      G3 lacks what links G7 to G18: amber bead
+      G7 lacks what links G3 to G18: spearhead
+      G18 lacks what links G3 to G7: shield boss
+
+No style in a conflict is spare, but the table may hold other conflicts, and smaller ones. Mend or remove one of the styles, and run it again.
+
+## How sure it is
+**Checked on every run.** These answers are checked before they're printed, and the program stops if a check fails. It's proved that an answer that passes has the property, but only tested that answers always pass.
+- An ordering from `order` has each grave once, and keeps each style's graves together.
+- A conflict's styles have no ordering at all, and have one when any one of them is removed.
+
+**Proved.** A conflict's styles all come from the table as it was read.
+
+**Only tested.**
+- That the tree permits just the valid orderings, that the count and the positions are exact, and that each number gives a different ordering. These are compared with a model that tries every order of up to seven graves. The tree is also tested by adding every possible style to all 941 trees of five graves.
+- Reading the table, and the printed words and names, including that they never call an end older.
+- Tables of up to 10,000 graves, and a conflict of 5,000 styles, which take seconds at most.
