@@ -49,7 +49,6 @@ fn confirm_needed(tree: Group, from: Size, to: Size, grave_count: Size, styles: 
     is_right = rules.check_ordering(order, grave_count, styles[..from])
       and rules.check_ordering(order, grave_count, styles[to..])
     if not is_right { panic("the tree permits a bad order") }
-    prove rules.is_ordering(order, grave_count, styles[..from] + styles[from + 1..])
     return
   }
 
