@@ -1,3 +1,7 @@
+import random
+import ./drawn
+import ./model { GraveCount }
+
 // Returns what was read, as in "A: bead pin | B: pin", or else what's wrong.
 fn reading(bytes: [u8]) -> Text {
   site = parse(bytes) catch e {
@@ -66,6 +70,13 @@ test "a list that could be misread is refused" {
   expect reading("grave,style,count\nA,{each("bead", "12")},3")
     == "line 1: a list of styles can't have another column, such as \"count\""
   expect reading("grave,style\n,bead") == "line 2: a grave has no name"
+}
+
+test "a drawn table reads as the cemetery that it describes" (seed: u64, grave_count: GraveCount) {
+  var rng = random.new(seed)
+  site = drawn.site(edit rng, grave_count)
+  table = drawn.table_for(edit rng, site)
+  expect parse(table.text) == table.site
 }
 
 test "a damaged table is read or refused, and never panics" (position: u8, new_byte: u8?) {

@@ -1,0 +1,139 @@
+// Draws tables, and writes them out in any of the ways that README.md allows.
+import random
+import ./cemetery { Cemetery, Grave, Style }
+import ./model
+
+// No name holds ", " or two spaces in a row, so that a test can split a printed line.
+const grave_names: List<Text> = [
+  "G1",
+  "12a",
+  "12A",
+  "T\u{e9} 4",
+  "\u{58a8}7",
+  "pit;2",
+  "\"old\" 3",
+  "5,6",
+  "x",
+  "0",
+  "style",
+]
+
+const style_names: List<Text> = [
+  "bead",
+  "Bead",
+  "silver pin",
+  "\u{e9}p\u{e9}e",
+  "\u{58fa}",
+  "\"S\" clasp",
+  "x",
+  "7",
+  "urn",
+  "comb",
+  "no",
+  "ring",
+]
+
+pub fn one_of(edit rng: random.Rng, choices: [Str]) -> Text { choices[rng.below(choices.size)] }
+
+// Returns a cemetery with these styles, whose names are all drawn.
+pub fn named(edit rng: random.Rng, grave_count: Size, styles: [Style]) -> Cemetery {
+  var graves = copy grave_names, names = copy style_names
+  rng.shuffle(edit graves)
+  rng.shuffle(edit names)
+  Cemetery {
+    graves: graves[..grave_count],
+    styles: List.filled_by(styles.size, at => Style { name: names[at], graves: styles[at].graves }),
+  }
+}
+
+// Returns a cemetery that may or may not have an ordering.
+pub fn site(edit rng: random.Rng, grave_count: Size) -> Cemetery {
+  var styles = model.solvable_styles(edit rng, grave_count, 1 + rng.below(7))
+  for _ in 0..rng.below(4) { styles.push(model.stray_style(edit rng, grave_count)) }
+  named(edit rng, grave_count, styles)
+}
+
+// A table's text, and the cemetery that it describes.
+pub data Table { text: Text, site: Cemetery }
+
+pub fn table_for(edit rng: random.Rng, site: Cemetery) -> Table {
+  if rng.below(2) == 0 { grid(edit rng, site) } else { list(edit rng, site) }
+}
+
+fn grid(edit rng: random.Rng, site: Cemetery) -> Table {
+  headings: List<Text> = [one_of(edit rng, ["grave", "", "no., site"])]
+  var rows: List<List<Text>> = [headings + site.styles.map(style => copy style.name)]
+  for grave, name in site.graves {
+    var row: List<Text> = [name]
+    for style in site.styles {
+      row.push(
+        if style.graves.has(grave) {
+          one_of(edit rng, ["x", "X", "yes", "Yes", "1", "20", "03"])
+        } else {
+          one_of(edit rng, ["", "0", "00", "-", "no", "NO"])
+        }
+      )
+    }
+
+    rows.push(row)
+  }
+
+  if rng.below(3) == 0 {
+    column = 1 + rng.below(site.styles.size + 1)
+    for edit row in rows { row.insert(column, "") }
+  }
+
+  Table { text: written(edit rng, rows), site }
+}
+
+// A list can't name a style that wasn't found, and has the others in the order that it names them.
+fn list(edit rng: random.Rng, site: Cemetery) -> Table {
+  var first_rows = List<List<Text>>(), later_rows = List<List<Text>>()
+  for grave, name in site.graves {
+    var first: List<Text> = [name], later: List<Text> = [name]
+    for style in site.styles.filter(style => style.graves.has(grave)) {
+      place = rng.below(5)
+      if place <= 2 { first.push(style.name) }
+      if place >= 2 { later.push(style.name) }
+      if rng.below(5) == 0 { first.push("") }
+    }
+
+    first_rows.push(first)
+    if later.size > 1 { later_rows.push(later) }
+  }
+
+  rng.shuffle(edit later_rows)
+  rows = first_rows + later_rows
+  var styles = List<Style>()
+  for name in rows.flat_map(row => row[1..]) {
+    if site.styles.first_where(style => style.name == name) is some(style) {
+      styles.push_unique(style)
+    }
+  }
+
+  headings: List<Text> = ["grave", one_of(edit rng, ["style", "styles", "Styles"])]
+  Table { text: written(edit rng, [headings] + rows), site: Cemetery { ..site, styles } }
+}
+
+fn written(edit rng: random.Rng, rows: [List<Text>]) -> Text {
+  separator = one_of(edit rng, [",", ";", "\t"])
+  ending = one_of(edit rng, ["\n", "\r\n"])
+  var lines = List<Text>()
+  for row in rows {
+    if rng.below(6) == 0 { lines.push(separator.repeat(rng.below(3))) }
+    lines.push(row.map(cell => written_cell(edit rng, cell)).join(separator))
+  }
+
+  one_of(edit rng, ["", "\u{feff}"]) + lines.join(ending) + one_of(edit rng, ["", ending])
+}
+
+fn written_cell(edit rng: random.Rng, cell: Str) -> Text {
+  accented = cell.replace("\u{e9}", one_of(edit rng, ["\u{e9}", "e\u{301}"]))
+  padded = one_of(edit rng, ["", "", " "]) + accented + one_of(edit rng, ["", "", " ", "\u{a0}"])
+  needs_quotes = cell.has(',') or cell.has(';') or cell.has('"')
+  if needs_quotes or rng.below(5) == 0 {
+    "\"" + padded.replace("\"", "\"\"") + "\""
+  } else {
+    padded
+  }
+}
