@@ -1,6 +1,7 @@
 import random
 import ./drawn
 import ./model { GraveCount }
+import ./plain_sheet { Reading }
 
 // Returns what was read, as in "A: bead pin | B: pin", or else what's wrong.
 fn reading(bytes: [u8]) -> Text {
@@ -79,10 +80,36 @@ test "a drawn table reads as the cemetery that it describes" (seed: u64, grave_c
   expect parse(table.text) == table.site
 }
 
-test "a damaged table is read or refused, and never panics" (position: u8, new_byte: u8?) {
+fn outcome(bytes: [u8]) -> Reading {
+  site = parse(bytes) catch e { return :refused(e.line) }
+  :read(site)
+}
+
+test "a damaged table is read as the plain reader reads it, or refused at the same line" {
   headings = each("grave,bead,\"pin\",", "grave,styles")
-  var bytes = copy "{headings}\nA,x,2,\r\nB,,no,\n".bytes
-  at = Int(position) % bytes.size
-  if new_byte is some(byte) { bytes[at] = byte } else { bytes.truncate(at) }
-  expect not reading(bytes).is_empty()
+  whole = "{headings}\nA,x,2,\r\nB,,no,\n".bytes
+  for at in 0..whole.size {
+    expect outcome(whole[..at]) == plain_sheet.reading(whole[..at])
+    for byte in 0..256 {
+      var bytes = copy whole
+      bytes[at] = u8(byte)
+      expect outcome(bytes) == plain_sheet.reading(bytes)
+    }
+  }
+}
+
+test "so is a drawn table that's damaged in several places" (seed: u64, grave_count: GraveCount) {
+  var rng = random.new(seed)
+  site = drawn.site(edit rng, grave_count)
+  whole = drawn.table_for(edit rng, site).text.bytes
+  for _ in 0..20 {
+    var bytes = copy whole
+    for _ in 0..=rng.below(3) {
+      at = rng.below(bytes.size)
+      added = drawn.one_of(edit rng, ["", ",", ";", "\t", "\n", "\r", "\"", " ", "x", "0", "?"])
+      bytes = bytes[..at] + added.bytes + bytes[at + rng.below(2)..]
+    }
+
+    expect outcome(bytes) == plain_sheet.reading(bytes)
+  }
 }

@@ -1,0 +1,121 @@
+// A slow reader of tables, written from README.md and NOTES.md. It shares no code with sheet.stet,
+// and doesn't use the csv library.
+import bitset { BitSet }
+import unicode
+import ./cemetery { Cemetery, Style }
+
+// A refusal has the first line at fault, if there is one.
+pub type Reading = read(Cemetery) | refused(Size?)
+
+pub fn reading(bytes: [u8]) -> Reading {
+  site = cemetery_in(bytes) catch e { return :refused(e.line) }
+  :read(site)
+}
+
+data Fault { line: Size? }
+data Row { line: Size, cells: List<Text> }
+
+fn cemetery_in(bytes: [u8]) -> Cemetery {
+  text = bytes.utf8() else fail Fault { line: none }
+  (rows, bad_line) = rows_in(text.trim_prefix("\u{feff}"))
+  var site = Draft {}
+  if rows.first() is some(headings) {
+    if headings.cells.get(1) is some(second) and second.lower_ascii() is "style" | "styles" {
+      site.add_list(headings, rows[1..])
+    } else {
+      site.add_grid(headings, rows[1..])
+    }
+  }
+
+  if bad_line is not none or site.graves.is_empty() { fail Fault { line: bad_line } }
+  Cemetery { graves: site.graves, styles: site.styles }
+}
+
+data Draft { graves: List<Text> = [], styles: List<Style> = [] }
+
+fn Draft.add_list(edit self, headings: Row, rows: [Row]) {
+  headings.insist(headings.cells[2..].all(cell => cell == ""))
+  for row in rows {
+    grave = row.name(0)
+    @graves.push_unique(grave)
+    for column in 1..row.cells.size {
+      if row.cells[column] == "" { continue }
+      name = row.name(column)
+      row.insist(not name.has(',') and not name.has(';'))
+      if not @has_style(name) { @styles.push(Style { name, graves: BitSet.new() }) }
+      @mark(grave, name)
+    }
+  }
+}
+
+fn Draft.add_grid(edit self, headings: Row, rows: [Row]) {
+  for column in 1..headings.cells.size {
+    if headings.cells[column] == "" { continue }
+    headings.insist(not @has_style(headings.name(column)))
+    @styles.push(Style { name: headings.name(column), graves: BitSet.new() })
+  }
+
+  headings.insist(@styles.size > 0)
+  for row in rows {
+    row.insist(row.cells.size == headings.cells.size and not @graves.has(row.name(0)))
+    @graves.push(row.name(0))
+    for column in 1..row.cells.size {
+      mark = row.cells[column].lower_ascii()
+      row.insist(mark == "" or headings.cells[column] != "")
+      if mark.trim_chars("0") == "" or mark == "-" or mark == "no" { continue }
+      row.insist(mark == "x" or mark == "yes" or mark.chars.all(char => char is '0'..='9'))
+      @mark(row.name(0), headings.name(column))
+    }
+  }
+}
+
+fn Draft.has_style(self, name: Str) -> Bool { @styles.any(style => style.name == name) }
+
+fn Draft.mark(edit self, grave: Text, name: Str) {
+  at = @graves.find(grave) else panic("the grave has been added")
+  for edit style in @styles {
+    if style.name == name { style.graves.add(at) }
+  }
+}
+
+fn Row.insist(self, condition: Bool) {
+  if not condition { fail Fault { line: @line } }
+}
+
+fn Row.name(self, column: Size) -> Text {
+  @insist(@cells[column] != "" and not @cells[column].chars.any(char => char.is_unsafe_to_print()))
+  unicode.nfc(@cells[column])
+}
+
+type Scan = at_start | in_plain_cell | in_quotes | after_quote
+
+// Returns the rows that aren't blank, as far as the first that isn't CSV, and the line of its
+// fault.
+fn rows_in(text: Str) -> (List<Row>, Size?) {
+  outside_quotes = text.split('"').list().chunks(2).list().flat_map(pair => pair[0].char_list())
+  separator = outside_quotes.first_where(char => char is ',' | ';' | '\t') else ','
+  var rows = List<Row>(), row = Row { line: 1, cells: [] }, cell = ""
+  var scan = Scan.at_start, line: Size = 1, opening_line: Size = 1
+  for char in (text.replace("\r\n", "\n") + "\n").chars {
+    if char == '\n' { line += 1 }
+    if scan is :in_quotes {
+      if char == '"' { scan = :after_quote } else { cell.push_char(char) }
+    } else if char == separator or char == '\n' {
+      row.cells.push(unicode.trim(cell))
+      (cell, scan) = ("", :at_start)
+      if char != '\n' { continue }
+      if row.cells.any(other => other != "") { rows.push(row) }
+      row = Row { line, cells: [] }
+    } else if char == '"' and scan is not :in_plain_cell {
+      if scan is :after_quote { cell.push('"') } else { opening_line = line }
+      scan = :in_quotes
+    } else if char is '"' | '\r' or scan is :after_quote {
+      return (rows, line)
+    } else {
+      cell.push_char(char)
+      scan = :in_plain_cell
+    }
+  }
+
+  (rows, if scan is :in_quotes { opening_line } else { none })
+}
