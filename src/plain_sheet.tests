@@ -16,7 +16,12 @@ data Fault { line: Size? }
 data Row { line: Size, cells: List<Text> }
 
 fn cemetery_in(bytes: [u8]) -> Cemetery {
-  text = bytes.utf8() else fail Fault { line: none }
+  text = bytes.utf8() else {
+    var valid = bytes.size
+    while bytes[..valid].utf8() is none { valid -= 1 }
+    fail Fault { line: 1 + bytes[..valid].count(byte => byte == '\n') }
+  }
+
   (rows, bad_line) = rows_in(text.trim_prefix("\u{feff}"))
   var site = Draft {}
   if rows.first() is some(headings) {

@@ -13,7 +13,12 @@ data Row { line: Size, cells: List<Text> } where cells.size > 0
 fn Row.fault(self, message: Str) -> BadTable { BadTable { line: @line, message } }
 
 pub fn parse(bytes: [u8]) -> Cemetery {
-  text = bytes.utf8() else fail BadTable { line: none, message: "the table isn't UTF-8 text" }
+  text = bytes.utf8() else {
+    at = bytes.split('\n').list().find_where(line => line.utf8() is none)
+      else panic("lines of UTF-8 make a text of UTF-8")
+    fail BadTable { line: at + 1, message: "the table isn't UTF-8 text" }
+  }
+
   var reader = csv.reader(text, separator_of(text))
   headings = next_row(edit reader) else fail BadTable { line: none, message: "the table is empty" }
   var survey = Survey {}

@@ -45,7 +45,9 @@ test "names differ by case, but not by how an accent is encoded" {
 test "a faulty grid is refused" {
   expect reading("") == "the table is empty"
   expect reading("grave,bead\n") == "the table has no graves"
-  expect reading([0xff]) == "the table isn't UTF-8 text"
+  expect reading([0xff]) == "line 1: the table isn't UTF-8 text"
+  expect reading(concat(["grave,bead\nA,x\nT", [0xe9], ",x\n", [0xe9]]))
+    == "line 3: the table isn't UTF-8 text"
   expect reading("grave bead\nA x")
     == "line 1: expected the styles' names, separated by commas, semicolons or tabs"
   expect reading("grave,bead,bead\nA,x,") == "line 1: style bead already has a column"
