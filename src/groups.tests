@@ -13,24 +13,8 @@ fn Group.shape(self) -> Text {
 
 // Lists the orders that the tree permits, by doing all that its groups allow.
 fn Group.orders(self) -> List<List<Grave>> {
-  forward = model.indexes(@parts.size)
-  arrangements: List<List<Size>> = match @kind {
-    :grave(grave) => return [[grave]]
-    :shuffled => model.permutations(@parts.size)
-    :reversible => [forward, forward.reversed()]
-  }
-
-  inner = @parts.map(part => part.orders())
-  arrangements
-    .flat_map(arrangement => {
-      var orders: List<List<Grave>> = [[]]
-      for at in arrangement {
-        orders = orders.flat_map(head => inner[at].map(tail => head + tail))
-      }
-
-      orders
-    })
-    .sorted()
+  if @kind is :grave(grave) { return [[grave]] }
+  model.joined(@parts.map(part => part.orders()), @kind is :shuffled).sorted()
 }
 
 fn shape_of(grave_count: Size, styles: Str) -> Text {

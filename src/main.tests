@@ -1,5 +1,9 @@
 // These tests run the real main on a simulated machine.
+import random
 import server/scenarios { CommandResult, run_command }
+import ./drawn { Table }
+import ./model { GraveCount }
+import ./printout
 
 const hillside: [u8] = embed "../examples/hillside.csv"
 const disturbed: [u8] = embed "../examples/disturbed.csv"
@@ -145,4 +149,74 @@ test "a missing or faulty table exits with 2" with scenarios {
     expect run_command("count -", input: "grave,bead\n,x")
       == CommandResult { exit_code: 2, stderr: "graves: line 2: a grave has no name\n" }
   })
+}
+
+// Returns what a command prints, which has to succeed.
+fn answer(command: Str, table: Table) -> Text {
+  outcome = run_command(command, input: table.text)
+  expect outcome.exit_code == 0 and outcome.stderr == ""
+  outcome.stdout
+}
+
+// Runs every command on a table, and compares what they print with the model's orderings.
+fn check_answers(table: Table) {
+  site = table.site
+  orderings = model.orderings(site.graves.size, site.styles)
+  if orderings.is_empty() { return check_conflict(table) }
+
+  expect answer("count -", table) == "{orderings.size}\n"
+  expect printout.tree(answer("tree -", table), site, orderings.size)
+    == model.valid_orders(site.graves.size, site.styles)
+  expect printout.positions(answer("positions -", table), site)
+    == model.seen_in(orderings, site.graves.size)
+
+  // Each number takes a run, so of many orderings this tries the last and some that are spread out.
+  var seen = Set<List<Size>>()
+  for skipped in 0..orderings.size by 1 + orderings.size / 13 {
+    order = printout.ordering(answer("order - {orderings.size - skipped}", table), site)
+    ordering = if order <= order.reversed() { order } else { order.reversed() }
+    expect orderings.has(ordering) and seen.add(ordering)
+  }
+
+  expect run_command("order - {orderings.size + 1}", input: table.text) == CommandResult {
+    exit_code: 2,
+    stderr: "graves: the orderings are numbered from 1 to {orderings.size}\n",
+  }
+}
+
+fn check_conflict(table: Table) {
+  stdout = run_command("tree -", input: table.text).stdout
+  for command in ["tree -", "count -", "order - 1", "positions -"] {
+    expect run_command(command, input: table.text) == CommandResult { exit_code: 1, stdout }
+  }
+
+  styles = printout.conflict(stdout, table.site)
+  grave_count = table.site.graves.size
+  expect model.valid_orders(grave_count, styles).is_empty()
+  for at in 0..styles.size {
+    expect not model.valid_orders(grave_count, styles[..at] + styles[at + 1..]).is_empty()
+  }
+}
+
+test "a drawn table gets the model's answers" (seed: u64, grave_count: GraveCount) with scenarios {
+  var rng = random.new(seed)
+  site = drawn.site(edit rng, grave_count)
+  with_tool(() => check_answers(drawn.table_for(edit rng, site)))
+}
+
+// Drawn tables seldom have a conflict of more than three styles, or groups as deep as these.
+test "so does each of Tucker's conflicts, and a tree of groups inside groups" with scenarios {
+  styles = each(
+    "01 12 23 34 45 56 60",
+    "01 12 23 0124 1234",
+    "01 12 23 124",
+    "01 23 45 135",
+    "01 0123 23 034",
+    "56 456 3456 23456",
+    "01 012 45 56 3456",
+    "01 12 2345 3456 45",
+  )
+  var rng = random.new(1)
+  site = drawn.named(edit rng, 7, model.styles_of(styles))
+  with_tool(() => check_answers(drawn.table_for(edit rng, site)))
 }

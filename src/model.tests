@@ -32,6 +32,35 @@ pub fn orderings(grave_count: Size, styles: [Style]) -> List<List<Grave>> {
   valid_orders(grave_count, styles).filter(order => order <= order.reversed())
 }
 
+// Returns the positions that each grave has in these orders, counted from either end.
+pub fn seen_in(orders: [List<Grave>], grave_count: Size) -> List<List<Int>> {
+  var seen = List.filled(grave_count, Set<Int>())
+  for order in orders {
+    for at, grave in order { seen[grave].extend([at + 1, grave_count - at]) }
+  }
+
+  seen.map(positions => positions.keys().sorted())
+}
+
+// Returns the orders of a group, given those of each of its parts.
+pub fn joined(parts: [List<List<Grave>>], is_shuffled: Bool) -> List<List<Grave>> {
+  forward = indexes(parts.size)
+  arrangements: List<List<Size>> = if is_shuffled {
+    permutations(parts.size)
+  } else {
+    [forward, forward.reversed()]
+  }
+
+  arrangements.flat_map(arrangement => {
+    var orders: List<List<Grave>> = [[]]
+    for at in arrangement {
+      orders = orders.flat_map(head => parts[at].map(tail => head + tail))
+    }
+
+    orders
+  })
+}
+
 pub fn style_of(graves: [Grave]) -> Style { Style { name: "{graves}", graves: BitSet.of(graves) } }
 
 // Reads styles such as "01 12", in which each digit is a grave.

@@ -1,7 +1,7 @@
 import big { Nat }
 import random
 import ./cemetery { Style }
-import ./model { GraveCount }
+import ./model { GraveCount, seen_in }
 import ./numbering
 
 // Returns each grave's positions one by one.
@@ -16,16 +16,6 @@ fn listed(grave_count: Size, styles: [Style]) -> List<List<Int>> {
   })
 
   by_grave
-}
-
-// Returns the positions that each grave has in these orders, counted from either end.
-fn seen_in(orders: [List<Grave>], grave_count: Size) -> List<List<Int>> {
-  var seen = List.filled(grave_count, Set<Int>())
-  for order in orders {
-    for at, grave in order { seen[grave].extend([at + 1, grave_count - at]) }
-  }
-
-  seen.map(positions => positions.keys().sorted())
 }
 
 expect listed(1, [])[0] == [1]
