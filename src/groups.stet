@@ -2,6 +2,9 @@
 // PQ-tree of Booth and Lueker (1976), whose P-nodes are shuffled and whose Q-nodes are reversible.
 import bitset { BitSet }
 import ./cemetery { Grave, Style }
+import ./rules { Way, is_ahead }
+
+part proofs/groups
 
 pub type Kind =
   | grave(Grave)  // It has no parts.
@@ -15,6 +18,56 @@ pub type Group {
   pub readonly size: Size,  // how many graves it has
   lowest: Grave,            // the one that's first in the table
   finds: Size,              // how many have the style that's being added
+}
+  claim @size > 0
+  claim if @kind is :grave(_) {
+    @parts.size == 0 and @size == 1
+  } else {
+    @parts.size >= 2 and @size == size_of(@parts)
+  }
+
+pub spec fn size_of(parts: [Group]) -> Int { parts.sum(part => part.size) }
+
+pub spec fn Group.has(self, grave: Grave) -> Bool {
+  if @kind is :grave(own) {
+    own == grave
+  } else {
+    any part in @parts { part.has(grave) }
+  }
+}
+
+// What the tree means. This looks only at the group's own graves, wherever they are in the order.
+pub spec fn Group.permits(self, order: [Grave]) -> Bool {
+  (every part in @parts { part.permits(order) }) and match @kind {
+    :grave(_) => true
+    :shuffled => are_apart(@parts, order)
+    :reversible => are_in_line(@parts, order, :forward) or are_in_line(@parts, order, :backward)
+  }
+}
+
+// All of one group's graves are ahead of all of the other's.
+pub spec fn Group.precedes(self, other: Group, order: [Grave], way: Way) -> Bool {
+  every a: Grave {
+    every b: Grave {
+      if @has(a) and other.has(b) { is_ahead(a, b, order, way) }
+    }
+  }
+}
+
+pub spec fn are_in_line(parts: [Group], order: [Grave], way: Way) -> Bool {
+  every j in 0..parts.size {
+    every i in 0..j { parts[i].precedes(parts[j], order, way) }
+  }
+}
+
+pub spec fn are_apart(parts: [Group], order: [Grave]) -> Bool {
+  every j in 0..parts.size {
+    every i in 0..j { parts[i].is_apart_from(parts[j], order) }
+  }
+}
+
+pub spec fn Group.is_apart_from(self, other: Group, order: [Grave]) -> Bool {
+  @precedes(other, order, :forward) or @precedes(other, order, :backward)
 }
 
 // Returns the tree that permits every ordering.
@@ -42,7 +95,7 @@ pub fn build(grave_count: Size, styles: [Style]) -> Group? {
 pub fn Group.restricted(take self, styles: [Style]) -> Group? {
   for style in styles {
     @count_finds(style.graves)
-    @gather() catch Broken {} { return none }
+    self = gather(self, proof_only(style.graves)) catch Broken {} { return none }
   }
 
   self
@@ -53,15 +106,24 @@ pub fn Group.graves(self) -> List<Grave> {
   if @kind is :grave(grave) { [grave] } else { @parts.flat_map(part => part.graves()) }
 }
 
-// No ordering keeps the style together. This leaves the tree half rebuilt.
+// No ordering keeps the style together.
 type Broken {}
 
 fn Group.count_finds(edit self, style: BitSet) {
+  claim @is_counted(style) and means_the_same(self, old self)
+
+  spec before = self
   @finds = if @kind is :grave(grave) and style.has(grave) { 1 } else { 0 }
-  for edit part in @parts {
+  for at, edit part in @parts {
+    invariant every i in 0..at {
+      @parts[i].is_counted(style) and means_the_same(@parts[i], before.parts[i])
+    }
+
     part.count_finds(style)
     @finds += part.finds
   }
+
+  proof same_parts_mean_the_same(self, before)
 }
 
 fn Group.is_bare(self) -> Bool { @finds == 0 }
@@ -69,86 +131,166 @@ fn Group.is_full(self) -> Bool { @finds == @size }
 fn Group.is_mixed(self) -> Bool { 0 < @finds < @size }
 
 // Rebuilds the smallest group that has all the finds, so that they're always next to each other.
-fn Group.gather(edit self) {
-  if not @is_mixed() { return }
-  if @parts.find_where(part => part.finds == @finds) is some(holder) {
-    return @parts[holder].gather()
+fn gather(take group: Group, style: ProofOnly<BitSet>) -> Group {
+  proved require group.is_counted(style)
+  claim if succeeds { same_graves([result], [group]) }
+
+  if not group.is_mixed() { return group }
+
+  Group { kind, parts, size, lowest, finds } = take group
+  if parts.find_where(part => part.finds == finds) is some(holder) {
+    var others = parts
+    gathered = gather(others.remove(holder), style)
+    others.insert(holder, gathered)
+    return Group { kind, parts: others, size, lowest, finds }
   }
 
-  parts = replace(edit @parts, [])
-  self = if @kind is :shuffled { gather_shuffled(parts) } else { gather_reversible(parts) }
+  if kind is :shuffled { gather_shuffled(parts, style) } else { gather_reversible(parts, style) }
 }
 
-// The full parts go in the middle, with at most one mixed part on each side. The bare parts stay
-// free to go around that stretch.
-fn gather_shuffled(take parts: List<Group>) -> Group {
+// The parts with finds form one stretch. The bare parts stay free to go around it.
+fn gather_shuffled(take parts: List<Group>, style: ProofOnly<BitSet>) -> Group {
+  proved require are_counted(parts, style)
+  claim if succeeds { same_graves([result], parts) }
+
   var sorted = sort_out(parts)
-  if sorted.mixed.size > 2 { fail Broken {} }
-
-  var stretch = List<Group>()
-  if sorted.mixed.pop() is some(left) { stretch.append(finds_last(left)) }
-  if not sorted.full.is_empty() { stretch.push(bundle(take sorted.full)) }
-  if sorted.mixed.pop() is some(right) { stretch.append(finds_first(right)) }
-  sorted.bare.push(chain(stretch))
-  bundle(take sorted.bare)
-}
-
-// The order is fixed, so the parts between the outermost finds have to be full already.
-fn gather_reversible(take parts: List<Group>) -> Group {
-  first = parts.find_where(part => not part.is_bare()) else panic("the group has finds")
-  last = parts.find_last_where(part => not part.is_bare()) else panic("the group has finds")
-  if not parts[first + 1..last].all(part => part.is_full()) { fail Broken {} }
-
-  var line = List<Group>()
-  for at, part in take parts {
-    if at == first {
-      line.append(finds_last(part))
-    } else if at == last {
-      line.append(finds_first(part))
-    } else {
-      line.push(part)
-    }
+  spec SortedParts { bare, mixed, full } = sorted
+  proof sorting_out(old parts, sorted, style)
+  stretch = stretch_of(take sorted.mixed, take sorted.full, style)
+  proof {
+    holds_either(bare, mixed + full)
+    holds_either(bare, [stretch])
   }
 
-  chain(line)
+  bundle(take sorted.bare + [stretch])
+}
+
+// The full parts go in the middle, with at most one mixed part on each side.
+fn stretch_of(take mixed: List<Group>, take full: List<Group>, style: ProofOnly<BitSet>) -> Group {
+  proved require are_mixed(mixed, style), are_full(full, style)
+  claim if succeeds { same_graves([result], mixed + full) }
+
+  right = mixed.pop() else return bundle(full)
+  chain(mixed_then_full(mixed, full, style) + backward(finds_last(right, style)))
+}
+
+// The order is fixed, so the parts up to the first find have to end with their finds, and the
+// others have to begin with theirs.
+fn gather_reversible(take parts: List<Group>, style: ProofOnly<BitSet>) -> Group {
+  proved require are_counted(parts, style)
+  claim if succeeds { same_graves([result], parts) }
+
+  first = parts.find_where(part => not part.is_bare()) else panic("the group has finds")
+  late = parts.split_off(first + 1)
+  chain(break_line(parts, style) + backward(break_line(backward(late), style)))
 }
 
 // Breaks a group into a line of bare groups followed by full ones, for a style that carries on
 // beyond its end.
-fn finds_last(take group: Group) -> List<Group> {
-  if not group.is_mixed() { return [group] }
+fn finds_last(take group: Group, style: ProofOnly<BitSet>) -> List<Group> {
+  proved require group.is_counted(style)
+  claim if succeeds { shuffle_breaks_into([group], result, style) }
+  claim if fails { shuffle_cannot_end([group], style) }
 
-  var line = List<Group>()
+  if not group.is_mixed() { return [group] }
   if group.kind is :shuffled {
-    var sorted = sort_out(take group.parts)
-    if sorted.mixed.size > 1 { fail Broken {} }
-    if not sorted.bare.is_empty() { line.push(bundle(take sorted.bare)) }
-    if sorted.mixed.pop() is some(part) { line.append(finds_last(part)) }
-    if not sorted.full.is_empty() { line.push(bundle(take sorted.full)) }
-  } else {
-    var parts = take group.parts
-    if not ends_with_finds(parts) { parts.reverse() }
-    if not ends_with_finds(parts) { fail Broken {} }
-    for part in take parts { line.append(finds_last(part)) }
+    proof {
+      opening(group)
+      same_graves_end_alike([group], group.parts, style)
+    }
+
+    return break_shuffle(take group.parts, style)
   }
 
-  line
+  var parts = take group.parts
+  if not ends_with_finds(parts) { parts.reverse() }
+  proof turning(old group, parts, style)
+  break_line(parts, style)
 }
 
-fn finds_first(take group: Group) -> List<Group> {
-  var line = finds_last(group)
-  line.reverse()
+fn break_shuffle(take parts: List<Group>, style: ProofOnly<BitSet>) -> List<Group> {
+  proved require are_counted(parts, style)
+  claim if succeeds { shuffle_breaks_into(parts, result, style) }
+  claim if fails { shuffle_cannot_end(parts, style) }
+
+  var sorted = sort_out(parts)
+  spec SortedParts { bare, mixed, full } = sorted
+  proof {
+    sorting_out(old parts, sorted, style)
+    same_graves_end_alike(bare + (mixed + full), old parts, style)
+    a_half_cannot_end(bare, mixed + full, style)
+  }
+
+  early = bundled(take sorted.bare, style)
+  late = mixed_then_full(take sorted.mixed, take sorted.full, style)
+  proof joining_shuffles(bare, early, mixed + full, late, style)
+  early + late
+}
+
+fn mixed_then_full(
+  take mixed: List<Group>,
+  take full: List<Group>,
+  style: ProofOnly<BitSet>,
+) -> List<Group> {
+  proved require are_mixed(mixed, style), are_full(full, style)
+  claim if succeeds { shuffle_breaks_into(mixed + full, result, style) }
+  claim if fails { shuffle_cannot_end(mixed + full, style) }
+
+  proof a_half_cannot_end(mixed, full, style)
+  if mixed.size > 1 {
+    proof two_mixed_cannot_end(mixed, style)
+    fail Broken {}
+  }
+
+  part = mixed.pop() else return bundled(full, style)
+  prove identical(old mixed, [part])
+  early = finds_last(part, style)
+  late = bundled(full, style)
+  proof joining_shuffles(old mixed, early, old full, late, style)
+  early + late
+}
+
+// Does the same as `finds_last` for parts that stay in their order.
+fn break_line(take parts: List<Group>, style: ProofOnly<BitSet>) -> List<Group> {
+  proved require are_counted(parts, style)
+  claim if succeeds { line_breaks_into(parts, result, style) }
+  claim if fails { line_cannot_end(parts, style) }
+
+  if not ends_with_finds(parts) {
+    proof a_late_gap_cannot_end(parts, style)
+    fail Broken {}
+  }
+
+  var line = List<Group>()
+  for at, part in take parts {
+    invariant line_breaks_into((old parts)[..at], line, style)
+
+    spec before = line
+    proof a_part_cannot_end(old parts, at, style)
+    if part.is_mixed() { line.append(finds_last(part, style)) } else { line.push(part) }
+    proof one_more_part(old parts, at, before, line, style)
+  }
+
   line
 }
 
 // Returns true if all the parts after the first find are full.
 fn ends_with_finds(parts: [Group]) -> Bool {
+  claim result == is_full_after_a_find(parts)
+
   every at in 1..parts.size { parts[at - 1].is_bare() or parts[at].is_full() }
+}
+
+fn backward(take parts: List<Group>) -> List<Group> {
+  parts.reverse()
+  parts
 }
 
 data SortedParts { bare: List<Group> = [], mixed: List<Group> = [], full: List<Group> = [] }
 
 fn sort_out(take parts: List<Group>) -> SortedParts {
+  claim result.is_sorting_of(parts)
+
   var sorted = SortedParts {}
   for part in take parts {
     if part.is_bare() {
@@ -163,12 +305,23 @@ fn sort_out(take parts: List<Group>) -> SortedParts {
   sorted
 }
 
+// Returns a line that has just the bundle of these parts, or is empty if there are none.
+fn bundled(take parts: List<Group>, style: ProofOnly<BitSet>) -> List<Group> {
+  proved require no_finds(parts, style) or no_gaps(parts, style)
+  claim shuffle_breaks_into(parts, result, style)
+
+  if parts.is_empty() { [] } else { [bundle(parts)] }
+}
+
 fn bundle(take parts: List<Group>) -> Group { group_of(:shuffled, parts) }
 fn chain(take parts: List<Group>) -> Group { group_of(:reversible, parts) }
 
 // A lone part needs no group around it.
 fn group_of(kind: Kind, take parts: List<Group>) -> Group {
   require parts.size > 0
+  proved require kind is not :grave(_)
+  claim same_graves([result], parts)
+  claim every order: List<Grave> { result.permits(order) == fit_as(kind, parts, order) }
 
   if parts.size == 1 { return parts.remove(0) }
   size = parts.sum(part => part.size)

@@ -78,3 +78,19 @@ fn check_together(order: [Grave], places: [Size], style: Style) -> Bool {
 pub spec fn is_solvable(grave_count: Int, styles: [Style]) -> Bool {
   any order: List<Grave> { is_ordering(order, grave_count, styles) }
 }
+
+// An order is read in one of two ways, since it counts the same as its reversal.
+pub table Way | opposite: Way {
+  forward     | :backward
+  backward    | :forward
+}
+
+// A grave's index in the order. Any that the order lacks come after its end.
+pub spec fn rank(order: [Grave], grave: Grave) -> Int {
+  opaque
+  order.find(grave) else order.size + grave
+}
+
+pub spec fn is_ahead(a: Grave, b: Grave, order: [Grave], way: Way) -> Bool {
+  if way is :forward { rank(order, a) < rank(order, b) } else { rank(order, b) < rank(order, a) }
+}
