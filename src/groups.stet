@@ -2,7 +2,7 @@
 // PQ-tree of Booth and Lueker (1976), whose P-nodes are shuffled and whose Q-nodes are reversible.
 import bitset { BitSet }
 import ./cemetery { Grave, Style }
-import ./rules { Way, is_ahead }
+import ./rules { Way, is_ahead, rank, ranks_differ }
 
 part proofs/groups
 
@@ -133,56 +133,96 @@ fn Group.is_mixed(self) -> Bool { 0 < @finds < @size }
 // Rebuilds the smallest group that has all the finds, so that they're always next to each other.
 fn gather(take group: Group, style: ProofOnly<BitSet>) -> Group {
   proved require group.is_counted(style)
-  claim if succeeds { same_graves([result], [group]) }
+  claim if succeeds { gathers_into(:shuffled, [group], result, style) }
+  claim if fails { cannot_gather(:shuffled, [group], style) }
 
   if not group.is_mixed() { return group }
 
-  Group { kind, parts, size, lowest, finds } = take group
-  if parts.find_where(part => part.finds == finds) is some(holder) {
+  proof {
+    opening(group)
+    same_graves_touch_alike([group], group.parts, style)
+  }
+
+  if group.parts.find_where(part => part.finds == group.finds) is some(holder) {
+    proof one_part_has_the_finds(group, holder, style)
+    Group { kind, parts, size, lowest, finds } = take group
     var others = parts
     gathered = gather(others.remove(holder), style)
     others.insert(holder, gathered)
-    return Group { kind, parts: others, size, lowest, finds }
+    proof replacing_a_part(kind, (old group).parts, holder, others, style)
+    rebuilt = Group { kind, parts: others, size, lowest, finds }
+    proof opening(rebuilt)
+    return rebuilt
   }
 
-  if kind is :shuffled { gather_shuffled(parts, style) } else { gather_reversible(parts, style) }
+  proof two_parts_have_finds(group, style)
+  if group.kind is :shuffled {
+    gather_shuffled(take group.parts, style)
+  } else {
+    gather_reversible(take group.parts, style)
+  }
 }
 
 // The parts with finds form one stretch. The bare parts stay free to go around it.
 fn gather_shuffled(take parts: List<Group>, style: ProofOnly<BitSet>) -> Group {
-  proved require are_counted(parts, style)
-  claim if succeeds { same_graves([result], parts) }
+  proved require are_counted(parts, style), parts.count(part => part.finds > 0) >= 2
+  claim if succeeds { gathers_into(:shuffled, parts, result, style) }
+  claim if fails { cannot_gather(:shuffled, parts, style) }
 
   var sorted = sort_out(parts)
   spec SortedParts { bare, mixed, full } = sorted
-  proof sorting_out(old parts, sorted, style)
-  stretch = stretch_of(take sorted.mixed, take sorted.full, style)
   proof {
-    holds_either(bare, mixed + full)
-    holds_either(bare, [stretch])
+    sorting_out(old parts, sorted, style)
+    same_graves_touch_alike(bare + (mixed + full), old parts, style)
+    bare_parts_do_not_help(bare, mixed + full, style)
   }
 
+  stretch = stretch_of(take sorted.mixed, take sorted.full, style)
+  proof bare_parts_go_around(bare, mixed + full, stretch, style)
   bundle(take sorted.bare + [stretch])
 }
 
 // The full parts go in the middle, with at most one mixed part on each side.
 fn stretch_of(take mixed: List<Group>, take full: List<Group>, style: ProofOnly<BitSet>) -> Group {
-  proved require are_mixed(mixed, style), are_full(full, style)
-  claim if succeeds { same_graves([result], mixed + full) }
+  proved require are_mixed(mixed, style), are_full(full, style), mixed.size + full.size >= 2
+  claim if succeeds { gathers_into(:shuffled, mixed + full, result, style) }
+  claim if fails { cannot_gather(:shuffled, mixed + full, style) }
 
   right = mixed.pop() else return bundle(full)
-  chain(mixed_then_full(mixed, full, style) + backward(finds_last(right, style)))
+  spec (others, last) = (mixed + full, right)
+  proof {
+    prove identical(old mixed, mixed + [right])
+    reordering(others + [last], old mixed + full)
+    same_graves_touch_alike(others + [last], old mixed + full, style)
+    shuffles_that_cannot_meet(others, last, style)
+  }
+
+  early = mixed_then_full(mixed, full, style)
+  late = finds_last(right, style)
+  proof shuffles_meet(others, early, last, late, style)
+  chain(early + backward(late))
 }
 
 // The order is fixed, so the parts up to the first find have to end with their finds, and the
 // others have to begin with theirs.
 fn gather_reversible(take parts: List<Group>, style: ProofOnly<BitSet>) -> Group {
-  proved require are_counted(parts, style)
-  claim if succeeds { same_graves([result], parts) }
+  proved require are_counted(parts, style), parts.count(part => part.finds > 0) >= 2
+  claim if succeeds { gathers_into(:reversible, parts, result, style) }
+  claim if fails { cannot_gather(:reversible, parts, style) }
 
   first = parts.find_where(part => not part.is_bare()) else panic("the group has finds")
-  late = parts.split_off(first + 1)
-  chain(break_line(parts, style) + backward(break_line(backward(late), style)))
+  rest = parts.split_off(first + 1)
+  spec (head, tail) = (parts, rest)
+  proof {
+    prove identical(head + tail, old parts)
+    both_halves_have_finds(head, tail, style)
+    lines_that_cannot_meet(head, tail, style)
+  }
+
+  early = break_line(parts, style)
+  late = break_line(backward(rest), style)
+  proof lines_meet(head, early, tail, late, style)
+  chain(early + backward(late))
 }
 
 // Breaks a group into a line of bare groups followed by full ones, for a style that carries on
@@ -282,6 +322,8 @@ fn ends_with_finds(parts: [Group]) -> Bool {
 }
 
 fn backward(take parts: List<Group>) -> List<Group> {
+  claim identical(result, parts.reversed())
+
   parts.reverse()
   parts
 }

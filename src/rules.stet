@@ -94,3 +94,9 @@ pub spec fn rank(order: [Grave], grave: Grave) -> Int {
 pub spec fn is_ahead(a: Grave, b: Grave, order: [Grave], way: Way) -> Bool {
   if way is :forward { rank(order, a) < rank(order, b) } else { rank(order, b) < rank(order, a) }
 }
+
+pub proof fn ranks_differ(order: [Grave]) {
+  claim every a: Grave {
+    every b: Grave { a == b or rank(order, a) != rank(order, b) }
+  }
+}

@@ -404,12 +404,403 @@ proof fn sorting_out(parts: [Group], sorted: SortedParts, style: BitSet) {
   spec all = sorted.bare + (sorted.mixed + sorted.full)
   claim no_finds(sorted.bare, style), every part in sorted.bare { part.has_gap(style) }
   claim are_mixed(sorted.mixed, style), are_full(sorted.full, style)
+  claim sorted.mixed.size + sorted.full.size == parts.count(part => part.finds > 0)
   claim same_graves(all, parts)
   claim every order: List<Grave> { fit_shuffled(all, order) == fit_shuffled(parts, order) }
 
   reordering(all, parts)
   prove are_counted(all, style)
+  prove all.count(part => part.finds > 0) == parts.count(part => part.finds > 0)
+  prove sorted.bare.count(part => part.finds > 0) == 0
+  prove sorted.mixed.count(part => part.finds > 0) == sorted.mixed.size
+  prove sorted.full.count(part => part.finds > 0) == sorted.full.size
   prove are_counted(sorted.bare, style)
     and are_counted(sorted.mixed, style)
     and are_counted(sorted.full, style)
+}
+
+// Gathering a style's finds
+
+// None of the parts' gaps lies between two of their finds.
+spec fn finds_touch(parts: [Group], style: BitSet, order: [Grave]) -> Bool {
+  every a: Grave {
+    every gap: Grave {
+      every b: Grave {
+        if holds(parts, a)
+            and holds(parts, gap)
+            and holds(parts, b)
+            and style.has(a)
+            and not style.has(gap)
+            and style.has(b) {
+          not (rank(order, a) < rank(order, gap) < rank(order, b))
+        }
+      }
+    }
+  }
+}
+
+// The group permits just those layouts of the parts in which the finds touch.
+spec fn gathers_into(kind: Kind, parts: [Group], group: Group, style: BitSet) -> Bool {
+  same_graves([group], parts) and every order: List<Grave> {
+    group.permits(order) == (fit_as(kind, parts, order) and finds_touch(parts, style, order))
+  }
+}
+
+spec fn cannot_gather(kind: Kind, parts: [Group], style: BitSet) -> Bool {
+  every order: List<Grave> {
+    not (fit_as(kind, parts, order) and finds_touch(parts, style, order))
+  }
+}
+
+proof fn same_graves_touch_alike(a: [Group], b: [Group], style: BitSet) {
+  require same_graves(a, b)
+  claim every order: List<Grave> { finds_touch(a, style, order) == finds_touch(b, style, order) }
+}
+
+// Finds on both sides touch if each side ends with them where the two meet.
+proof fn touch_of_halves(a: [Group], b: [Group], style: BitSet, order: [Grave], way: Way) {
+  require all_ahead(a, b, order, way), not no_finds(a, style), not no_finds(b, style)
+  claim finds_touch(a + b, style, order)
+    == (finds_end(a, style, order, way) and finds_end(b, style, order, way.opposite))
+
+  holds_either(a, b)
+  ranks_differ(order)
+  if finds_touch(a + b, style, order) {
+    prove finds_end(a, style, order, way)
+    prove finds_end(b, style, order, way.opposite)
+  }
+}
+
+spec fn lines_meet_in(a: [Group], b: [Group], style: BitSet, order: [Grave], way: Way) -> Bool {
+  fit_in_line(a, order, way)
+    and finds_end(a, style, order, way)
+    and fit_in_line(b.reversed(), order, way.opposite)
+    and finds_end(b.reversed(), style, order, way.opposite)
+    and all_ahead(a, b, order, way)
+}
+
+proof fn meeting_of_lines(a: [Group], b: [Group], style: BitSet, order: List<Grave>, way: Way) {
+  require not no_finds(a, style), not no_finds(b, style)
+  claim lines_meet_in(a, b, style, order, way)
+    == (fit_in_line(a + b, order, way) and finds_touch(a + b, style, order))
+
+  line_of_halves(a, b, order, way)
+  reversing(b)
+  same_graves_end_alike(b.reversed(), b, style)
+  if all_ahead(a, b, order, way) { touch_of_halves(a, b, style, order, way) }
+}
+
+proof fn lines_that_cannot_meet(a: [Group], b: [Group], style: BitSet) {
+  require not no_finds(a, style), not no_finds(b, style)
+  claim if line_cannot_end(a, style) or line_cannot_end(b.reversed(), style) {
+    cannot_gather(:reversible, a + b, style)
+  } by {
+    prove every order: List<Grave> {
+      every way: Way {
+        not (fit_in_line(a + b, order, way) and finds_touch(a + b, style, order))
+      }
+    } by {
+      meeting_of_lines(a, b, style, order, way)
+    }
+  }
+}
+
+// Puts two broken lines end to end.
+proof fn end_to_end(a: [Group], early: [Group], b: [Group], late: [Group]) {
+  require same_graves(early, a), same_graves(late, b)
+  claim same_graves(early + late.reversed(), a + b)
+  claim every order: List<Grave> {
+    every way: Way {
+      fit_in_line(early + late.reversed(), order, way)
+        == (fit_in_line(early, order, way)
+          and fit_in_line(late, order, way.opposite)
+          and all_ahead(a, b, order, way))
+    }
+  } by {
+    reversing(late)
+    line_of_halves(early, late.reversed(), order, way)
+    prove all_ahead(early, late.reversed(), order, way) == all_ahead(a, b, order, way)
+  }
+
+  reversing(late)
+  holds_either(a, b)
+  holds_either(early, late.reversed())
+}
+
+proof fn lines_meet(a: [Group], early: [Group], b: [Group], late: [Group], style: BitSet) {
+  require not no_finds(a, style), not no_finds(b, style)
+  require line_breaks_into(a, early, style), line_breaks_into(b.reversed(), late, style)
+
+  spec line = early + late.reversed()
+  claim same_graves(line, a + b)
+  claim every order: List<Grave> {
+    fit_as(:reversible, line, order)
+      == (fit_as(:reversible, a + b, order) and finds_touch(a + b, style, order))
+  }
+
+  reversing(b)
+  end_to_end(a, early, b, late)
+  prove every order: List<Grave> {
+    every way: Way {
+      fit_in_line(line, order, way)
+        == (fit_in_line(a + b, order, way) and finds_touch(a + b, style, order))
+    }
+  } by {
+    meeting_of_lines(a, b, style, order, way)
+  }
+}
+
+proof fn both_halves_have_finds(a: [Group], b: [Group], style: BitSet) {
+  require are_counted(a + b, style), (a + b).count(part => part.finds > 0) >= 2
+  require a.size > 0, a[a.size - 1].finds > 0, every part in a[..a.size - 1] { part.finds == 0 }
+  claim not no_finds(a, style),
+    not no_finds(b, style),
+    are_counted(a, style),
+    are_counted(b.reversed(), style)
+
+  prove are_counted(a, style) and are_counted(b, style)
+  prove a[..a.size - 1].count(part => part.finds > 0) == 0
+  prove b.count(part => part.finds > 0) > 0
+}
+
+// A mixed part can't lie between two others that have finds.
+proof fn mixed_is_outermost(others: [Group], last: Group, style: BitSet, order: [Grave]) {
+  require every part in others { part.has_find(style) }, last.has_gap(style)
+  require each_apart(others, [last], order), finds_touch(others + [last], style, order)
+  claim all_ahead(others, [last], order, :forward) or all_ahead(others, [last], order, :backward)
+
+  holds_either(others, [last])
+  prove every part in others { part.is_apart_from(last, order) }
+  prove every x in others {
+    every y in others {
+      not (x.precedes(last, order, :forward) and y.precedes(last, order, :backward))
+    }
+  }
+}
+
+spec fn shuffles_meet_in(
+  others: [Group],
+  last: Group,
+  style: BitSet,
+  order: [Grave],
+  way: Way,
+) -> Bool {
+  fit_shuffled(others, order)
+    and finds_end(others, style, order, way)
+    and fit_shuffled([last], order)
+    and finds_end([last], style, order, way.opposite)
+    and all_ahead(others, [last], order, way)
+}
+
+spec fn can_meet(others: [Group], last: Group, style: BitSet) -> Bool {
+  others.size > 0
+    and (every part in others { part.has_find(style) })
+    and last.has_find(style)
+    and last.has_gap(style)
+}
+
+proof fn meeting_of_shuffles(others: [Group], last: Group, style: BitSet, order: [Grave]) {
+  require can_meet(others, last, style)
+  claim (shuffles_meet_in(others, last, style, order, :forward)
+      or shuffles_meet_in(others, last, style, order, :backward))
+    == (fit_shuffled(others + [last], order) and finds_touch(others + [last], style, order))
+
+  shuffle_of_halves(others, [last], order)
+  prove others[0].has_find(style)
+  prove not no_finds(others, style) and not no_finds([last], style)
+  prove every way: Way {
+    if all_ahead(others, [last], order, way) { each_apart(others, [last], order) }
+  }
+
+  if all_ahead(others, [last], order, :forward) {
+    touch_of_halves(others, [last], style, order, :forward)
+  }
+
+  if all_ahead(others, [last], order, :backward) {
+    touch_of_halves(others, [last], style, order, :backward)
+  }
+
+  if each_apart(others, [last], order) and finds_touch(others + [last], style, order) {
+    mixed_is_outermost(others, last, style, order)
+  }
+}
+
+proof fn shuffles_that_cannot_meet(others: [Group], last: Group, style: BitSet) {
+  require can_meet(others, last, style)
+  claim if shuffle_cannot_end(others, style) or shuffle_cannot_end([last], style) {
+    cannot_gather(:shuffled, others + [last], style)
+  } by {
+    prove every order: List<Grave> {
+      not (fit_shuffled(others + [last], order) and finds_touch(others + [last], style, order))
+    } by {
+      meeting_of_shuffles(others, last, style, order)
+    }
+  }
+}
+
+proof fn shuffles_meet(others: [Group], early: [Group], last: Group, late: [Group], style: BitSet) {
+  require can_meet(others, last, style)
+  require shuffle_breaks_into(others, early, style), shuffle_breaks_into([last], late, style)
+
+  spec line = early + late.reversed()
+  claim same_graves(line, others + [last])
+  claim every order: List<Grave> {
+    fit_as(:reversible, line, order)
+      == (fit_shuffled(others + [last], order) and finds_touch(others + [last], style, order))
+  } by {
+    end_to_end(others, early, [last], late)
+    meeting_of_shuffles(others, last, style, order)
+    prove every way: Way {
+      fit_in_line(line, order, way) == shuffles_meet_in(others, last, style, order, way)
+    }
+  }
+
+  end_to_end(others, early, [last], late)
+}
+
+proof fn bare_parts_do_not_help(bare: [Group], others: [Group], style: BitSet) {
+  claim if cannot_gather(:shuffled, others, style) {
+    cannot_gather(:shuffled, bare + others, style)
+  }
+
+  holds_either(bare, others)
+  prove every order: List<Grave> {
+    if fit_shuffled(bare + others, order) and finds_touch(bare + others, style, order) {
+      fit_shuffled(others, order) and finds_touch(others, style, order)
+    }
+  } by {
+    shuffle_of_halves(bare, others, order)
+  }
+}
+
+// The finds touch if they do among the other parts, and no bare part comes between those.
+proof fn touch_among_bare(
+  bare: [Group],
+  others: [Group],
+  stretch: Group,
+  style: BitSet,
+  order: [Grave],
+) {
+  require no_finds(bare, style), every part in bare { part.has_gap(style) }
+  require every part in others { part.has_find(style) }, same_graves([stretch], others)
+  claim (each_apart(bare, [stretch], order) and finds_touch(others, style, order))
+    == (each_apart(bare, others, order) and finds_touch(bare + others, style, order))
+
+  holds_either(bare, others)
+  prove every grave: Grave { stretch.has(grave) == holds(others, grave) }
+  if each_apart(bare, [stretch], order) and finds_touch(others, style, order) {
+    prove every part in bare { part.is_apart_from(stretch, order) }
+    prove each_apart(bare, others, order)
+    prove finds_touch(bare + others, style, order)
+  }
+
+  if each_apart(bare, others, order) and finds_touch(bare + others, style, order) {
+    prove every part in bare { part.is_apart_from(stretch, order) } by {
+      prove every x in others {
+        every y in others {
+          not (part.precedes(x, order, :forward) and part.precedes(y, order, :backward))
+        }
+      }
+
+      prove (every x in others { part.precedes(x, order, :forward) })
+        or every x in others { part.precedes(x, order, :backward) }
+    }
+  }
+}
+
+proof fn bare_parts_go_around(bare: [Group], others: [Group], stretch: Group, style: BitSet) {
+  require no_finds(bare, style), every part in bare { part.has_gap(style) }
+  require every part in others { part.has_find(style) },
+    gathers_into(:shuffled, others, stretch, style)
+  claim same_graves(bare + [stretch], bare + others)
+  claim every order: List<Grave> {
+    fit_shuffled(bare + [stretch], order)
+      == (fit_shuffled(bare + others, order) and finds_touch(bare + others, style, order))
+  } by {
+    shuffle_of_halves(bare, others, order)
+    shuffle_of_halves(bare, [stretch], order)
+    touch_among_bare(bare, others, stretch, style, order)
+  }
+
+  holds_either(bare, others)
+  holds_either(bare, [stretch])
+}
+
+proof fn two_parts_have_finds(group: Group, style: BitSet) {
+  require group.is_counted(style), 0 < group.finds < group.size
+  require every part in group.parts { part.finds != group.finds }
+  claim group.parts.count(part => part.finds > 0) >= 2
+
+  parts = group.parts
+  if parts.find_where(part => part.finds > 0) is some(at) {
+    sum_without(parts, at, part => part.finds)
+    prove parts.without(at).count(part => part.finds > 0) > 0
+  }
+}
+
+// Then the finds touch in the group if they do in that part.
+proof fn one_part_has_the_finds(group: Group, holder: Int, style: BitSet) {
+  require group.is_counted(style),
+    0 <= holder < group.parts.size,
+    group.parts[holder].finds == group.finds
+  claim every order: List<Grave> {
+    if fit_as(group.kind, group.parts, order) {
+      group.parts[holder].permits(order)
+        and finds_touch(group.parts, style, order)
+          == finds_touch([group.parts[holder]], style, order)
+    }
+  } by {
+    only_one_has_finds(group, holder, style)
+    touch_in_one_part(group.parts, holder, style, order)
+  }
+}
+
+proof fn only_one_has_finds(group: Group, holder: Int, style: BitSet) {
+  require group.is_counted(style),
+    0 <= holder < group.parts.size,
+    group.parts[holder].finds == group.finds
+  claim every at, part in group.parts { at == holder or not part.has_find(style) }
+
+  sum_without(group.parts, holder, part => part.finds)
+  prove every part in group.parts.without(holder) { part.finds == 0 }
+  prove every at, part in group.parts { at == holder or part.finds == 0 }
+}
+
+proof fn touch_in_one_part(parts: [Group], holder: Int, style: BitSet, order: [Grave]) {
+  require 0 <= holder < parts.size, are_apart(parts, order)
+  require every at, part in parts { at == holder or not part.has_find(style) }
+  claim finds_touch(parts, style, order) == finds_touch([parts[holder]], style, order)
+
+  prove every at, part in parts { at == holder or part.is_apart_from(parts[holder], order) }
+  prove every grave: Grave {
+    if holds(parts, grave) and style.has(grave) { parts[holder].has(grave) }
+  }
+}
+
+proof fn replacing_a_part(kind: Kind, parts: [Group], at: Int, replaced: [Group], style: BitSet) {
+  require 0 <= at < parts.size,
+    replaced.size == parts.size,
+    identical(replaced, parts.with_item_at(at, replaced[at]))
+  require gathers_into(:shuffled, [parts[at]], replaced[at], style)
+  claim same_graves(replaced, parts)
+  claim every order: List<Grave> {
+    fit_as(kind, replaced, order)
+      == (fit_as(kind, parts, order) and finds_touch([parts[at]], style, order))
+  } by {
+    same_parts_lie_alike(replaced, parts, order)
+  }
+
+  prove every i in 0..parts.size {
+    every grave: Grave { replaced[i].has(grave) == parts[i].has(grave) }
+  }
+}
+
+proof fn same_parts_lie_alike(a: [Group], b: [Group], order: [Grave]) {
+  require a.size == b.size,
+    every i in 0..a.size {
+      every grave: Grave { a[i].has(grave) == b[i].has(grave) }
+    }
+
+  claim are_apart(a, order) == are_apart(b, order)
+  claim every way: Way { are_in_line(a, order, way) == are_in_line(b, order, way) }
 }
