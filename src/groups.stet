@@ -2,7 +2,9 @@
 // PQ-tree of Booth and Lueker (1976), whose P-nodes are shuffled and whose Q-nodes are reversible.
 import bitset { BitSet }
 import ./cemetery { Grave, Style }
-import ./rules { Way, is_ahead, rank, ranks_differ }
+import ./rules {
+  Way, has_each_grave_once, is_ahead, is_ordering, keeps_together, rank, ranks_differ,
+}
 
 part proofs/groups
 
@@ -70,22 +72,43 @@ pub spec fn Group.is_apart_from(self, other: Group, order: [Grave]) -> Bool {
   @precedes(other, order, :forward) or @precedes(other, order, :backward)
 }
 
+// The tree has each grave of the cemetery, and no other.
+pub spec fn Group.covers(self, grave_count: Int) -> Bool {
+  @size == grave_count <= Size.max_items()
+    and every grave: Grave { @has(grave) == (grave < grave_count) }
+}
+
+// The tree permits every ordering of these styles, and no other order of the graves.
+pub spec fn Group.is_tree_for(self, grave_count: Int, styles: [Style]) -> Bool {
+  @covers(grave_count) and every order: List<Grave> {
+    is_ordering(order, grave_count, styles)
+      == (has_each_grave_once(order, grave_count) and @permits(order))
+  }
+}
+
 // Returns the tree that permits every ordering.
 pub fn unconstrained(grave_count: Size) -> Group {
   require grave_count > 0
+  claim result.is_tree_for(grave_count, [])
 
-  bundle(List.filled_by(grave_count, grave => Group {
+  graves = List.filled_by(grave_count, grave => Group {
     kind: :grave(grave),
     parts: [],
     size: 1,
     lowest: grave,
     finds: 0,
-  }))
+  })
+
+  proof lone_graves_go_anywhere(graves)
+  bundle(graves)
 }
 
 // Returns the tree for these styles, or none if they conflict. It's always written the same way,
 // whatever order the styles are in.
 pub fn build(grave_count: Size, styles: [Style]) -> Group? {
+  claim if result is some(tree) { tree.is_tree_for(grave_count, styles) }
+  claim if result is none { not rules.is_solvable(grave_count, styles) }
+
   var tree = try unconstrained(grave_count).restricted(styles)
   tree.tidy()
   tree
@@ -93,12 +116,19 @@ pub fn build(grave_count: Size, styles: [Style]) -> Group? {
 
 // Keeps just the orderings in which each of these styles is together. Returns none if none is left.
 pub fn Group.restricted(take self, styles: [Style]) -> Group? {
-  for style in styles {
-    @count_finds(style.graves)
-    self = gather(self, proof_only(style.graves)) catch Broken {} { return none }
+  claim if @covers(@size) and result is some(tree) { tree.is_narrowed(self, styles) }
+  claim if @covers(@size) and result is none { @rules_out(styles) }
+
+  var tree = self
+  for at, style in styles {
+    invariant if (old self).covers(old @size) { tree.is_narrowed(old self, styles[..at]) }
+
+    tree.count_finds(style.graves)
+    proof touching_is_keeping_together(tree, style)
+    tree = gather(tree, proof_only(style.graves)) catch Broken {} { return none }
   }
 
-  self
+  tree
 }
 
 // Returns the graves in the order that they're written, which is one that the tree permits.
@@ -374,10 +404,22 @@ fn group_of(kind: Kind, take parts: List<Group>) -> Group {
 
 // Puts the parts as near to the order of the table's rows as they can go.
 fn Group.tidy(edit self) {
-  for edit part in @parts { part.tidy() }
+  claim means_the_same(self, old self)
+
+  spec before = self
+  for at, edit part in @parts {
+    invariant every i in 0..at { means_the_same(@parts[i], before.parts[i]) }
+
+    part.tidy()
+  }
+
+  proof same_parts_mean_the_same(self, before)
+  spec inside_tidied = self
   match @kind {
     :grave(_) => {}
     :shuffled => @parts.sort_by_int(part => part.lowest)
     :reversible => if @parts[0].lowest > @parts[@parts.size - 1].lowest { @parts.reverse() }
   }
+
+  proof rearranging(self, inside_tidied)
 }

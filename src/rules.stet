@@ -100,3 +100,15 @@ pub proof fn ranks_differ(order: [Grave]) {
     every b: Grave { a == b or rank(order, a) != rank(order, b) }
   }
 }
+
+pub proof fn ranks_are_indexes(order: [Grave], grave_count: Int) {
+  require has_each_grave_once(order, grave_count)
+  claim every at, grave in order { grave < grave_count and rank(order, grave) == at }
+  claim every grave: Grave {
+    if grave < grave_count {
+      0 <= rank(order, grave) < grave_count and order[rank(order, grave)] == grave
+    }
+  }
+
+  pigeonhole(range_list(0, grave_count), grave => grave, order.map(grave => Int(grave)))
+}

@@ -804,3 +804,60 @@ proof fn same_parts_lie_alike(a: [Group], b: [Group], order: [Grave]) {
   claim are_apart(a, order) == are_apart(b, order)
   claim every way: Way { are_in_line(a, order, way) == are_in_line(b, order, way) }
 }
+
+// Whole trees
+
+proof fn lone_graves_go_anywhere(parts: [Group]) {
+  require every at, part in parts { part.kind is :grave(grave) and grave == at }
+  claim size_of(parts) == parts.size
+  claim every grave: Grave { holds(parts, grave) == (grave < parts.size) } by {
+    if grave < parts.size { prove parts[grave].has(grave) }
+  }
+
+  claim every order: List<Grave> { fit_shuffled(parts, order) } by { ranks_differ(order) }
+}
+
+// The tree permits just those of another's orders that keep the styles together.
+pub spec fn Group.is_narrowed(self, other: Group, styles: [Style]) -> Bool {
+  @covers(other.size) and every order: List<Grave> {
+    if has_each_grave_once(order, other.size) {
+      @permits(order)
+        == (other.permits(order) and every style in styles { keeps_together(order, style) })
+    }
+  }
+}
+
+pub spec fn Group.rules_out(self, styles: [Style]) -> Bool {
+  every order: List<Grave> { not (@permits(order) and is_ordering(order, @size, styles)) }
+}
+
+proof fn touching_is_keeping_together(tree: Group, style: Style) {
+  claim every order: List<Grave> {
+    if tree.covers(tree.size) and has_each_grave_once(order, tree.size) {
+      finds_touch([tree], style.graves, order) == keeps_together(order, style)
+    }
+  } by {
+    rules.ranks_are_indexes(order, tree.size)
+    prove every grave: Grave { holds([tree], grave) == (grave < tree.size) }
+    if keeps_together(order, style) { prove finds_touch([tree], style.graves, order) }
+  }
+}
+
+proof fn rearranging(a: Group, b: Group) {
+  require a.kind == b.kind, a.size == b.size
+  require if a.kind is :shuffled {
+    is_permutation(a.parts, b.parts)
+  } else {
+    identical(a.parts, b.parts) or identical(a.parts, b.parts.reversed())
+  }
+
+  claim means_the_same(a, b)
+
+  if a.kind is not :grave(_) {
+    opening(a)
+    opening(b)
+    if a.kind is :shuffled { reordering(a.parts, b.parts) } else { reversing(b.parts) }
+    prove every grave: Grave { holds([a], grave) == holds([b], grave) }
+    prove every order: List<Grave> { fit_shuffled([a], order) == fit_shuffled([b], order) }
+  }
+}
