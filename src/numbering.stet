@@ -10,7 +10,15 @@ import ./cemetery { Grave, Style }
 import ./groups { Group }
 import ./rules
 
-pub fn count(tree: Group) -> Nat { product(choices(tree)) }
+part proofs/numbering
+
+pub spec fn count_for(tree: Group) -> Int { product_of(but_first(options_in(tree))) }
+
+pub fn count(tree: Group) -> Nat {
+  claim result.value() == count_for(tree)
+
+  product(choices(tree))
+}
 
 // Returns the ordering with this number, or none unless the number is from 1 to the count. Number 1
 // has the graves as they're written in the tree. The tree has to be the one for these styles.
@@ -26,13 +34,33 @@ pub fn ordering(tree: Group, grave_count: Size, styles: [Style], number: Nat) ->
 
 // Splits an index into a pick for each choice. Returns none if the index is too large.
 fn picks_for(take index: Nat, options: [Size]) -> Deque<Size>? {
-  var picks = Deque<Size>()
-  for option_count in options {
-    division = index.div_rem(Nat.from_u64(u64(option_count))) else panic("a choice has options")
-    picks.push_back(Size(division.remainder.to_u64() else panic("a remainder is small")))
-    index = division.quotient
+  claim (result is not none) == (index.value() < product_of(as_ints(options)))
+  claim if result is some(picks) {
+    are_among(as_ints(picks.items()), as_ints(options))
+      and index_of(as_ints(picks.items()), as_ints(options)) == index.value()
   }
 
+  var picks = Deque<Size>()
+  for at, option_count in options {
+    spec digits = as_ints(picks.items())
+    spec done = as_ints(options[..at])
+
+    invariant are_among(digits, done)
+    invariant (old index).value() == index_of(digits, done) + product_of(done) * index.value()
+
+    spec before = as_ints(picks.items())
+    division = index.div_rem(Nat.from_u64(u64(option_count))) else panic("a choice has options")
+    pick = Size(division.remainder.to_u64() else panic("a remainder is small"))
+    picks.push_back(pick)
+    index = division.quotient
+    proof {
+      one_more_digit(before, as_ints(options[..at]), pick, option_count)
+      prove as_ints(picks.items()) == before + [pick]
+      prove as_ints(options[..at + 1]) == as_ints(options[..at]) + [option_count]
+    }
+  }
+
+  proof index_is_in_range(as_ints(picks.items()), as_ints(options))
   if index.is_zero() { picks } else { none }
 }
 
@@ -60,6 +88,8 @@ fn next_pick(edit picks: Deque<Size>) -> Size {
 
 // Returns how many options each choice has.
 fn choices(tree: Group) -> List<Size> {
+  claim as_ints(result) == but_first(options_in(tree))
+
   var options = List<Size>()
   add_choices(tree, edit options)
   if not options.is_empty() { _ = options.remove(0) }
@@ -67,20 +97,38 @@ fn choices(tree: Group) -> List<Size> {
 }
 
 fn add_choices(group: Group, edit options: List<Size>) {
+  claim as_ints(options) == as_ints(old options) + options_in(group)
+
   match group.kind {
     :grave(_) => {}
-    :shuffled => for gaps in 2..=group.parts.size { options.push(gaps) }
+    :shuffled => for gaps in 2..group.parts.size + 1 {
+      invariant as_ints(options) == as_ints(old options) + range_list(2, gaps)
+
+      options.push(gaps)
+    }
     :reversible => options.push(2)
   }
 
-  for part in group.parts { add_choices(part, edit options) }
+  for at, part in group.parts {
+    invariant as_ints(options)
+      == as_ints(old options) + own_options(group) + options_of(group.parts[..at])
+
+    add_choices(part, edit options)
+  }
 }
 
 // Multiplies by halves, which is much quicker than a factor at a time when the product is huge.
 fn product(factors: [Size]) -> Nat {
+  claim result.value() == product_of(as_ints(factors))
+
   match factors {
     [] => Nat.from_u64(1)
     [factor] => Nat.from_u64(u64(factor))
-    else => product(factors[..factors.size / 2]).mul(product(factors[factors.size / 2..]))
+    else => {
+      (early, late) = (factors[..factors.size / 2], factors[factors.size / 2..])
+      proof product_of_halves(as_ints(early), as_ints(late))
+      prove as_ints(factors) == as_ints(early) + as_ints(late)
+      product(early).mul(product(late))
+    }
   }
 }
