@@ -7,8 +7,9 @@
 // ordering's number.
 import big { Nat }
 import ./cemetery { Grave, Style }
-import ./groups { Group }
-import ./rules
+import ./groups { Group, are_apart, are_in_line }
+import ./layouts { follow, lists }
+import ./rules { Way }
 
 part proofs/numbering
 
@@ -66,24 +67,89 @@ fn picks_for(take index: Nat, options: [Size]) -> Deque<Size>? {
 
 // Uses up a pick for each choice, in the same order as `add_choices`. A pick of 0 moves nothing.
 fn arrange(group: Group, edit picks: Deque<Size>) -> List<Grave> {
-  var layout: List<Size> = [0]
-  match group.kind {
-    :grave(grave) => return [grave]
-    :shuffled => for part in 1..group.parts.size {
-      layout.insert(part - next_pick(edit picks), part)
-    }
-    :reversible => {
-      for part in 1..group.parts.size { layout.push(part) }
-      if next_pick(edit picks) == 1 { layout.reverse() }
-    }
+  spec used = options_in(group).size
+  claim used <= old picks.items().size and picks.items() == (old picks).items()[used..]
+  claim is_arranged(result, group, as_ints((old picks).items()[..used]))
+
+  if group.kind is :grave(grave) { return [grave] }
+  spec at_first = picks.items()
+  layout = lay_out(group, edit picks)
+  spec inner = picks.items()
+  var stretches = List<List<Grave>>()
+  for at, part in group.parts {
+    spec used_inside = options_of(group.parts[..at]).size
+
+    invariant used_inside <= inner.size and picks.items() == inner[used_inside..]
+    invariant are_arranged(stretches, group.parts[..at], as_ints(inner[..used_inside]))
+
+    spec earlier = stretches
+    stretch = arrange(part, edit picks)
+    proof one_more_stretch(earlier, stretch, group.parts, at, inner)
+    stretches.push(stretch)
   }
 
-  stretches = group.parts.map(part => arrange(part, edit picks))
+  proof {
+    own = as_ints(at_first[..own_options(group).size])
+    inside = as_ints(inner[..options_of(group.parts).size])
+    prove identical(group.parts[..group.parts.size], group.parts)
+    stretches_in_their_layout(group, layout, own, stretches, inside)
+    prove as_ints(at_first[..options_in(group).size]) == own + inside
+  }
+
   layout.flat_map(part => stretches[part])
 }
 
-fn next_pick(edit picks: Deque<Size>) -> Size {
-  picks.pop_front() else panic("there's a pick for each choice")
+// Returns the indexes of a group's parts, in the order that its own picks give them.
+fn lay_out(group: Group, edit picks: Deque<Size>) -> List<Size> {
+  proved require group.kind is not :grave(_)
+  spec used = own_options(group).size
+  claim used <= old picks.items().size and picks.items() == (old picks).items()[used..]
+  claim is_layout(result, group, as_ints((old picks).items()[..used]))
+
+  if group.kind is :reversible {
+    var layout = List<Size>.filled_by(group.parts.size, part => part)
+    pick = next_pick(edit picks, 2)
+    spec forward = layout
+    if pick == 1 { layout.reverse() }
+    proof reversible_layout(group, forward, layout, pick)
+    prove as_ints((old picks).items()[..1]) == [Int(pick)]
+    return layout
+  }
+
+  var layout: List<Size> = [0]
+  for part in 1..group.parts.size {
+    invariant part - 1 <= old picks.items().size
+      and picks.items() == (old picks).items()[part - 1..]
+    invariant is_shuffle(layout, group.parts[..part], as_ints((old picks).items()[..part - 1]))
+
+    pick = next_pick(edit picks, part + 1)
+    spec before = layout
+    layout.insert(part - pick, part)
+    proof {
+      one_more_in_the_shuffle(
+        group.parts[..part],
+        group.parts[part],
+        before,
+        layout,
+        as_ints((old picks).items()[..part - 1]),
+        pick,
+      )
+      prove identical(group.parts[..part] + [group.parts[part]], group.parts[..part + 1])
+      prove as_ints((old picks).items()[..part])
+        == as_ints((old picks).items()[..part - 1]) + [Int(pick)]
+    }
+  }
+
+  prove identical(group.parts[..group.parts.size], group.parts)
+  layout
+}
+
+fn next_pick(edit picks: Deque<Size>, option_count: Size) -> Size {
+  claim result < option_count and (old picks).items() == [result] + picks.items()
+
+  pick = picks.pop_front() else panic("there's a pick for each choice")
+  if pick >= option_count { panic("a pick is one of its choice's options") }
+  pick
 }
 
 // Returns how many options each choice has.

@@ -7,7 +7,7 @@ pub spec fn holds(parts: [Group], grave: Grave) -> Bool {
   any part in parts { part.has(grave) }
 }
 
-spec fn same_graves(a: [Group], b: [Group]) -> Bool {
+pub spec fn same_graves(a: [Group], b: [Group]) -> Bool {
   size_of(a) == size_of(b) and every grave: Grave { holds(a, grave) == holds(b, grave) }
 }
 
@@ -20,7 +20,7 @@ pub spec fn fit_in_line(parts: [Group], order: [Grave], way: Way) -> Bool {
 }
 
 // The parts are laid out as a group of this kind allows.
-spec fn fit_as(kind: Kind, parts: [Group], order: [Grave]) -> Bool {
+pub spec fn fit_as(kind: Kind, parts: [Group], order: [Grave]) -> Bool {
   if kind is :shuffled { return fit_shuffled(parts, order) }
   fit_in_line(parts, order, :forward) or fit_in_line(parts, order, :backward)
 }
@@ -55,7 +55,7 @@ spec fn each_apart(a: [Group], b: [Group], order: [Grave]) -> Bool {
   }
 }
 
-proof fn reordering(a: [Group], b: [Group]) {
+pub proof fn reordering(a: [Group], b: [Group]) {
   require is_permutation(a, b)
   claim same_graves(a, b)
   claim every order: List<Grave> { fit_shuffled(a, order) == fit_shuffled(b, order) } by {
@@ -72,7 +72,7 @@ pub proof fn reversing(parts: [Group]) {
   }
 }
 
-proof fn opening(group: Group) {
+pub proof fn opening(group: Group) {
   require group.kind is not :grave(_)
   claim same_graves([group], group.parts)
   claim every order: List<Grave> {

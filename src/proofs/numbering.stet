@@ -65,3 +65,378 @@ proof fn one_more_digit(picks: [Int], options: [Int], pick: Int, option: Int) {
     prove (options + [option])[1..] == options[1..] + [option]
   }
 }
+
+// The picks that an order stands for, when it's read this way.
+spec fn picks_in(group: Group, order: [Grave], way: Way) -> [Int] {
+  own_picks(group, order, way) + group.parts.flat_map(part => picks_in(part, order, way))
+}
+
+spec fn picks_of(parts: [Group], order: [Grave], way: Way) -> [Int] {
+  parts.flat_map(part => picks_in(part, order, way))
+}
+
+spec fn own_picks(group: Group, order: [Grave], way: Way) -> [Int] {
+  match group.kind {
+    :grave(_) => []
+    :shuffled => shuffle_picks(group.parts, order, way)
+    :reversible => [Int(not are_in_line(group.parts, order, way))]
+  }
+}
+
+// For each part after the first, how many of the earlier ones it goes ahead of.
+spec fn shuffle_picks(parts: [Group], order: [Grave], way: Way) -> [Int] {
+  claim result.size == max(parts.size - 1, 0)
+  claim every at, pick in result { 0 <= pick <= at + 1 }
+
+  if parts.size <= 1 { return [] }
+  earlier = parts[..parts.size - 1]
+  shuffle_picks(earlier, order, way) + [passed(parts[parts.size - 1], earlier, order, way)]
+}
+
+spec fn passed(part: Group, others: [Group], order: [Grave], way: Way) -> Int {
+  others.count(other => part.precedes(other, order, way))
+}
+
+proof fn among_by_halves(a: [Int], a_options: [Int], b: [Int], b_options: [Int]) {
+  require are_among(a, a_options), are_among(b, b_options)
+  claim are_among(a + b, a_options + b_options)
+}
+
+proof fn picks_are_options(group: Group, order: [Grave], way: Way) {
+  claim are_among(picks_in(group, order, way), options_in(group))
+
+  prove every part in group.parts { are_among(picks_in(part, order, way), options_in(part)) } by {
+    picks_are_options(part, order, way)
+  }
+
+  parts_picks_are_options(group.parts, order, way)
+  among_by_halves(
+    own_picks(group, order, way),
+    own_options(group),
+    picks_of(group.parts, order, way),
+    options_of(group.parts),
+  )
+}
+
+proof fn parts_picks_are_options(parts: [Group], order: [Grave], way: Way) {
+  require every part in parts { are_among(picks_in(part, order, way), options_in(part)) }
+  claim are_among(picks_of(parts, order, way), options_of(parts))
+
+  if parts.size > 0 {
+    (earlier, last) = (parts[..parts.size - 1], parts[parts.size - 1])
+    parts_picks_are_options(earlier, order, way)
+    among_by_halves(
+      picks_of(earlier, order, way),
+      options_of(earlier),
+      picks_in(last, order, way),
+      options_in(last),
+    )
+    prove picks_of(parts, order, way) == picks_of(earlier, order, way) + picks_in(last, order, way)
+    prove options_of(parts) == options_of(earlier) + options_in(last)
+  }
+}
+
+// Laying a group out
+
+// The graves are in just those orders that the group permits, and that stand for these picks.
+spec fn is_arranged(graves: [Grave], group: Group, picks: [Int]) -> Bool {
+  lists(graves, [group]) and every order: List<Grave> {
+    every way: Way {
+      follow(graves, order, way) == (group.permits(order) and picks_in(group, order, way) == picks)
+    }
+  }
+}
+
+spec fn are_arranged(stretches: [List<Grave>], parts: [Group], picks: [Int]) -> Bool {
+  layouts.each_lists(stretches, parts) and every order: List<Grave> {
+    every way: Way {
+      (every stretch in stretches { follow(stretch, order, way) })
+        == ((every part in parts { part.permits(order) }) and picks_of(parts, order, way) == picks)
+    }
+  }
+}
+
+proof fn equal_by_halves(a: [Int], b: [Int], c: [Int], d: [Int]) {
+  require b.size == d.size or a.size == c.size
+  claim (a + b == c + d) == (a == c and b == d)
+}
+
+proof fn one_more_stretch(
+  stretches: [List<Grave>],
+  stretch: List<Grave>,
+  parts: [Group],
+  at: Int,
+  picks: [Size],
+) {
+  require 0 <= at < parts.size
+
+  spec from = options_of(parts[..at]).size
+  spec size = options_in(parts[at]).size
+
+  require from + size <= picks.size
+  require are_arranged(stretches, parts[..at], as_ints(picks[..from]))
+  require is_arranged(stretch, parts[at], as_ints(picks[from..][..size]))
+
+  claim options_of(parts[..at + 1]).size == from + size
+  claim are_arranged(stretches + [stretch], parts[..at + 1], as_ints(picks[..from + size]))
+
+  (early, late) = (as_ints(picks[..from]), as_ints(picks[from..][..size]))
+  prove as_ints(picks[..from + size]) == early + late
+  prove identical(parts[..at + 1], parts[..at] + [parts[at]])
+  arranged_by_halves(stretches, parts[..at], early, stretch, parts[at], late)
+}
+
+proof fn arranged_by_halves(
+  stretches: [List<Grave>],
+  parts: [Group],
+  early: [Int],
+  stretch: List<Grave>,
+  part: Group,
+  late: [Int],
+) {
+  require are_arranged(stretches, parts, early),
+    is_arranged(stretch, part, late),
+    late.size == options_in(part).size
+  claim are_arranged(stretches + [stretch], parts + [part], early + late)
+
+  prove every order: List<Grave> {
+    every way: Way {
+      (picks_of(parts + [part], order, way) == early + late)
+        == (picks_of(parts, order, way) == early and picks_in(part, order, way) == late)
+    }
+  } by {
+    picks_are_options(part, order, way)
+    equal_by_halves(picks_of(parts, order, way), picks_in(part, order, way), early, late)
+  }
+}
+
+spec fn has_each_index(layout: [Size], size: Int) -> Bool {
+  layout.size == size
+    and (every at in layout { at < size })
+    and every at in 0..size { layout.has(at) }
+}
+
+spec fn laid_out(parts: [Group], layout: [Size]) -> [Group] {
+  require every at in layout { at < parts.size }
+
+  layout.map(at => parts[at])
+}
+
+spec fn is_reordering(layout: [Size], parts: [Group]) -> Bool {
+  has_each_index(layout, parts.size) and is_permutation(laid_out(parts, layout), parts)
+}
+
+spec fn is_shuffle(layout: [Size], parts: [Group], picks: [Int]) -> Bool {
+  is_reordering(layout, parts) and every order: List<Grave> {
+    every way: Way {
+      are_in_line(laid_out(parts, layout), order, way)
+        == (are_apart(parts, order) and shuffle_picks(parts, order, way) == picks)
+    }
+  }
+}
+
+// The group allows its parts to lie as they do, whatever happens inside them.
+spec fn allows(group: Group, order: [Grave]) -> Bool {
+  if group.kind is :shuffled { return are_apart(group.parts, order) }
+  are_in_line(group.parts, order, :forward) or are_in_line(group.parts, order, :backward)
+}
+
+spec fn is_layout(layout: [Size], group: Group, picks: [Int]) -> Bool {
+  is_reordering(layout, group.parts) and every order: List<Grave> {
+    every way: Way {
+      are_in_line(laid_out(group.parts, layout), order, way)
+        == (allows(group, order) and own_picks(group, order, way) == picks)
+    }
+  }
+}
+
+proof fn only_one_way(a: Group, b: Group, order: [Grave]) {
+  claim not (a.precedes(b, order, :forward) and a.precedes(b, order, :backward))
+
+  layouts.has_a_grave(a)
+  layouts.has_a_grave(b)
+}
+
+proof fn reversible_layout(group: Group, forward: [Size], layout: [Size], pick: Int) {
+  require group.kind is :reversible,
+    forward.size == group.parts.size,
+    every at, index in forward { index == at }
+  require 0 <= pick <= 1, layout == if pick == 0 { forward } else { forward.reversed() }
+  claim is_layout(layout, group, [pick])
+
+  parts = group.parts
+  prove every at in 0..parts.size {
+    layout[if pick == 0 { at } else { parts.size - 1 - at }] == at
+  }
+
+  prove has_each_index(layout, parts.size)
+  prove identical(laid_out(parts, layout), if pick == 0 { parts } else { parts.reversed() })
+  prove every order: List<Grave> {
+    every way: Way {
+      are_in_line(laid_out(parts, layout), order, way)
+        == (allows(group, order) and own_picks(group, order, way) == [pick])
+    }
+  } by {
+    only_one_way(parts[0], parts[1], order)
+    prove are_in_line(parts.reversed(), order, way) == are_in_line(parts, order, way.opposite)
+  }
+}
+
+// A part that's put into a line goes ahead of those that come after it, and of no others.
+proof fn inserting(line: [Group], part: Group, pick: Int, order: [Grave], way: Way) {
+  require 0 <= pick <= line.size
+
+  spec gap = line.size - pick
+  claim are_in_line(line[..gap] + [part] + line[gap..], order, way)
+    == (are_in_line(line, order, way)
+      and (every other in line { other.is_apart_from(part, order) })
+      and passed(part, line, order, way) == pick)
+
+  prove every other in line {
+    not (other.precedes(part, order, way) and part.precedes(other, order, way))
+  } by {
+    only_one_way(other, part, order)
+  }
+
+  prove every other in line {
+    other.is_apart_from(part, order)
+      == (other.precedes(part, order, way) or part.precedes(other, order, way))
+  }
+
+  in_line_around(line, part, gap, order, way)
+  if are_in_line(line, order, way) {
+    prove every j in 0..line.size {
+      every i in 0..j {
+        if part.precedes(line[i], order, way) { part.precedes(line[j], order, way) }
+      }
+    } by {
+      layouts.has_a_grave(line[i])
+    }
+
+    count_of_a_tail(line, other => part.precedes(other, order, way), pick)
+  }
+}
+
+proof fn in_line_around(line: [Group], part: Group, gap: Int, order: [Grave], way: Way) {
+  require 0 <= gap <= line.size
+
+  spec longer = line[..gap] + [part] + line[gap..]
+  claim are_in_line(longer, order, way)
+    == (are_in_line(line, order, way) and every at, other in line {
+      if at < gap { other.precedes(part, order, way) } else { part.precedes(other, order, way) }
+    })
+
+  prove identical(longer[gap], part)
+  prove every at in 0..line.size {
+    identical(line[at], longer[if at < gap { at } else { at + 1 }])
+  }
+}
+
+// If whatever follows an item that passes does too, their count says which they are.
+proof fn count_of_a_tail(line: [Group], passes: fn(Group) -> Bool, count: Int) {
+  require 0 <= count <= line.size
+  require every j in 0..line.size {
+    every i in 0..j {
+      if passes(line[i]) { passes(line[j]) }
+    }
+  }
+
+  claim (line.count(passes) == count)
+    == every at, item in line { passes(item) == (at >= line.size - count) }
+
+  first = line.find_where(passes) else line.size
+  prove every at, item in line { passes(item) == (at >= first) }
+  prove line[..first].count(passes) == 0
+  prove line[first..].count(passes) == line.size - first
+  prove line.count(passes) == line.size - first
+  if first < line.size - count { prove passes(line[first]) }
+  if first > line.size - count { prove not passes(line[first - 1]) }
+}
+
+proof fn one_more_in_the_shuffle(
+  parts: [Group],
+  part: Group,
+  layout: [Size],
+  longer: [Size],
+  picks: [Int],
+  pick: Int,
+) {
+  require 0 < parts.size <= Size.max_items(),
+    is_shuffle(layout, parts, picks),
+    0 <= pick <= parts.size
+
+  spec gap = parts.size - pick
+
+  require longer == layout[..gap] + [Size(parts.size)] + layout[gap..]
+
+  claim is_shuffle(longer, parts + [part], picks + [pick])
+
+  line = laid_out(parts, layout)
+  prove every at in 0..parts.size + 1 { longer.has(at) }
+  prove has_each_index(longer, parts.size + 1)
+  prove identical(laid_out(parts + [part], longer), line[..gap] + [part] + line[gap..])
+  prove is_permutation(line[..gap] + [part] + line[gap..], parts + [part])
+  prove every order: List<Grave> {
+    every way: Way {
+      are_in_line(line[..gap] + [part] + line[gap..], order, way)
+        == (are_apart(parts + [part], order)
+          and shuffle_picks(parts + [part], order, way) == picks + [pick])
+    }
+  } by {
+    inserting(line, part, pick, order, way)
+    one_more_pick(parts, line, part, order, way)
+    equal_by_halves(shuffle_picks(parts, order, way), [passed(part, line, order, way)], picks, [
+      pick,
+    ])
+  }
+}
+
+proof fn one_more_pick(parts: [Group], line: [Group], part: Group, order: [Grave], way: Way) {
+  require parts.size > 0, is_permutation(line, parts)
+  claim shuffle_picks(parts + [part], order, way)
+    == shuffle_picks(parts, order, way) + [passed(part, line, order, way)]
+  claim are_apart(parts + [part], order)
+    == (are_apart(parts, order) and every other in line { other.is_apart_from(part, order) })
+
+  prove identical((parts + [part])[..parts.size], parts)
+  prove passed(part, line, order, way) == passed(part, parts, order, way)
+  prove (every other in line { other.is_apart_from(part, order) })
+    == every other in parts { other.is_apart_from(part, order) }
+}
+
+proof fn stretches_in_their_layout(
+  group: Group,
+  layout: [Size],
+  own: [Int],
+  stretches: [List<Grave>],
+  inside: [Int],
+) {
+  require group.kind is not :grave(_),
+    is_layout(layout, group, own),
+    own.size == own_options(group).size
+  require are_arranged(stretches, group.parts, inside)
+  claim is_arranged(layout.flat_map(at => stretches[at]), group, own + inside)
+
+  line = laid_out(group.parts, layout)
+  laid = layout.map(at => stretches[at])
+  graves = layouts.joined(laid)
+  flat_map_same(laid, stretch => stretch, layout, at => stretches[at])
+  prove layouts.each_lists(laid, line)
+  layouts.joined_lists_the_line(laid, line)
+  groups.reordering(line, group.parts)
+  groups.opening(group)
+  prove lists(graves, [group])
+  prove every order: List<Grave> {
+    every way: Way {
+      follow(graves, order, way)
+        == (group.permits(order) and picks_in(group, order, way) == own + inside)
+    }
+  } by {
+    layouts.joined_follows(laid, line, order, way)
+    prove (every stretch in laid { follow(stretch, order, way) })
+      == every stretch in stretches { follow(stretch, order, way) }
+    equal_by_halves(own_picks(group, order, way), picks_of(group.parts, order, way), own, inside)
+    prove group.permits(order)
+      == (allows(group, order) and every part in group.parts { part.permits(order) })
+  }
+}
