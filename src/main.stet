@@ -50,7 +50,7 @@ fn run(command: Command) -> u8 {
     :count(_) => print(numbering.count(tree).decimal())
     :order(_, digits) => {
       number = Nat.parse_decimal(digits, system.no_limit) else panic("a Number has only digits")
-      order = numbering.ordering(tree, site.graves.size, site.styles, number)
+      order = numbering.ordering(tree, number)
         else return refuse("the orderings are numbered from 1 to {numbering.count(tree)}")
       report.ordering(site, order, print)
     }

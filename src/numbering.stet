@@ -9,7 +9,7 @@ import big { Nat }
 import ./cemetery { Grave, Style }
 import ./groups { Group, are_apart, are_in_line }
 import ./layouts { follow, lists }
-import ./rules { Way }
+import ./rules { Way, has_each_grave_once, is_ordering, is_same_ordering }
 
 part proofs/numbering
 
@@ -22,15 +22,59 @@ pub fn count(tree: Group) -> Nat {
 }
 
 // Returns the ordering with this number, or none unless the number is from 1 to the count. Number 1
-// has the graves as they're written in the tree. The tree has to be the one for these styles.
-pub fn ordering(tree: Group, grave_count: Size, styles: [Style], number: Nat) -> List<Grave>? {
-  claim if result is some(order) { rules.is_ordering(order, grave_count, styles) }
+// has the graves as they're written in the tree.
+pub fn ordering(tree: Group, number: Nat) -> List<Grave>? {
+  proved require tree.covers(tree.size)
+  claim (result is not none) == (1 <= number.value() <= count_for(tree))
+  claim if result is some(order) { is_numbered(order, tree, number.value()) }
 
   var picks = try picks_for(try number.checked_sub(Nat.from_u64(1)), choices(tree))
+  spec digits = as_ints(picks.items())
   picks.push_front(0)  // This is for the choice that's left out.
+  prove as_ints(picks.items()) == [0] + digits
   order = arrange(tree, edit picks)
-  if not rules.check_ordering(order, grave_count, styles) { panic("the tree permits a bad order") }
+  proof digits_give_one_ordering(order, tree, digits)
   order
+}
+
+// Every number from 1 to the count gives a valid ordering, and no other number gives one.
+pub proof fn each_number_has_an_ordering(
+  tree: Group,
+  grave_count: Size,
+  styles: [Style],
+  number: Nat,
+) {
+  require tree.is_tree_for(grave_count, styles)
+  claim if ordering(tree, number) returns found and count(tree) returns total {
+    (found is not none) == (1 <= number.value() <= total.value())
+  }
+
+  claim if ordering(tree, number) is some(order) { is_ordering(order, grave_count, styles) }
+}
+
+// No two numbers give the same ordering, or an ordering and its reversal.
+pub proof fn numbers_give_different_orderings(tree: Group, a: Nat, b: Nat) {
+  require tree.covers(tree.size), a.value() != b.value()
+  claim if ordering(tree, a) is some(one) and ordering(tree, b) is some(other) {
+    not is_same_ordering(one, other)
+  }
+}
+
+// Every valid ordering, or else its reversal, is given by a number from 1 to the count.
+pub proof fn each_ordering_has_a_number(
+  tree: Group,
+  grave_count: Size,
+  styles: [Style],
+  order: List<Grave>,
+  number: Nat,
+) {
+  require tree.is_tree_for(grave_count, styles), is_ordering(order, grave_count, styles)
+  claim if count(tree) returns total { 1 <= number_of(order, tree) <= total.value() }
+  claim if number.value() == number_of(order, tree) and ordering(tree, number) returns found {
+    found is some(same) and is_same_ordering(same, order)
+  }
+
+  number_is_in_range(order, tree)
 }
 
 // Splits an index into a pick for each choice. Returns none if the index is too large.

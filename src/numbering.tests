@@ -29,19 +29,18 @@ test "the numbers give each of the model's orderings once" (seed: u64, grave_cou
   tree = tree_of(grave_count, styles)
   expected = model.orderings(grave_count, styles)
   numbered = List.filled_by(expected.size, at => {
-    order = ordering(tree, grave_count, styles, Nat.from_u64(u64(at + 1)))
-      else panic("a number has no ordering")
+    order = ordering(tree, Nat.from_u64(u64(at + 1))) else panic("a number has no ordering")
     if order <= order.reversed() { order } else { order.reversed() }
   })
 
   expect numbered.sorted() == expected
-  expect ordering(tree, grave_count, styles, Nat.zero()) is none
-  expect ordering(tree, grave_count, styles, Nat.from_u64(u64(expected.size + 1))) is none
+  expect ordering(tree, Nat.zero()) is none
+  expect ordering(tree, Nat.from_u64(u64(expected.size + 1))) is none
 }
 
 test "a number may need more than 64 bits" {
   tree = tree_of(30, [])
-  expect ordering(tree, 30, [], Nat.from_u64(1)) == model.indexes(30)
-  expect ordering(tree, 30, [], count(tree)) == model.indexes(30)[2..].reversed() + [0, 1]
-  expect ordering(tree, 30, [], count(tree).add(Nat.from_u64(1))) is none
+  expect ordering(tree, Nat.from_u64(1)) == model.indexes(30)
+  expect ordering(tree, count(tree)) == model.indexes(30)[2..].reversed() + [0, 1]
+  expect ordering(tree, count(tree).add(Nat.from_u64(1))) is none
 }

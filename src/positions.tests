@@ -37,7 +37,7 @@ test "in a larger tree, the positions are those of the numbered orderings" (seed
     tree = groups.build(16, styles) else panic("the styles are solvable")
     if numbering.count(tree).to_u64() is some(count) and count <= 2000 {
       orders = List.filled_by(Size(count), at => {
-        numbering.ordering(tree, 16, styles, Nat.from_u64(u64(at + 1))) else panic("it's in range")
+        numbering.ordering(tree, Nat.from_u64(u64(at + 1))) else panic("it's in range")
       })
 
       expect listed(16, styles) == seen_in(orders, 16)

@@ -112,3 +112,6 @@ pub proof fn ranks_are_indexes(order: [Grave], grave_count: Int) {
 
   pigeonhole(range_list(0, grave_count), grave => grave, order.map(grave => Int(grave)))
 }
+
+// An ordering and its reversal count as one.
+pub spec fn is_same_ordering(a: [Grave], b: [Grave]) -> Bool { a == b or a == b.reversed() }

@@ -53,6 +53,19 @@ proof fn index_is_in_range(picks: [Int], options: [Int]) {
   if picks.size > 0 { index_is_in_range(picks[1..], options[1..]) }
 }
 
+proof fn indexes_differ(a: [Int], b: [Int], options: [Int]) {
+  require are_among(a, options), are_among(b, options), index_of(a, options) == index_of(b, options)
+  claim a == b
+
+  if a.size > 0 {
+    index_is_in_range(a[1..], options[1..])
+    index_is_in_range(b[1..], options[1..])
+    big.division_is_unique(index_of(a, options), options[0], index_of(a[1..], options[1..]), a[0])
+    big.division_is_unique(index_of(a, options), options[0], index_of(b[1..], options[1..]), b[0])
+    indexes_differ(a[1..], b[1..], options[1..])
+  }
+}
+
 proof fn one_more_digit(picks: [Int], options: [Int], pick: Int, option: Int) {
   require picks.size == options.size
   claim index_of(picks + [pick], options + [option])
@@ -438,5 +451,89 @@ proof fn stretches_in_their_layout(
     equal_by_halves(own_picks(group, order, way), picks_of(group.parts, order, way), own, inside)
     prove group.permits(order)
       == (allows(group, order) and every part in group.parts { part.permits(order) })
+  }
+}
+
+// Whole orderings
+
+// The way to read an order so that the tree's first pick is 0.
+spec fn way_of(order: [Grave], tree: Group) -> Way {
+  if own_picks(tree, order, :forward).first() == 1 { :backward } else { :forward }
+}
+
+spec fn digits_of(order: [Grave], tree: Group) -> [Int] {
+  but_first(picks_in(tree, order, way_of(order, tree)))
+}
+
+pub spec fn number_of(order: [Grave], tree: Group) -> Int {
+  1 + index_of(digits_of(order, tree), but_first(options_in(tree)))
+}
+
+// The tree permits the order. Of all that it permits, just that one and its reversal have the
+// number.
+pub spec fn is_numbered(order: [Grave], tree: Group, number: Int) -> Bool {
+  has_each_grave_once(order, tree.size) and tree.permits(order) and every other: List<Grave> {
+    if has_each_grave_once(other, tree.size) and tree.permits(other) {
+      is_same_ordering(order, other) == (number_of(other, tree) == number)
+    }
+  }
+}
+
+proof fn number_is_in_range(order: [Grave], tree: Group) {
+  claim are_among(digits_of(order, tree), but_first(options_in(tree)))
+  claim 1 <= number_of(order, tree) <= count_for(tree)
+
+  picks_are_options(tree, order, way_of(order, tree))
+  index_is_in_range(digits_of(order, tree), but_first(options_in(tree)))
+}
+
+proof fn first_shuffle_pick(parts: [Group], order: [Grave], way: Way) {
+  require parts.size >= 2
+  claim shuffle_picks(parts, order, way)[0] == Int(parts[1].precedes(parts[0], order, way))
+
+  if parts.size > 2 { first_shuffle_pick(parts[..parts.size - 1], order, way) }
+}
+
+// Reversing an order always changes the tree's first pick.
+proof fn first_pick_is_the_way(order: [Grave], tree: Group, way: Way) {
+  require tree.kind is not :grave(_), tree.permits(order)
+  claim picks_in(tree, order, way).size > 0
+    and (picks_in(tree, order, way)[0] == 0) == (way == way_of(order, tree))
+
+  only_one_way(tree.parts[0], tree.parts[1], order)
+  if tree.kind is :shuffled {
+    first_shuffle_pick(tree.parts, order, :forward)
+    first_shuffle_pick(tree.parts, order, :backward)
+    prove tree.parts[0].is_apart_from(tree.parts[1], order)
+  }
+}
+
+proof fn digits_give_one_ordering(order: List<Grave>, tree: Group, digits: [Int]) {
+  require tree.covers(tree.size), are_among(digits, but_first(options_in(tree)))
+  require is_arranged(order, tree, if tree.kind is :grave(_) { [] } else { [0] + digits })
+  claim is_numbered(order, tree, 1 + index_of(digits, but_first(options_in(tree))))
+
+  options = but_first(options_in(tree))
+  layouts.a_list_is_an_order(order, tree)
+  prove every other: List<Grave> {
+    if has_each_grave_once(other, tree.size) and tree.permits(other) {
+      is_same_ordering(order, other) == (number_of(other, tree) == 1 + index_of(digits, options))
+    }
+  } by {
+    layouts.following_is_being(order, other, :forward)
+    layouts.following_is_being(order, other, :backward)
+    number_is_in_range(other, tree)
+    if index_of(digits_of(other, tree), options) == index_of(digits, options) {
+      indexes_differ(digits_of(other, tree), digits, options)
+    }
+
+    if tree.kind is not :grave(_) {
+      first_pick_is_the_way(other, tree, :forward)
+      first_pick_is_the_way(other, tree, :backward)
+      prove every way: Way {
+        (picks_in(tree, other, way) == [0] + digits)
+          == (way == way_of(other, tree) and digits_of(other, tree) == digits)
+      }
+    }
   }
 }
