@@ -22,6 +22,13 @@ pub proof fn has_a_grave(group: Group) {
   if group.kind is :grave(grave) { prove group.has(grave) } else { has_a_grave(group.parts[0]) }
 }
 
+pub proof fn only_one_way(a: Group, b: Group, order: [Grave]) {
+  claim not (a.precedes(b, order, :forward) and a.precedes(b, order, :backward))
+
+  has_a_grave(a)
+  has_a_grave(b)
+}
+
 pub proof fn follow_by_halves(a: [Grave], b: [Grave], order: [Grave], way: Way) {
   claim follow(a + b, order, way)
     == (follow(a, order, way) and follow(b, order, way) and every x in a {

@@ -49,13 +49,13 @@ pub proof fn each_number_has_an_ordering(
     (found is not none) == (1 <= number.value() <= total.value())
   }
 
-  claim if ordering(tree, number) is some(order) { is_ordering(order, grave_count, styles) }
+  claim if ordering(tree, number) returns some(order) { is_ordering(order, grave_count, styles) }
 }
 
 // No two numbers give the same ordering, or an ordering and its reversal.
 pub proof fn numbers_give_different_orderings(tree: Group, a: Nat, b: Nat) {
   require tree.covers(tree.size), a.value() != b.value()
-  claim if ordering(tree, a) is some(one) and ordering(tree, b) is some(other) {
+  claim if ordering(tree, a) returns some(one) and ordering(tree, b) returns some(other) {
     not is_same_ordering(one, other)
   }
 }

@@ -3,10 +3,23 @@
 // A part starts where its group does, plus the sizes of the parts that go before it. A group's own
 // layout doesn't depend on where it starts, so every such sum occurs.
 import ./cemetery { Grave }
-import ./groups { Group }
+import ./groups { Group, fit_in_line, size_of }
+import ./layouts { follow, lists }
+import ./rules { Way, has_each_grave_once, is_ahead }
+
+part proofs/offsets
 
 // The positions from `first` to `last`, counted from 1. Spans in a list rise, and don't touch.
 pub data Span { first: Int, last: Int } where first <= last
+
+// The tree permits an order that has the grave at this position.
+pub spec fn can_be_at(position: Int, grave: Grave, tree: Group) -> Bool {
+  any order: List<Grave> {
+    has_each_grave_once(order, tree.size)
+      and tree.permits(order)
+      and order.get(position - 1) == grave
+  }
+}
 
 // Visits the graves as they're written in the tree. Both directions of each ordering are counted.
 pub fn each_grave(tree: Group, visit: fn(Grave, [Span])) {

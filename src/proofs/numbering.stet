@@ -263,13 +263,6 @@ spec fn is_layout(layout: [Size], group: Group, picks: [Int]) -> Bool {
   }
 }
 
-proof fn only_one_way(a: Group, b: Group, order: [Grave]) {
-  claim not (a.precedes(b, order, :forward) and a.precedes(b, order, :backward))
-
-  layouts.has_a_grave(a)
-  layouts.has_a_grave(b)
-}
-
 proof fn reversible_layout(group: Group, forward: [Size], layout: [Size], pick: Int) {
   require group.kind is :reversible,
     forward.size == group.parts.size,
@@ -290,7 +283,7 @@ proof fn reversible_layout(group: Group, forward: [Size], layout: [Size], pick: 
         == (allows(group, order) and own_picks(group, order, way) == [pick])
     }
   } by {
-    only_one_way(parts[0], parts[1], order)
+    layouts.only_one_way(parts[0], parts[1], order)
     prove are_in_line(parts.reversed(), order, way) == are_in_line(parts, order, way.opposite)
   }
 }
@@ -308,7 +301,7 @@ proof fn inserting(line: [Group], part: Group, pick: Int, order: [Grave], way: W
   prove every other in line {
     not (other.precedes(part, order, way) and part.precedes(other, order, way))
   } by {
-    only_one_way(other, part, order)
+    layouts.only_one_way(other, part, order)
   }
 
   prove every other in line {
@@ -500,7 +493,7 @@ proof fn first_pick_is_the_way(order: [Grave], tree: Group, way: Way) {
   claim picks_in(tree, order, way).size > 0
     and (picks_in(tree, order, way)[0] == 0) == (way == way_of(order, tree))
 
-  only_one_way(tree.parts[0], tree.parts[1], order)
+  layouts.only_one_way(tree.parts[0], tree.parts[1], order)
   if tree.kind is :shuffled {
     first_shuffle_pick(tree.parts, order, :forward)
     first_shuffle_pick(tree.parts, order, :backward)
