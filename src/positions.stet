@@ -7,10 +7,14 @@ import ./groups { Group, fit_in_line, size_of }
 import ./layouts { follow, lists }
 import ./rules { Way, has_each_grave_once, is_ahead }
 
-part proofs/offsets
+part proofs/offsets, proofs/spans
 
 // The positions from `first` to `last`, counted from 1. Spans in a list rise, and don't touch.
-pub data Span { first: Int, last: Int } where first <= last
+pub data Span { first: Int, last: Int } where 1 <= first <= last
+
+pub spec fn include(spans: [Span], position: Int) -> Bool {
+  any span in spans { span.first <= position <= span.last }
+}
 
 // The tree permits an order that has the grave at this position.
 pub spec fn can_be_at(position: Int, grave: Grave, tree: Group) -> Bool {
@@ -23,73 +27,167 @@ pub spec fn can_be_at(position: Int, grave: Grave, tree: Group) -> Bool {
 
 // Visits the graves as they're written in the tree. Both directions of each ordering are counted.
 pub fn each_grave(tree: Group, visit: fn(Grave, [Span])) {
-  place(tree, [Span { first: 1, last: 1 }], visit)
+  proved require tree.covers(tree.size)
+
+  starts = [Span { first: 1, last: 1 }]
+  proof placing_the_tree(tree, starts)
+  place(tree, starts, proof_only(tree), visit)
+}
+
+// Every visit goes through here, so that a grave is only ever given its exact positions.
+fn tell(grave: Grave, spans: [Span], tree: ProofOnly<Group>, visit: fn(Grave, [Span])) {
+  proved require every position: Int {
+    include(spans, position) == can_be_at(position, grave, tree)
+  }
+
+  visit(grave, spans)
 }
 
 // `starts` has the positions at which the group can begin.
-fn place(group: Group, starts: [Span], visit: fn(Grave, [Span])) {
+fn place(group: Group, starts: [Span], tree: ProofOnly<Group>, visit: fn(Grave, [Span])) {
+  proved require tree.covers(tree.size), is_placed(group, starts, tree)
+
   match group.kind {
-    :grave(grave) => visit(grave, starts)
+    :grave(grave) => {
+      proof placing_a_grave(group, grave, starts, tree)
+      tell(grave, starts, tree, visit)
+    }
     :reversible => {
       var before = 0
-      for part in group.parts {
+      for at, part in group.parts {
+        invariant before == size_of(group.parts[..at])
+
         after = group.size - before - part.size
-        place(part, shifted_either(starts, before, after), visit)
+        prove after == size_of(group.parts[at + 1..])
+        part_starts = shifted_either(starts, before, after)
+        proof {
+          starts_in_a_line(part_starts, group, at, starts)
+          placing_a_part(part_starts, group, at, starts, tree)
+        }
+
+        place(part, part_starts, tree, visit)
         before += part.size
       }
     }
     :shuffled => {
       // Parts of the same size have the same starts, and a large group has few different sizes.
-      var part_counts = Map<Int, Int>(), starts_by_size = Map<Int, List<Span>>()
-      for part in group.parts { part_counts.increment(part.size) }
-      for part in group.parts {
+      part_counts = count_by_size(group.parts)
+      whole: ProofOnly<Group> = proof_only(group)
+      var starts_by_size = Map<Size, List<Span>>()
+      for at, part in group.parts {
+        invariant every size, spans in starts_by_size {
+          are_starts_by_size(spans, size, group, starts)
+        }
+
+        prove sizes_of(group.parts)[at] == part.size
         part_starts = starts_by_size.get_or_insert_by(
           part.size,
-          () => after_any_others(starts, part.size, part_counts),
+          () => after_any_others(starts, part.size, part_counts, whole),
         )
-        place(part, part_starts, visit)
+        proof placing_a_part(part_starts, group, at, starts, tree)
+        place(part, part_starts, tree, visit)
       }
     }
   }
 }
 
+fn count_by_size(parts: [Group]) -> Map<Size, Int> {
+  claim counts_sizes(result, parts)
+
+  var part_counts = Map<Size, Int>()
+  for at, part in parts {
+    invariant counts_sizes(part_counts, parts[..at])
+
+    prove sizes_of(parts[..at + 1]) == sizes_of(parts[..at]) + [part.size]
+    part_counts.increment(part.size)
+  }
+
+  part_counts
+}
+
 // Returns where a part can start if any of the other parts may go before it. `part_counts` says how
 // many parts the group has of each size, including this one.
-fn after_any_others(starts: [Span], own_size: Int, part_counts: Map<Int, Int>) -> List<Span> {
+fn after_any_others(
+  starts: [Span],
+  own_size: Size,
+  part_counts: Map<Size, Int>,
+  group: ProofOnly<Group>,
+) -> List<Span> {
+  proved require group.kind is :shuffled,
+    counts_sizes(part_counts, group.parts),
+    sizes_of(group.parts).has(own_size)
+  claim are_starts_by_size(result, own_size, group, starts)
+
   var spans = copy starts
+  spec var done = List<Size>()
   for size, part_count in part_counts {
+    invariant are_after_some(spans, done, starts)
+    invariant every each: Size {
+      done.count_of(each)
+        == if _rest.has(each) {
+          0
+        } else {
+          sizes_of(group.parts).count_of(each) - Int(each == own_size)
+        }
+    }
+
     others = if size == own_size { part_count - 1 } else { part_count }
 
     // So far `spans` allows for anything up to `allowed` of them, and each pass about doubles that.
     var allowed = 0
     while allowed < others {
+      invariant 0 <= allowed <= others
+        and are_after_some(spans, with_copies(done, size, allowed), starts)
+
       more = min(allowed + 1, others - allowed)
-      spans = shifted_either(spans, 0, more * size)
+      shifted = shifted_either(spans, 0, more * size)
+      proof shifting_doubles(shifted, spans, done, size, allowed, more, starts)
+      spans = shifted
       allowed += more
     }
+
+    spec done = with_copies(done, size, others)
   }
 
+  proof starts_in_a_shuffle(spans, done, own_size, group, starts)
   spans
 }
 
 // Returns the positions that are either `one` or `other` places after a position in `spans`.
 fn shifted_either(spans: [Span], one: Int, other: Int) -> List<Span> {
-  var shifted = List<Span>()
-  for shift in [one, other] {
-    for span in spans {
-      shifted.push(Span { first: span.first + shift, last: span.last + shift })
-    }
+  claim is_shifted(result, spans, one, other)
+
+  merged(shifted_by(spans, one) + shifted_by(spans, other))
+}
+
+fn shifted_by(spans: [Span], shift: Int) -> List<Span> {
+  claim every position: Int {
+    include(result, position) == include(spans, position - shift)
   }
 
-  shifted.sort_by_int(span => span.first)
-  var merged = List<Span>()
-  for span in shifted {
-    if edit merged.last() is some(previous) and span.first <= previous.last + 1 {
+  spans.map(span => Span { first: span.first + shift, last: span.last + shift })
+}
+
+fn merged(take spans: List<Span>) -> List<Span> {
+  claim every position: Int { include(result, position) == include(spans, position) }
+  claim every at in 1..result.size { result[at - 1].last + 1 < result[at].first }
+
+  spans.sort_by_int(span => span.first)
+  var joined = List<Span>()
+  for at, span in spans {
+    invariant every position: Int { include(joined, position) == include(spans[..at], position) }
+    invariant if joined.last() is some(previous) {
+      every later in spans[at..] { previous.first <= later.first }
+    }
+
+    invariant every i in 1..joined.size { joined[i - 1].last + 1 < joined[i].first }
+
+    if edit joined.last() is some(previous) and span.first <= previous.last + 1 {
       previous.last = max(previous.last, span.last)
     } else {
-      merged.push(span)
+      joined.push(span)
     }
   }
 
-  merged
+  joined
 }

@@ -49,6 +49,8 @@ pub fn ordering(site: Cemetery, order: [Grave], print: fn(Str)) {
 }
 
 pub fn possible_positions(site: Cemetery, root: Group, print: fn(Str)) {
+  proved require root.is_tree_for(site.graves.size, site.styles)
+
   widest = site.graves.map(name => unicode.display_width(name)).max() else panic("there are graves")
   width = max(widest, "grave".size)
   print("Positions are counted from either end, since either may be the older.")

@@ -3,6 +3,8 @@
 part of positions
 
 spec fn can_have_offset(group: Group, grave: Grave, offset: Int) -> Bool {
+  claim if result { offset >= 0 }
+
   if group.kind is :grave(own) { return own == grave and offset == 0 }
   any at, part in group.parts {
     part.has(grave) and any before in 0..offset + 1 {
@@ -361,7 +363,7 @@ proof fn just_once(order: [Grave], grave: Grave) {
   claim order.count_of(grave) == 1
 }
 
-pub proof fn offsets_are_positions(tree: Group, grave: Grave, position: Int) {
+proof fn offsets_are_positions(tree: Group, grave: Grave, position: Int) {
   require tree.covers(tree.size)
   claim can_have_offset(tree, grave, position - 1) == can_be_at(position, grave, tree)
 
