@@ -11,6 +11,7 @@ pub fn find(grave_count: Size, all_styles: [Style]) -> Conflict {
   claim every style in result.styles { all_styles.has(style) }
   claim not is_solvable(grave_count, result.styles)
   claim every at in 0..result.styles.size { is_solvable_without(at, grave_count, result.styles) }
+  claim result.obstacle.is_true(grave_count, result.styles)
 
   tree = groups.unconstrained(grave_count)
   styles = needed(tree, all_styles)

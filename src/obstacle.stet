@@ -17,9 +17,42 @@ pub fn Chain.to(self) -> Grave { @graves[@links.size] }
 // `chains[i]` links the two graves other than `graves[i]`, by styles that `graves[i]` lacks.
 pub data Obstacle { graves: [Grave; 3], chains: [Chain; 3] }
 
+// All that the obstacle says about these styles is true.
+pub spec fn Obstacle.is_true(self, grave_count: Int, styles: [Style]) -> Bool {
+  [a, b, c] = @graves
+  a != b
+    and a != c
+    and b != c
+    and @chains[0].is_true(b, c, a, grave_count, styles)
+    and @chains[1].is_true(a, c, b, grave_count, styles)
+    and @chains[2].is_true(a, b, c, grave_count, styles)
+}
+
+// The chain leads from one grave to another, by styles that a third lacks.
+spec fn Chain.is_true(
+  self,
+  from: Grave,
+  to: Grave,
+  third: Grave,
+  grave_count: Int,
+  styles: [Style],
+) -> Bool {
+  @graves.first() == from
+    and @graves.last() == to
+    and third < grave_count
+    and (every grave in @graves { grave < grave_count })
+    and every at, link in @links {
+      styles.get(link) is some(style)
+        and style.graves.has(@graves[at])
+        and style.graves.has(@graves[at + 1])
+        and not style.graves.has(third)
+    }
+}
+
 // The styles have to conflict.
 pub fn find(grave_count: Size, styles: [Style]) -> Obstacle {
   claim not is_solvable(grave_count, styles)
+  claim result.is_true(grave_count, styles)
 
   [a, b, c] = find_graves(grave_count, styles) else panic("every conflict has an obstacle")
   obstacle = Obstacle {
@@ -101,6 +134,7 @@ fn find_chain(grave_count: Size, styles: [Style], from: Grave, to: Grave, avoide
 }
 
 fn Obstacle.check(self, grave_count: Size, styles: [Style]) -> Bool {
+  claim result == @is_true(grave_count, styles)
   claim if result { not is_solvable(grave_count, styles) }
 
   [a, b, c] = @graves
