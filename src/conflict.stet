@@ -6,12 +6,17 @@ import ./rules { is_solvable }
 
 pub data Conflict { styles: List<Style>, obstacle: Obstacle }
 
-// The styles have to conflict. The result keeps their order.
+pub spec fn Conflict.is_true(self, grave_count: Int, all_styles: [Style]) -> Bool {
+  (every style in @styles { all_styles.has(style) })
+    and not is_solvable(grave_count, @styles)
+    and (every at in 0..@styles.size { is_solvable_without(at, grave_count, @styles) })
+    and @obstacle.is_true(grave_count, @styles)
+}
+
+// The result keeps the styles' order.
 pub fn find(grave_count: Size, all_styles: [Style]) -> Conflict {
-  claim every style in result.styles { all_styles.has(style) }
-  claim not is_solvable(grave_count, result.styles)
-  claim every at in 0..result.styles.size { is_solvable_without(at, grave_count, result.styles) }
-  claim result.obstacle.is_true(grave_count, result.styles)
+  proved require not is_solvable(grave_count, all_styles)
+  claim result.is_true(grave_count, all_styles)
 
   tree = groups.unconstrained(grave_count)
   styles = needed(tree, all_styles)

@@ -47,7 +47,7 @@ fn run(command: Command) -> u8 {
 
   match command {
     :tree(_) => report.tree(site, tree, print)
-    :count(_) => print(numbering.count(tree).decimal())
+    :count(_) => report.count(site, tree, print)
     :order(_, digits) => {
       number = Nat.parse_decimal(digits, system.no_limit) else panic("a Number has only digits")
       order = numbering.ordering(tree, number)

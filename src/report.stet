@@ -1,4 +1,5 @@
-// Words the answers. Each function passes its lines to `print`, since there may be very many.
+// Words the answers. Each function passes its lines to `print`, since there may be very many. Its
+// callers have to prove that what they give it is right for the cemetery.
 import big { Nat }
 import unicode
 import ./cemetery { Cemetery, Grave }
@@ -6,15 +7,24 @@ import ./conflict { Conflict }
 import ./groups { Group }
 import ./numbering
 import ./positions { Span }
+import ./rules
 
 const direction_note = "An ordering and its reversal count as one. Either end may be the older."
 
+pub fn count(site: Cemetery, root: Group, print: fn(Str)) {
+  proved require root.is_tree_for(site.graves.size, site.styles)
+
+  print(numbering.count(root).decimal())
+}
+
 pub fn tree(site: Cemetery, root: Group, print: fn(Str)) {
+  proved require root.is_tree_for(site.graves.size, site.styles)
+
   graves = site.graves.size.with_noun("grave", "graves")
   styles = site.styles.size.with_noun("style", "styles")
-  count = numbering.count(root)
-  noun = if count == Nat.from_u64(1) { "ordering" } else { "orderings" }
-  print("{graves}, {styles}, {count} {noun}")
+  total = numbering.count(root)
+  noun = if total == Nat.from_u64(1) { "ordering" } else { "orderings" }
+  print("{graves}, {styles}, {total} {noun}")
   print(direction_note)
   print("")
   print(label(site, root))
@@ -38,6 +48,8 @@ fn branches(site: Cemetery, group: Group, margin: Str, print: fn(Str)) {
 }
 
 pub fn ordering(site: Cemetery, order: [Grave], print: fn(Str)) {
+  proved require rules.is_ordering(order, site.graves.size, site.styles)
+
   var rows: List<List<Text>> = [["position", "grave", "styles"]]
   for at, grave in order {
     rows.push(["{at + 1}", site.graves[grave], site.styles_in(grave).join(", ")])
@@ -66,6 +78,8 @@ fn span_text(span: Span) -> Text {
 }
 
 pub fn conflicting_styles(site: Cemetery, found: Conflict, print: fn(Str)) {
+  proved require found.is_true(site.graves.size, site.styles)
+
   Conflict { styles, obstacle } = found
   var rows: List<List<Text>> = [["style", "graves"]]
   for style in styles {
