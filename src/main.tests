@@ -140,6 +140,13 @@ test "every command reports a conflict, and exits with 1" with scenarios {
   })
 }
 
+test "the help doesn't say which end is older" with scenarios {
+  with_tool(() => {
+    help = run_command("--help").stdout.words().list().join(" ")
+    expect help.contains("neither end is known to be the older") and help.count("old") == 1
+  })
+}
+
 test "a missing or faulty table exits with 2" with scenarios {
   with_tool(() => {
     expect run_command("count x")
@@ -169,6 +176,9 @@ fn check_answers(table: Table) {
     == model.valid_orders(site.graves.size, site.styles)
   expect printout.positions(answer("positions -", table), site)
     == model.seen_in(orderings, site.graves.size)
+
+  expect printout.ordering(answer("order - 1", table), site)
+    == printout.tree_graves(answer("tree -", table), site)
 
   // Each number takes a run, so of many orderings this tries the last and some that are spread out.
   var seen = Set<List<Size>>()

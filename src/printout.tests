@@ -14,6 +14,11 @@ pub fn tree(text: Str, site: Cemetery, count: Int) -> List<List<Grave>> {
   orders_of(lines[3..].map(line => copy line), site).sorted()
 }
 
+// Returns a printed tree's graves, from top to bottom.
+pub fn tree_graves(text: Str, site: Cemetery) -> List<Grave> {
+  text.lines()[3..].filter_map(line => site.graves.find(copy line.split_text("── ").last() else ""))
+}
+
 // Reads a group's label, and the branches below it.
 fn orders_of(lines: [Text], site: Cemetery) -> List<List<Grave>> {
   if lines.size == 1 { return [[grave_named(lines[0], site)]] }
