@@ -203,7 +203,6 @@ fn gather_shuffled(take parts: List<Group>, style: ProofOnly<BitSet>) -> Group {
   spec SortedParts { bare, mixed, full } = sorted
   proof {
     sorting_out(old parts, sorted, style)
-    same_graves_touch_alike(bare + (mixed + full), old parts, style)
     bare_parts_do_not_help(bare, mixed + full, style)
   }
 
@@ -221,9 +220,7 @@ fn stretch_of(take mixed: List<Group>, take full: List<Group>, style: ProofOnly<
   right = mixed.pop() else return bundle(full)
   spec (others, last) = (mixed + full, right)
   proof {
-    prove identical(old mixed, mixed + [right])
     reordering(others + [last], old mixed + full)
-    same_graves_touch_alike(others + [last], old mixed + full, style)
     shuffles_that_cannot_meet(others, last, style)
   }
 
@@ -244,7 +241,6 @@ fn gather_reversible(take parts: List<Group>, style: ProofOnly<BitSet>) -> Group
   rest = parts.split_off(first + 1)
   spec (head, tail) = (parts, rest)
   proof {
-    prove identical(head + tail, old parts)
     both_halves_have_finds(head, tail, style)
     lines_that_cannot_meet(head, tail, style)
   }
@@ -264,10 +260,7 @@ fn finds_last(take group: Group, style: ProofOnly<BitSet>) -> List<Group> {
 
   if not group.is_mixed() { return [group] }
   if group.kind is :shuffled {
-    proof {
-      opening(group)
-      same_graves_end_alike([group], group.parts, style)
-    }
+    proof same_graves_end_alike([group], group.parts, style)
 
     return break_shuffle(take group.parts, style)
   }
@@ -288,7 +281,6 @@ fn break_shuffle(take parts: List<Group>, style: ProofOnly<BitSet>) -> List<Grou
   proof {
     sorting_out(old parts, sorted, style)
     same_graves_end_alike(bare + (mixed + full), old parts, style)
-    a_half_cannot_end(bare, mixed + full, style)
   }
 
   early = bundled(take sorted.bare, style)
@@ -313,7 +305,6 @@ fn mixed_then_full(
   }
 
   part = mixed.pop() else return bundled(full, style)
-  prove identical(old mixed, [part])
   early = finds_last(part, style)
   late = bundled(full, style)
   proof joining_shuffles(old mixed, early, old full, late, style)
@@ -326,10 +317,7 @@ fn break_line(take parts: List<Group>, style: ProofOnly<BitSet>) -> List<Group> 
   claim if succeeds { line_breaks_into(parts, result, style) }
   claim if fails { line_cannot_end(parts, style) }
 
-  if not ends_with_finds(parts) {
-    proof a_late_gap_cannot_end(parts, style)
-    fail Broken {}
-  }
+  if not ends_with_finds(parts) { fail Broken {} }
 
   var line = List<Group>()
   for at, part in take parts {
@@ -407,11 +395,7 @@ fn Group.tidy(edit self) {
   claim means_the_same(self, old self)
 
   spec before = self
-  for at, edit part in @parts {
-    invariant every i in 0..at { means_the_same(@parts[i], before.parts[i]) }
-
-    part.tidy()
-  }
+  for edit part in @parts { part.tidy() }
 
   proof same_parts_mean_the_same(self, before)
   spec inside_tidied = self

@@ -19,14 +19,11 @@ pub spec fn lists(graves: [Grave], parts: [Group]) -> Bool {
 pub proof fn has_a_grave(group: Group) {
   claim any grave: Grave { group.has(grave) }
 
-  if group.kind is :grave(grave) { prove group.has(grave) } else { has_a_grave(group.parts[0]) }
+  if group.kind is not :grave(_) { has_a_grave(group.parts[0]) }
 }
 
 pub proof fn only_one_way(a: Group, b: Group, order: [Grave]) {
   claim not (a.precedes(b, order, :forward) and a.precedes(b, order, :backward))
-
-  has_a_grave(a)
-  has_a_grave(b)
 }
 
 pub proof fn follow_by_halves(a: [Grave], b: [Grave], order: [Grave], way: Way) {
@@ -54,9 +51,6 @@ pub proof fn joined_lists_the_line(stretches: [List<Grave>], line: [Group]) {
   if line.size > 0 {
     last = line.size - 1
     joined_lists_the_line(stretches[..last], line[..last])
-    groups.holds_either(line[..last], [line[last]])
-    prove identical(line, line[..last] + [line[last]])
-    prove joined(stretches) == joined(stretches[..last]) + stretches[last]
   }
 }
 
@@ -70,10 +64,7 @@ pub proof fn joined_follows(stretches: [List<Grave>], line: [Group], order: [Gra
     last = line.size - 1
     joined_follows(stretches[..last], line[..last], order, way)
     joined_lists_the_line(stretches[..last], line[..last])
-    follow_by_halves(joined(stretches[..last]), stretches[last], order, way)
     in_line_by_halves(line[..last], [line[last]], order, way)
-    prove identical(line, line[..last] + [line[last]])
-    prove joined(stretches) == joined(stretches[..last]) + stretches[last]
     prove lists(stretches[last], [line[last]])
     prove all_ahead(line[..last], [line[last]], order, way)
       == every x in joined(stretches[..last]) {
@@ -87,11 +78,7 @@ pub proof fn a_list_is_an_order(graves: [Grave], tree: Group) {
   require tree.covers(tree.size), lists(graves, [tree])
   claim has_each_grave_once(graves, tree.size), follow(graves, graves, :forward)
 
-  prove every grave in 0..tree.size { graves.has(grave) }
-
   pigeonhole(range_list(0, tree.size), grave => grave, graves.map(grave => Int(grave)))
-  prove has_each_grave_once(graves, tree.size)
-  rules.ranks_are_indexes(graves, tree.size)
 }
 
 // An order that follows another is that order, or its reversal.
@@ -122,8 +109,4 @@ proof fn rising_indexes(places: [Int]) {
   claim every at, place in places { place == at }
 
   prove every at in 0..places.size { places[at] >= at }
-  prove every back in 0..places.size { places[places.size - 1 - back] <= places.size - 1 - back }
-  prove every at in 0..places.size { places[at] <= at } by {
-    prove places[places.size - 1 - (places.size - 1 - at)] <= at
-  }
 }

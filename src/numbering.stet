@@ -31,7 +31,6 @@ pub fn ordering(tree: Group, number: Nat) -> List<Grave>? {
   var picks = try picks_for(try number.checked_sub(Nat.from_u64(1)), choices(tree))
   spec digits = as_ints(picks.items())
   picks.push_front(0)  // This is for the choice that's left out.
-  prove as_ints(picks.items()) == [0] + digits
   order = arrange(tree, edit picks)
   proof digits_give_one_ordering(order, tree, digits)
   order
@@ -90,7 +89,6 @@ fn picks_for(take index: Nat, options: [Size]) -> Deque<Size>? {
     spec digits = as_ints(picks.items())
     spec done = as_ints(options[..at])
 
-    invariant are_among(digits, done)
     invariant (old index).value() == index_of(digits, done) + product_of(done) * index.value()
 
     spec before = as_ints(picks.items())
@@ -124,6 +122,8 @@ fn arrange(group: Group, edit picks: Deque<Size>) -> List<Grave> {
     spec used_inside = options_of(group.parts[..at]).size
 
     invariant used_inside <= inner.size and picks.items() == inner[used_inside..]
+
+    // Each stretch so far is the one that its part's picks stand for.
     invariant are_arranged(stretches, group.parts[..at], as_ints(inner[..used_inside]))
 
     spec earlier = stretches
@@ -135,9 +135,7 @@ fn arrange(group: Group, edit picks: Deque<Size>) -> List<Grave> {
   proof {
     own = as_ints(at_first[..own_options(group).size])
     inside = as_ints(inner[..options_of(group.parts).size])
-    prove identical(group.parts[..group.parts.size], group.parts)
     stretches_in_their_layout(group, layout, own, stretches, inside)
-    prove as_ints(at_first[..options_in(group).size]) == own + inside
   }
 
   layout.flat_map(part => stretches[part])
@@ -156,7 +154,6 @@ fn lay_out(group: Group, edit picks: Deque<Size>) -> List<Size> {
     spec forward = layout
     if pick == 1 { layout.reverse() }
     proof reversible_layout(group, forward, layout, pick)
-    prove as_ints((old picks).items()[..1]) == [Int(pick)]
     return layout
   }
 
@@ -178,13 +175,9 @@ fn lay_out(group: Group, edit picks: Deque<Size>) -> List<Size> {
         as_ints((old picks).items()[..part - 1]),
         pick,
       )
-      prove identical(group.parts[..part] + [group.parts[part]], group.parts[..part + 1])
-      prove as_ints((old picks).items()[..part])
-        == as_ints((old picks).items()[..part - 1]) + [Int(pick)]
     }
   }
 
-  prove identical(group.parts[..group.parts.size], group.parts)
   layout
 }
 

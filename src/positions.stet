@@ -58,12 +58,8 @@ fn place(group: Group, starts: [Span], tree: ProofOnly<Group>, visit: fn(Grave, 
         invariant before == size_of(group.parts[..at])
 
         after = group.size - before - part.size
-        prove after == size_of(group.parts[at + 1..])
         part_starts = shifted_either(starts, before, after)
-        proof {
-          starts_in_a_line(part_starts, group, at, starts)
-          placing_a_part(part_starts, group, at, starts, tree)
-        }
+        proof placing_a_part(part_starts, group, at, starts, tree)
 
         place(part, part_starts, tree, visit)
         before += part.size
@@ -74,17 +70,15 @@ fn place(group: Group, starts: [Span], tree: ProofOnly<Group>, visit: fn(Grave, 
       part_counts = count_by_size(group.parts)
       whole: ProofOnly<Group> = proof_only(group)
       var starts_by_size = Map<Size, List<Span>>()
-      for at, part in group.parts {
+      for part in group.parts {
         invariant every size, spans in starts_by_size {
           are_starts_by_size(spans, size, group, starts)
         }
 
-        prove sizes_of(group.parts)[at] == part.size
         part_starts = starts_by_size.get_or_insert_by(
           part.size,
           () => after_any_others(starts, part.size, part_counts, whole),
         )
-        proof placing_a_part(part_starts, group, at, starts, tree)
         place(part, part_starts, tree, visit)
       }
     }
@@ -96,8 +90,6 @@ fn count_by_size(parts: [Group]) -> Map<Size, Int> {
 
   var part_counts = Map<Size, Int>()
   for at, part in parts {
-    invariant counts_sizes(part_counts, parts[..at])
-
     prove sizes_of(parts[..at + 1]) == sizes_of(parts[..at]) + [part.size]
     part_counts.increment(part.size)
   }
@@ -121,6 +113,7 @@ fn after_any_others(
   var spans = copy starts
   spec var done = List<Size>()
   for size, part_count in part_counts {
+    // `done` has the other parts' sizes, as far as `spans` allows for them.
     invariant are_after_some(spans, done, starts)
     invariant every each: Size {
       done.count_of(each)
@@ -133,9 +126,9 @@ fn after_any_others(
 
     others = if size == own_size { part_count - 1 } else { part_count }
 
-    // So far `spans` allows for anything up to `allowed` of them, and each pass about doubles that.
     var allowed = 0
     while allowed < others {
+      // So far `spans` allows for up to `allowed` of them, and each pass about doubles that.
       invariant 0 <= allowed <= others
         and are_after_some(spans, with_copies(done, size, allowed), starts)
 
@@ -179,8 +172,6 @@ fn merged(take spans: List<Span>) -> List<Span> {
     invariant if joined.last() is some(previous) {
       every later in spans[at..] { previous.first <= later.first }
     }
-
-    invariant every i in 1..joined.size { joined[i - 1].last + 1 < joined[i].first }
 
     if edit joined.last() is some(previous) and span.first <= previous.last + 1 {
       previous.last = max(previous.last, span.last)

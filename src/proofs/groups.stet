@@ -58,9 +58,7 @@ spec fn each_apart(a: [Group], b: [Group], order: [Grave]) -> Bool {
 pub proof fn reordering(a: [Group], b: [Group]) {
   require is_permutation(a, b)
   claim same_graves(a, b)
-  claim every order: List<Grave> { fit_shuffled(a, order) == fit_shuffled(b, order) } by {
-    permutation_all_pairs(a, b, (x, y) => x.is_apart_from(y, order))
-  }
+  claim every order: List<Grave> { fit_shuffled(a, order) == fit_shuffled(b, order) }
 }
 
 pub proof fn reversing(parts: [Group]) {
@@ -210,8 +208,6 @@ proof fn end_of_halves(a: [Group], b: [Group], style: BitSet, order: [Grave], wa
       and finds_end(b, style, order, way) {
     finds_end(a + b, style, order, way)
   }
-
-  holds_either(a, b)
 }
 
 proof fn gaps_go_ahead(a: [Group], b: [Group], style: BitSet, order: [Grave], way: Way) {
@@ -219,7 +215,6 @@ proof fn gaps_go_ahead(a: [Group], b: [Group], style: BitSet, order: [Grave], wa
   require each_apart(a, b, order), finds_end(a + b, style, order, way)
   claim all_ahead(a, b, order, way)
 
-  holds_either(a, b)
   prove every x in a {
     every y in b { x.precedes(y, order, way) }
   }
@@ -231,8 +226,6 @@ proof fn joining_shuffles(a: [Group], line_a: [Group], b: [Group], line_b: [Grou
   require no_finds(a, style) or no_gaps(b, style)
   claim shuffle_breaks_into(a + b, line_a + line_b, style)
 
-  holds_either(a, b)
-  holds_either(line_a, line_b)
   prove every order: List<Grave> {
     every way: Way {
       fit_in_line(line_a + line_b, order, way)
@@ -242,7 +235,6 @@ proof fn joining_shuffles(a: [Group], line_a: [Group], b: [Group], line_b: [Grou
     line_of_halves(line_a, line_b, order, way)
     shuffle_of_halves(a, b, order)
     end_of_halves(a, b, style, order, way)
-    prove all_ahead(line_a, line_b, order, way) == all_ahead(a, b, order, way)
     if all_ahead(a, b, order, way) { prove each_apart(a, b, order) }
     if each_apart(a, b, order) and finds_end(a + b, style, order, way) {
       gaps_go_ahead(a, b, style, order, way)
@@ -255,8 +247,6 @@ proof fn joining_lines(a: [Group], line_a: [Group], b: [Group], line_b: [Group],
   require no_finds(a, style) or no_gaps(b, style)
   claim line_breaks_into(a + b, line_a + line_b, style)
 
-  holds_either(a, b)
-  holds_either(line_a, line_b)
   prove every order: List<Grave> {
     every way: Way {
       fit_in_line(line_a + line_b, order, way)
@@ -264,9 +254,7 @@ proof fn joining_lines(a: [Group], line_a: [Group], b: [Group], line_b: [Group],
     }
   } by {
     line_of_halves(line_a, line_b, order, way)
-    line_of_halves(a, b, order, way)
     end_of_halves(a, b, style, order, way)
-    prove all_ahead(line_a, line_b, order, way) == all_ahead(a, b, order, way)
   }
 }
 
@@ -284,9 +272,6 @@ proof fn a_half_cannot_end(a: [Group], b: [Group], style: BitSet) {
           and finds_end(b, style, order, way)
       }
     }
-  } by {
-    shuffle_of_halves(a, b, order)
-    end_of_halves(a, b, style, order, way)
   }
 }
 
@@ -314,12 +299,6 @@ proof fn a_late_gap_cannot_end(parts: [Group], style: BitSet) {
 proof fn a_part_cannot_end(parts: [Group], at: Int, style: BitSet) {
   require 0 <= at < parts.size
   claim if shuffle_cannot_end([parts[at]], style) { line_cannot_end(parts, style) }
-
-  prove every order: List<Grave> {
-    every way: Way {
-      if finds_end(parts, style, order, way) { finds_end([parts[at]], style, order, way) }
-    }
-  }
 }
 
 // Only one direction of a mixed group can end with its finds.
@@ -330,10 +309,7 @@ proof fn one_direction_cannot_end(group: Group, style: BitSet) {
   parts = group.parts
   last = parts.size - 1
   if is_full_after_a_find(parts) and is_full_after_a_find(parts.reversed()) {
-    prove parts[0].finds < parts[0].size
     prove parts[last].finds > 0
-    prove identical(parts.reversed()[0], parts[last])
-      and identical(parts.reversed()[last], parts[0])
   }
 }
 
@@ -465,10 +441,6 @@ proof fn touch_of_halves(a: [Group], b: [Group], style: BitSet, order: [Grave], 
 
   holds_either(a, b)
   ranks_differ(order)
-  if finds_touch(a + b, style, order) {
-    prove finds_end(a, style, order, way)
-    prove finds_end(b, style, order, way.opposite)
-  }
 }
 
 spec fn lines_meet_in(a: [Group], b: [Group], style: BitSet, order: [Grave], way: Way) -> Bool {
@@ -486,7 +458,6 @@ proof fn meeting_of_lines(a: [Group], b: [Group], style: BitSet, order: List<Gra
 
   line_of_halves(a, b, order, way)
   reversing(b)
-  same_graves_end_alike(b.reversed(), b, style)
   if all_ahead(a, b, order, way) { touch_of_halves(a, b, style, order, way) }
 }
 
@@ -519,12 +490,7 @@ proof fn end_to_end(a: [Group], early: [Group], b: [Group], late: [Group]) {
   } by {
     reversing(late)
     line_of_halves(early, late.reversed(), order, way)
-    prove all_ahead(early, late.reversed(), order, way) == all_ahead(a, b, order, way)
   }
-
-  reversing(late)
-  holds_either(a, b)
-  holds_either(early, late.reversed())
 }
 
 proof fn lines_meet(a: [Group], early: [Group], b: [Group], late: [Group], style: BitSet) {
@@ -538,7 +504,6 @@ proof fn lines_meet(a: [Group], early: [Group], b: [Group], late: [Group], style
       == (fit_as(:reversible, a + b, order) and finds_touch(a + b, style, order))
   }
 
-  reversing(b)
   end_to_end(a, early, b, late)
   prove every order: List<Grave> {
     every way: Way {
@@ -569,8 +534,6 @@ proof fn mixed_is_outermost(others: [Group], last: Group, style: BitSet, order: 
   require each_apart(others, [last], order), finds_touch(others + [last], style, order)
   claim all_ahead(others, [last], order, :forward) or all_ahead(others, [last], order, :backward)
 
-  holds_either(others, [last])
-  prove every part in others { part.is_apart_from(last, order) }
   prove every x in others {
     every y in others {
       not (x.precedes(last, order, :forward) and y.precedes(last, order, :backward))
@@ -605,8 +568,6 @@ proof fn meeting_of_shuffles(others: [Group], last: Group, style: BitSet, order:
       or shuffles_meet_in(others, last, style, order, :backward))
     == (fit_shuffled(others + [last], order) and finds_touch(others + [last], style, order))
 
-  shuffle_of_halves(others, [last], order)
-  prove others[0].has_find(style)
   prove not no_finds(others, style) and not no_finds([last], style)
   prove every way: Way {
     if all_ahead(others, [last], order, way) { each_apart(others, [last], order) }
@@ -614,10 +575,6 @@ proof fn meeting_of_shuffles(others: [Group], last: Group, style: BitSet, order:
 
   if all_ahead(others, [last], order, :forward) {
     touch_of_halves(others, [last], style, order, :forward)
-  }
-
-  if all_ahead(others, [last], order, :backward) {
-    touch_of_halves(others, [last], style, order, :backward)
   }
 
   if each_apart(others, [last], order) and finds_touch(others + [last], style, order) {
@@ -650,26 +607,12 @@ proof fn shuffles_meet(others: [Group], early: [Group], last: Group, late: [Grou
   } by {
     end_to_end(others, early, [last], late)
     meeting_of_shuffles(others, last, style, order)
-    prove every way: Way {
-      fit_in_line(line, order, way) == shuffles_meet_in(others, last, style, order, way)
-    }
   }
-
-  end_to_end(others, early, [last], late)
 }
 
 proof fn bare_parts_do_not_help(bare: [Group], others: [Group], style: BitSet) {
   claim if cannot_gather(:shuffled, others, style) {
     cannot_gather(:shuffled, bare + others, style)
-  }
-
-  holds_either(bare, others)
-  prove every order: List<Grave> {
-    if fit_shuffled(bare + others, order) and finds_touch(bare + others, style, order) {
-      fit_shuffled(others, order) and finds_touch(others, style, order)
-    }
-  } by {
-    shuffle_of_halves(bare, others, order)
   }
 }
 
@@ -689,8 +632,6 @@ proof fn touch_among_bare(
   holds_either(bare, others)
   prove every grave: Grave { stretch.has(grave) == holds(others, grave) }
   if each_apart(bare, [stretch], order) and finds_touch(others, style, order) {
-    prove every part in bare { part.is_apart_from(stretch, order) }
-    prove each_apart(bare, others, order)
     prove finds_touch(bare + others, style, order)
   }
 
@@ -717,13 +658,8 @@ proof fn bare_parts_go_around(bare: [Group], others: [Group], stretch: Group, st
     fit_shuffled(bare + [stretch], order)
       == (fit_shuffled(bare + others, order) and finds_touch(bare + others, style, order))
   } by {
-    shuffle_of_halves(bare, others, order)
-    shuffle_of_halves(bare, [stretch], order)
     touch_among_bare(bare, others, stretch, style, order)
   }
-
-  holds_either(bare, others)
-  holds_either(bare, [stretch])
 }
 
 proof fn two_parts_have_finds(group: Group, style: BitSet) {
@@ -760,10 +696,6 @@ proof fn only_one_has_finds(group: Group, holder: Int, style: BitSet) {
     0 <= holder < group.parts.size,
     group.parts[holder].finds == group.finds
   claim every at, part in group.parts { at == holder or not part.has_find(style) }
-
-  sum_without(group.parts, holder, part => part.finds)
-  prove every part in group.parts.without(holder) { part.finds == 0 }
-  prove every at, part in group.parts { at == holder or part.finds == 0 }
 }
 
 proof fn touch_in_one_part(parts: [Group], holder: Int, style: BitSet, order: [Grave]) {
@@ -772,9 +704,6 @@ proof fn touch_in_one_part(parts: [Group], holder: Int, style: BitSet, order: [G
   claim finds_touch(parts, style, order) == finds_touch([parts[holder]], style, order)
 
   prove every at, part in parts { at == holder or part.is_apart_from(parts[holder], order) }
-  prove every grave: Grave {
-    if holds(parts, grave) and style.has(grave) { parts[holder].has(grave) }
-  }
 }
 
 proof fn replacing_a_part(kind: Kind, parts: [Group], at: Int, replaced: [Group], style: BitSet) {
@@ -788,10 +717,6 @@ proof fn replacing_a_part(kind: Kind, parts: [Group], at: Int, replaced: [Group]
       == (fit_as(kind, parts, order) and finds_touch([parts[at]], style, order))
   } by {
     same_parts_lie_alike(replaced, parts, order)
-  }
-
-  prove every i in 0..parts.size {
-    every grave: Grave { replaced[i].has(grave) == parts[i].has(grave) }
   }
 }
 
@@ -810,11 +735,9 @@ proof fn same_parts_lie_alike(a: [Group], b: [Group], order: [Grave]) {
 proof fn lone_graves_go_anywhere(parts: [Group]) {
   require every at, part in parts { part.kind is :grave(grave) and grave == at }
   claim size_of(parts) == parts.size
-  claim every grave: Grave { holds(parts, grave) == (grave < parts.size) } by {
-    if grave < parts.size { prove parts[grave].has(grave) }
-  }
+  claim every grave: Grave { holds(parts, grave) == (grave < parts.size) }
 
-  claim every order: List<Grave> { fit_shuffled(parts, order) } by { ranks_differ(order) }
+  claim every order: List<Grave> { fit_shuffled(parts, order) }
 }
 
 // The tree permits just those of another's orders that keep the styles together.
@@ -839,7 +762,6 @@ proof fn touching_is_keeping_together(tree: Group, style: Style) {
   } by {
     rules.ranks_are_indexes(order, tree.size)
     prove every grave: Grave { holds([tree], grave) == (grave < tree.size) }
-    if keeps_together(order, style) { prove finds_touch([tree], style.graves, order) }
   }
 }
 
@@ -854,10 +776,6 @@ proof fn rearranging(a: Group, b: Group) {
   claim means_the_same(a, b)
 
   if a.kind is not :grave(_) {
-    opening(a)
-    opening(b)
     if a.kind is :shuffled { reordering(a.parts, b.parts) } else { reversing(b.parts) }
-    prove every grave: Grave { holds([a], grave) == holds([b], grave) }
-    prove every order: List<Grave> { fit_shuffled([a], order) == fit_shuffled([b], order) }
   }
 }

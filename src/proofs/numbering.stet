@@ -30,10 +30,7 @@ spec fn product_of(factors: [Int]) -> Int {
 proof fn product_of_halves(a: [Int], b: [Int]) {
   claim product_of(a + b) == product_of(a) * product_of(b)
 
-  if a.size > 0 {
-    product_of_halves(a[1..], b)
-    prove (a + b)[1..] == a[1..] + b
-  }
+  if a.size > 0 { product_of_halves(a[1..], b) }
 }
 
 // The picks are the digits of an index, with the lowest first.
@@ -57,13 +54,7 @@ proof fn indexes_differ(a: [Int], b: [Int], options: [Int]) {
   require are_among(a, options), are_among(b, options), index_of(a, options) == index_of(b, options)
   claim a == b
 
-  if a.size > 0 {
-    index_is_in_range(a[1..], options[1..])
-    index_is_in_range(b[1..], options[1..])
-    big.division_is_unique(index_of(a, options), options[0], index_of(a[1..], options[1..]), a[0])
-    big.division_is_unique(index_of(a, options), options[0], index_of(b[1..], options[1..]), b[0])
-    indexes_differ(a[1..], b[1..], options[1..])
-  }
+  if a.size > 0 { indexes_differ(a[1..], b[1..], options[1..]) }
 }
 
 proof fn one_more_digit(picks: [Int], options: [Int], pick: Int, option: Int) {
@@ -72,11 +63,7 @@ proof fn one_more_digit(picks: [Int], options: [Int], pick: Int, option: Int) {
     == index_of(picks, options) + product_of(options) * pick
   claim product_of(options + [option]) == product_of(options) * option
 
-  if picks.size > 0 {
-    one_more_digit(picks[1..], options[1..], pick, option)
-    prove (picks + [pick])[1..] == picks[1..] + [pick]
-    prove (options + [option])[1..] == options[1..] + [option]
-  }
+  if picks.size > 0 { one_more_digit(picks[1..], options[1..], pick, option) }
 }
 
 // The picks that an order stands for, when it's read this way.
@@ -110,11 +97,6 @@ spec fn passed(part: Group, others: [Group], order: [Grave], way: Way) -> Int {
   others.count(other => part.precedes(other, order, way))
 }
 
-proof fn among_by_halves(a: [Int], a_options: [Int], b: [Int], b_options: [Int]) {
-  require are_among(a, a_options), are_among(b, b_options)
-  claim are_among(a + b, a_options + b_options)
-}
-
 proof fn picks_are_options(group: Group, order: [Grave], way: Way) {
   claim are_among(picks_in(group, order, way), options_in(group))
 
@@ -123,12 +105,6 @@ proof fn picks_are_options(group: Group, order: [Grave], way: Way) {
   }
 
   parts_picks_are_options(group.parts, order, way)
-  among_by_halves(
-    own_picks(group, order, way),
-    own_options(group),
-    picks_of(group.parts, order, way),
-    options_of(group.parts),
-  )
 }
 
 proof fn parts_picks_are_options(parts: [Group], order: [Grave], way: Way) {
@@ -138,14 +114,6 @@ proof fn parts_picks_are_options(parts: [Group], order: [Grave], way: Way) {
   if parts.size > 0 {
     (earlier, last) = (parts[..parts.size - 1], parts[parts.size - 1])
     parts_picks_are_options(earlier, order, way)
-    among_by_halves(
-      picks_of(earlier, order, way),
-      options_of(earlier),
-      picks_in(last, order, way),
-      options_in(last),
-    )
-    prove picks_of(parts, order, way) == picks_of(earlier, order, way) + picks_in(last, order, way)
-    prove options_of(parts) == options_of(earlier) + options_in(last)
   }
 }
 
@@ -169,11 +137,6 @@ spec fn are_arranged(stretches: [List<Grave>], parts: [Group], picks: [Int]) -> 
   }
 }
 
-proof fn equal_by_halves(a: [Int], b: [Int], c: [Int], d: [Int]) {
-  require b.size == d.size or a.size == c.size
-  claim (a + b == c + d) == (a == c and b == d)
-}
-
 proof fn one_more_stretch(
   stretches: [List<Grave>],
   stretch: List<Grave>,
@@ -194,8 +157,6 @@ proof fn one_more_stretch(
   claim are_arranged(stretches + [stretch], parts[..at + 1], as_ints(picks[..from + size]))
 
   (early, late) = (as_ints(picks[..from]), as_ints(picks[from..][..size]))
-  prove as_ints(picks[..from + size]) == early + late
-  prove identical(parts[..at + 1], parts[..at] + [parts[at]])
   arranged_by_halves(stretches, parts[..at], early, stretch, parts[at], late)
 }
 
@@ -219,7 +180,6 @@ proof fn arranged_by_halves(
     }
   } by {
     picks_are_options(part, order, way)
-    equal_by_halves(picks_of(parts, order, way), picks_in(part, order, way), early, late)
   }
 }
 
@@ -304,37 +264,8 @@ proof fn inserting(line: [Group], part: Group, pick: Int, order: [Grave], way: W
     layouts.only_one_way(other, part, order)
   }
 
-  prove every other in line {
-    other.is_apart_from(part, order)
-      == (other.precedes(part, order, way) or part.precedes(other, order, way))
-  }
-
-  in_line_around(line, part, gap, order, way)
   if are_in_line(line, order, way) {
-    prove every j in 0..line.size {
-      every i in 0..j {
-        if part.precedes(line[i], order, way) { part.precedes(line[j], order, way) }
-      }
-    } by {
-      layouts.has_a_grave(line[i])
-    }
-
     count_of_a_tail(line, other => part.precedes(other, order, way), pick)
-  }
-}
-
-proof fn in_line_around(line: [Group], part: Group, gap: Int, order: [Grave], way: Way) {
-  require 0 <= gap <= line.size
-
-  spec longer = line[..gap] + [part] + line[gap..]
-  claim are_in_line(longer, order, way)
-    == (are_in_line(line, order, way) and every at, other in line {
-      if at < gap { other.precedes(part, order, way) } else { part.precedes(other, order, way) }
-    })
-
-  prove identical(longer[gap], part)
-  prove every at in 0..line.size {
-    identical(line[at], longer[if at < gap { at } else { at + 1 }])
   }
 }
 
@@ -351,12 +282,7 @@ proof fn count_of_a_tail(line: [Group], passes: fn(Group) -> Bool, count: Int) {
     == every at, item in line { passes(item) == (at >= line.size - count) }
 
   first = line.find_where(passes) else line.size
-  prove every at, item in line { passes(item) == (at >= first) }
   prove line[..first].count(passes) == 0
-  prove line[first..].count(passes) == line.size - first
-  prove line.count(passes) == line.size - first
-  if first < line.size - count { prove passes(line[first]) }
-  if first > line.size - count { prove not passes(line[first - 1]) }
 }
 
 proof fn one_more_in_the_shuffle(
@@ -381,7 +307,6 @@ proof fn one_more_in_the_shuffle(
   prove every at in 0..parts.size + 1 { longer.has(at) }
   prove has_each_index(longer, parts.size + 1)
   prove identical(laid_out(parts + [part], longer), line[..gap] + [part] + line[gap..])
-  prove is_permutation(line[..gap] + [part] + line[gap..], parts + [part])
   prove every order: List<Grave> {
     every way: Way {
       are_in_line(line[..gap] + [part] + line[gap..], order, way)
@@ -391,9 +316,6 @@ proof fn one_more_in_the_shuffle(
   } by {
     inserting(line, part, pick, order, way)
     one_more_pick(parts, line, part, order, way)
-    equal_by_halves(shuffle_picks(parts, order, way), [passed(part, line, order, way)], picks, [
-      pick,
-    ])
   }
 }
 
@@ -403,11 +325,6 @@ proof fn one_more_pick(parts: [Group], line: [Group], part: Group, order: [Grave
     == shuffle_picks(parts, order, way) + [passed(part, line, order, way)]
   claim are_apart(parts + [part], order)
     == (are_apart(parts, order) and every other in line { other.is_apart_from(part, order) })
-
-  prove identical((parts + [part])[..parts.size], parts)
-  prove passed(part, line, order, way) == passed(part, parts, order, way)
-  prove (every other in line { other.is_apart_from(part, order) })
-    == every other in parts { other.is_apart_from(part, order) }
 }
 
 proof fn stretches_in_their_layout(
@@ -427,11 +344,9 @@ proof fn stretches_in_their_layout(
   laid = layout.map(at => stretches[at])
   graves = layouts.joined(laid)
   flat_map_same(laid, stretch => stretch, layout, at => stretches[at])
-  prove layouts.each_lists(laid, line)
   layouts.joined_lists_the_line(laid, line)
   groups.reordering(line, group.parts)
   groups.opening(group)
-  prove lists(graves, [group])
   prove every order: List<Grave> {
     every way: Way {
       follow(graves, order, way)
@@ -441,7 +356,6 @@ proof fn stretches_in_their_layout(
     layouts.joined_follows(laid, line, order, way)
     prove (every stretch in laid { follow(stretch, order, way) })
       == every stretch in stretches { follow(stretch, order, way) }
-    equal_by_halves(own_picks(group, order, way), picks_of(group.parts, order, way), own, inside)
     prove group.permits(order)
       == (allows(group, order) and every part in group.parts { part.permits(order) })
   }
@@ -496,7 +410,6 @@ proof fn first_pick_is_the_way(order: [Grave], tree: Group, way: Way) {
   layouts.only_one_way(tree.parts[0], tree.parts[1], order)
   if tree.kind is :shuffled {
     first_shuffle_pick(tree.parts, order, :forward)
-    first_shuffle_pick(tree.parts, order, :backward)
     prove tree.parts[0].is_apart_from(tree.parts[1], order)
   }
 }
@@ -520,13 +433,6 @@ proof fn digits_give_one_ordering(order: List<Grave>, tree: Group, digits: [Int]
       indexes_differ(digits_of(other, tree), digits, options)
     }
 
-    if tree.kind is not :grave(_) {
-      first_pick_is_the_way(other, tree, :forward)
-      first_pick_is_the_way(other, tree, :backward)
-      prove every way: Way {
-        (picks_in(tree, other, way) == [0] + digits)
-          == (way == way_of(other, tree) and digits_of(other, tree) == digits)
-      }
-    }
+    if tree.kind is not :grave(_) { first_pick_is_the_way(other, tree, :forward) }
   }
 }

@@ -52,13 +52,8 @@ proof fn laid_out_by_halves(a: [Grave], early: [Group], b: [Grave], late: [Group
   require lays_out(a, early), lays_out(b, late)
   claim lays_out(a + b, early + late)
 
-  groups.holds_either(early, late)
   prove every order: List<Grave> {
     if follow(a + b, order, :forward) { fit_in_line(early + late, order, :forward) }
-  } by {
-    layouts.follow_by_halves(a, b, order, :forward)
-    groups.line_of_halves(early, late, order, :forward)
-    prove groups.all_ahead(early, late, order, :forward)
   }
 }
 
@@ -73,17 +68,10 @@ proof fn a_line_lays_out_its_group(graves: [Grave], line: [Group], group: Group)
   require can_line_up(group, line), lays_out(graves, line)
   claim lays_out(graves, [group])
 
-  groups.opening(group)
   if group.kind is :shuffled {
     groups.reordering(line, group.parts)
   } else {
     groups.reversing(group.parts)
-  }
-
-  prove every order: List<Grave> {
-    if fit_in_line(line, order, :forward) { groups.fit_as(group.kind, group.parts, order) }
-  } by {
-    prove groups.fit_shuffled(line, order)
   }
 }
 
@@ -108,8 +96,6 @@ proof fn each_written_lays_out(line: [Group]) {
     (earlier, last) = (line[..line.size - 1], line[line.size - 1])
     each_written_lays_out(earlier)
     laid_out_by_halves(all_written(earlier), earlier, written(last), [last])
-    prove identical(line, earlier + [last])
-      and all_written(line) == all_written(earlier) + written(last)
   }
 }
 
@@ -154,8 +140,6 @@ proof fn splitting(parts: [Group], total: Int) {
 
   if parts.size > 0 {
     (others, last) = (parts[..parts.size - 1], parts[parts.size - 1])
-    prove identical(parts, others + [last])
-      and sizes_of(parts)[..parts.size - 1] == sizes_of(others)
     splitting(
       others,
       if some_add_up_to(sizes_of(others), total) { total } else { total - last.size },
@@ -192,11 +176,6 @@ spec fn has_a_layout(group: Group, grave: Grave, offset: Int) -> Bool {
   any graves: List<Grave> { is_laid_at(graves, group, grave, offset) }
 }
 
-proof fn found_a_layout(graves: List<Grave>, group: Group, grave: Grave, offset: Int) {
-  require group.size <= Size.max_items(), is_laid_at(graves, group, grave, offset)
-  claim has_a_layout(group, grave, offset)
-}
-
 proof fn layout_around(
   inner: [Grave],
   group: Group,
@@ -214,12 +193,9 @@ proof fn layout_around(
   Split { early, late } = around(group, at, before)
   going_around(group, at, before)
   all_written_lays_out(early)
-  all_written_lays_out(late)
   laid_out_by_halves(all_written(early), early, inner, [group.parts[at]])
-  laid_out_by_halves(all_written(early) + inner, early + [group.parts[at]], all_written(late), late)
   graves = all_written(early) + inner + all_written(late)
   a_line_lays_out_its_group(graves, early + [group.parts[at]] + late, group)
-  found_a_layout(graves, group, grave, offset)
 }
 
 proof fn offsets_occur(group: Group, grave: Grave, offset: Int) {
@@ -228,7 +204,6 @@ proof fn offsets_occur(group: Group, grave: Grave, offset: Int) {
 
   if group.kind is :grave(_) {
     written_lays_out(group)
-    found_a_layout([grave], group, grave, offset)
     return
   }
 
@@ -289,14 +264,11 @@ proof fn in_line_ahead(parts: [Group], at: Int, order: [Grave], way: Way) {
     (parts[at + 1..], parts[..at])
   }
 
-  prove every other in early { other.precedes(parts[at], order, :forward) }
   prove every other in late { not other.precedes(parts[at], order, :forward) } by {
     layouts.only_one_way(other, parts[at], order)
   }
 
   prove size_ahead(early, parts[at], order) == size_of(early)
-  prove size_ahead(late, parts[at], order) == 0
-  prove identical(parts.without(at), parts[..at] + parts[at + 1..])
   size_ahead_by_halves(parts[..at], parts[at + 1..], parts[at], order)
 }
 
@@ -312,15 +284,9 @@ proof fn offsets_are_found(group: Group, grave: Grave, order: [Grave]) {
     (parts, part) = (group.parts, group.parts[at])
     offsets_are_found(group.parts[at], grave, order)
     prove groups.are_apart(parts, order)
-    prove every other in parts.without(at) { other.is_apart_from(part, order) }
     others_ahead(parts.without(at), part, grave, order)
     if groups.are_in_line(parts, order, :forward) { in_line_ahead(parts, at, order, :forward) }
-    if groups.are_in_line(parts, order, :backward) { in_line_ahead(parts, at, order, :backward) }
-    before = size_ahead(parts.without(at), part, order)
-    prove can_go_before(group, at, before)
     counting_around(parts, at, grave, order)
-    prove count_ahead(written(group), grave, order)
-      == before + count_ahead(written(part), grave, order)
   }
 }
 
@@ -331,9 +297,6 @@ proof fn counting_around(parts: [Group], at: Int, grave: Grave, order: [Grave]) 
       + count_ahead(written(parts[at]), grave, order)
 
   prove identical(parts, parts[..at] + [parts[at]] + parts[at + 1..])
-  prove all_written(parts)
-    == all_written(parts[..at]) + written(parts[at]) + all_written(parts[at + 1..])
-  prove all_written(parts.without(at)) == all_written(parts[..at]) + all_written(parts[at + 1..])
 }
 
 // In the whole tree, a grave's offset is its index in the order.
@@ -344,18 +307,15 @@ proof fn offset_is_index(tree: Group, order: [Grave], at: Int) {
   written_lays_out(tree)
   layouts.a_list_is_an_order(written(tree), tree)
   rules.ranks_are_indexes(order, tree.size)
-  rules.ranks_are_indexes(written(tree), tree.size)
   prove every grave in written(tree) + order {
     written(tree).count_of(grave) == order.count_of(grave)
   } by {
     just_once(written(tree), grave)
-    just_once(order, grave)
   }
 
   prove is_permutation(written(tree), order)
   prove count_ahead(order[..at], order[at], order) == at
     and count_ahead(order[at..], order[at], order) == 0
-  prove count_ahead(order, order[at], order) == at
 }
 
 proof fn just_once(order: [Grave], grave: Grave) {
@@ -367,14 +327,7 @@ proof fn offsets_are_positions(tree: Group, grave: Grave, position: Int) {
   require tree.covers(tree.size)
   claim can_have_offset(tree, grave, position - 1) == can_be_at(position, grave, tree)
 
-  if can_have_offset(tree, grave, position - 1) {
-    offsets_occur(tree, grave, position - 1)
-    prove every graves: List<Grave> {
-      if is_laid_at(graves, tree, grave, position - 1) { can_be_at(position, grave, tree) }
-    } by {
-      a_layout_is_an_order(graves, tree)
-    }
-  }
+  if can_have_offset(tree, grave, position - 1) { offsets_occur(tree, grave, position - 1) }
 
   prove every order: List<Grave> {
     if has_each_grave_once(order, tree.size)

@@ -33,13 +33,6 @@ proof fn placing_the_tree(tree: Group, starts: [Span]) {
 
   written_lays_out(tree)
   a_layout_is_an_order(written(tree), tree)
-  prove every grave: Grave {
-    every position: Int {
-      can_have_offset(tree, grave, position - 1) == is_reached(position, grave, tree, starts)
-    }
-  } by {
-    prove include(starts, 1)
-  }
 }
 
 proof fn placing_a_grave(group: Group, grave: Grave, starts: [Span], tree: Group) {
@@ -50,8 +43,6 @@ proof fn placing_a_grave(group: Group, grave: Grave, starts: [Span], tree: Group
     include(starts, position) == can_be_at(position, grave, tree)
   } by {
     offsets_are_positions(tree, grave, position)
-    prove group.has(grave) and can_have_offset(group, grave, position - position)
-    prove is_reached(position, grave, group, starts) == include(starts, position)
   }
 }
 
@@ -78,42 +69,6 @@ proof fn reaching_a_part(
   require part.has(grave), every other, each in group.parts { other == at or not each.has(grave) }
 
   claim is_reached(position, grave, part, part_starts) == is_reached(position, grave, group, starts)
-
-  prove every start in 1..position + 1 {
-    every middle in start..position + 1 {
-      if include(starts, start)
-          and can_go_before(group, at, middle - start)
-          and can_have_offset(part, grave, position - middle) {
-        is_reached(position, grave, group, starts)
-      }
-    }
-  } by {
-    offset_through_a_part(group, at, middle - start, grave, position - start)
-  }
-
-  prove every start in 1..position + 1 {
-    every before in 0..position - start + 1 {
-      if include(starts, start)
-          and can_go_before(group, at, before)
-          and can_have_offset(part, grave, position - start - before) {
-        is_reached(position, grave, part, part_starts)
-      }
-    }
-  } by {
-    prove can_go_before(group, at, (start + before) - start)
-    prove include(part_starts, start + before)
-    prove can_have_offset(part, grave, position - (start + before))
-  }
-
-  if is_reached(position, grave, part, part_starts) {
-    prove is_reached(position, grave, group, starts)
-  }
-}
-
-proof fn offset_through_a_part(group: Group, at: Int, before: Int, grave: Grave, offset: Int) {
-  require 0 <= at < group.parts.size, group.parts[at].has(grave), 0 <= before <= offset
-  require can_go_before(group, at, before), can_have_offset(group.parts[at], grave, offset - before)
-  claim can_have_offset(group, grave, offset)
 }
 
 proof fn placing_a_part(part_starts: [Span], group: Group, at: Int, starts: [Span], tree: Group) {
@@ -128,7 +83,6 @@ proof fn placing_a_part(part_starts: [Span], group: Group, at: Int, starts: [Spa
       }
     }
   } by {
-    prove group.has(grave)
     offset_in_its_part(group, at, grave)
     reaching_a_part(part_starts, group, at, starts, grave, position)
   }
@@ -138,26 +92,6 @@ spec fn is_shifted(shifted: [Span], spans: [Span], one: Int, other: Int) -> Bool
   every position: Int {
     include(shifted, position)
       == (include(spans, position - one) or include(spans, position - other))
-  }
-}
-
-proof fn starts_in_a_line(part_starts: [Span], group: Group, at: Int, starts: [Span]) {
-  require group.kind is :reversible, 0 <= at < group.parts.size
-
-  spec (before, after) = (size_of(group.parts[..at]), size_of(group.parts[at + 1..]))
-
-  require is_shifted(part_starts, starts, before, after)
-
-  claim are_starts_of(part_starts, group, at, starts)
-
-  prove before >= 0 and after >= 0
-  prove every position: Int {
-    include(part_starts, position) == any start in 1..position + 1 {
-      include(starts, start) and can_go_before(group, at, position - start)
-    }
-  } by {
-    prove can_go_before(group, at, position - (position - before))
-      and can_go_before(group, at, position - (position - after))
   }
 }
 
@@ -187,13 +121,6 @@ proof fn after_some_is_a_sum(position: Int, sizes: [Size], starts: [Span]) {
     earlier = sizes[..sizes.size - 1]
     after_some_is_a_sum(position, earlier, starts)
     after_some_is_a_sum(position - last, earlier, starts)
-    prove every start in 1..position + 1 {
-      some_add_up_to(sizes, position - start)
-        == (some_add_up_to(earlier, position - start)
-          or some_add_up_to(earlier, position - last - start))
-    }
-  } else {
-    prove some_add_up_to(sizes, position - position)
   }
 }
 
@@ -208,17 +135,7 @@ proof fn any_size_can_be_last(position: Int, sizes: [Size], at: Int, starts: [Sp
   if at < sizes.size - 1 {
     any_size_can_be_last(position, earlier, at, starts)
     any_size_can_be_last(position - last, earlier, at, starts)
-    prove sizes.without(at) == earlier.without(at) + [last]
-    one_more_size(position, earlier.without(at), last, starts)
-    one_more_size(position - sizes[at], earlier.without(at), last, starts)
-  } else {
-    prove sizes.without(at) == earlier
   }
-}
-
-proof fn one_more_size(position: Int, sizes: [Size], size: Size, starts: [Span]) {
-  claim is_after_some(position, sizes + [size], starts)
-    == (is_after_some(position, sizes, starts) or is_after_some(position - size, sizes, starts))
 }
 
 proof fn sizes_go_in_any_order(position: Int, a: [Size], b: [Size], starts: [Span]) {
@@ -226,13 +143,9 @@ proof fn sizes_go_in_any_order(position: Int, a: [Size], b: [Size], starts: [Spa
   claim is_after_some(position, a, starts) == is_after_some(position, b, starts)
   decreases a.size
 
-  permutation_size(a, b)
   if a.last() is some(last) {
-    prove b.has(last)
     at = b.find(last) else 0
     earlier = a[..a.size - 1]
-    prove a == earlier + [last] and b == b[..at] + [last] + b[at + 1..]
-    prove is_permutation(earlier, b.without(at))
     sizes_go_in_any_order(position, earlier, b.without(at), starts)
     sizes_go_in_any_order(position - last, earlier, b.without(at), starts)
     any_size_can_be_last(position, b, at, starts)
@@ -263,10 +176,7 @@ proof fn doubling(
     == (is_after_some(position, so_far, starts)
       or is_after_some(position - more * size, so_far, starts))
 
-  after_copies(position, sizes, size, allowed + more, starts)
-  after_copies(position, sizes, size, allowed, starts)
   after_copies(position - more * size, sizes, size, allowed, starts)
-  multiples_by_halves(position, sizes, size, allowed, more, starts)
 }
 
 spec fn is_after_multiple(
@@ -289,30 +199,6 @@ spec fn is_after_multiples(
   any count in 0..most + 1 { is_after_multiple(position, sizes, size, count, starts) }
 }
 
-proof fn multiples_by_halves(
-  position: Int,
-  sizes: [Size],
-  size: Size,
-  allowed: Int,
-  more: Int,
-  starts: [Span],
-) {
-  require 0 <= more <= allowed + 1, allowed >= 0
-  claim is_after_multiples(position, sizes, size, allowed + more, starts)
-    == (is_after_multiples(position, sizes, size, allowed, starts)
-      or is_after_multiples(position - more * size, sizes, size, allowed, starts))
-
-  prove every count in 0..allowed + 1 {
-    is_after_multiple(position - more * size, sizes, size, count, starts)
-      == is_after_multiple(position, sizes, size, count + more, starts)
-  }
-
-  prove every count in more..allowed + more + 1 {
-    is_after_multiple(position, sizes, size, count, starts)
-      == is_after_multiple(position - more * size, sizes, size, count - more, starts)
-  }
-}
-
 proof fn after_copies(position: Int, sizes: [Size], size: Size, most: Int, starts: [Span]) {
   require most >= 0
   claim is_after_some(position, with_copies(sizes, size, most), starts)
@@ -322,11 +208,6 @@ proof fn after_copies(position: Int, sizes: [Size], size: Size, most: Int, start
   if most > 0 {
     after_copies(position, sizes, size, most - 1, starts)
     after_copies(position - size, sizes, size, most - 1, starts)
-    one_more_size(position, with_copies(sizes, size, most - 1), size, starts)
-    multiples_by_halves(position, sizes, size, most - 1, 1, starts)
-  } else {
-    prove is_after_multiple(position, sizes, size, 0, starts)
-      == is_after_some(position, sizes, starts)
   }
 }
 
@@ -349,7 +230,6 @@ proof fn shifting_doubles(
       == is_after_some(position, with_copies(sizes, size, allowed + more), starts)
   } by {
     doubling(position, sizes, size, allowed, more, starts)
-    prove more * size >= 0
   }
 }
 
@@ -384,9 +264,6 @@ proof fn starts_in_a_shuffle(
     if part.size == size { are_starts_of(spans, group, at, starts) }
   } by {
     rest = sizes_of(group.parts.without(at))
-    all = sizes_of(group.parts)
-    prove all == all[..at] + [size] + all[at + 1..] and rest == all[..at] + all[at + 1..]
-    prove is_permutation(others, rest)
     prove every position: Int {
       include(spans, position) == any start in 1..position + 1 {
         include(starts, start) and can_go_before(group, at, position - start)
