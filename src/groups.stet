@@ -2,6 +2,7 @@
 // PQ-tree of Booth and Lueker (1976), whose P-nodes are shuffled and whose Q-nodes are reversible.
 import bitset { BitSet }
 import ./cemetery { Grave, Style }
+import ./layouts
 import ./rules {
   Way, has_each_grave_once, is_ahead, is_ordering, keeps_together, rank, ranks_differ,
 }
@@ -107,10 +108,11 @@ pub fn unconstrained(grave_count: Size) -> Group {
 // whatever order the styles are in.
 pub fn build(grave_count: Size, styles: [Style]) -> Group? {
   claim if result is some(tree) { tree.is_tree_for(grave_count, styles) }
-  claim if result is none { not rules.is_solvable(grave_count, styles) }
+  claim (result is not none) == rules.is_solvable(grave_count, styles)
 
   var tree = try unconstrained(grave_count).restricted(styles)
   tree.tidy()
+  proof layouts.a_tree_has_an_ordering(tree, grave_count, styles)
   tree
 }
 

@@ -1,7 +1,7 @@
-// Facts about laying a group's parts out one after another, for the proofs of the numbers and the
-// positions. Nothing here runs.
-import ./cemetery { Grave }
-import ./groups { Group, all_ahead, are_in_line, holds, size_of }
+// Facts about laying a group's parts out one after another, which several modules' proofs share.
+// Nothing here runs.
+import ./cemetery { Grave, Style }
+import ./groups { Group, all_ahead, are_in_line, fit_in_line, holds, size_of }
 import ./rules { Way, has_each_grave_once, is_ahead, rank }
 
 // The graves come in this order, though there may be others between them.
@@ -109,4 +109,93 @@ proof fn rising_indexes(places: [Int]) {
   claim every at, place in places { place == at }
 
   prove every at in 0..places.size { places[at] >= at }
+}
+
+// The graves as they're written in the tree.
+pub spec fn written(group: Group) -> [Grave] {
+  if group.kind is :grave(grave) { [grave] } else { group.parts.flat_map(part => written(part)) }
+}
+
+pub spec fn all_written(parts: [Group]) -> [Grave] { parts.flat_map(part => written(part)) }
+
+// The list is one way to lay out this line of groups.
+pub spec fn lays_out(graves: [Grave], line: [Group]) -> Bool {
+  lists(graves, line) and every order: List<Grave> {
+    if follow(graves, order, :forward) { fit_in_line(line, order, :forward) }
+  }
+}
+
+pub proof fn laid_out_by_halves(a: [Grave], early: [Group], b: [Grave], late: [Group]) {
+  require lays_out(a, early), lays_out(b, late)
+  claim lays_out(a + b, early + late)
+
+  prove every order: List<Grave> {
+    if follow(a + b, order, :forward) { fit_in_line(early + late, order, :forward) }
+  }
+}
+
+// The group allows its parts to go in this line.
+pub spec fn can_line_up(group: Group, line: [Group]) -> Bool {
+  if group.kind is :shuffled { return is_permutation(line, group.parts) }
+  group.kind is :reversible
+    and (identical(line, group.parts) or identical(line, group.parts.reversed()))
+}
+
+pub proof fn a_line_lays_out_its_group(graves: [Grave], line: [Group], group: Group) {
+  require can_line_up(group, line), lays_out(graves, line)
+  claim lays_out(graves, [group])
+
+  if group.kind is :shuffled {
+    groups.reordering(line, group.parts)
+  } else {
+    groups.reversing(group.parts)
+  }
+}
+
+pub proof fn written_lays_out(group: Group) {
+  claim lays_out(written(group), [group])
+
+  if group.kind is not :grave(_) {
+    prove every part in group.parts { lays_out(written(part), [part]) } by {
+      written_lays_out(part)
+    }
+
+    each_written_lays_out(group.parts)
+    a_line_lays_out_its_group(written(group), group.parts, group)
+  }
+}
+
+proof fn each_written_lays_out(line: [Group]) {
+  require every part in line { lays_out(written(part), [part]) }
+  claim lays_out(all_written(line), line)
+
+  if line.size > 0 {
+    (earlier, last) = (line[..line.size - 1], line[line.size - 1])
+    each_written_lays_out(earlier)
+    laid_out_by_halves(all_written(earlier), earlier, written(last), [last])
+  }
+}
+
+pub proof fn all_written_lays_out(line: [Group]) {
+  claim lays_out(all_written(line), line)
+
+  prove every part in line { lays_out(written(part), [part]) } by { written_lays_out(part) }
+
+  each_written_lays_out(line)
+}
+
+pub proof fn a_layout_is_an_order(graves: List<Grave>, tree: Group) {
+  require tree.covers(tree.size), lays_out(graves, [tree])
+  claim has_each_grave_once(graves, tree.size), tree.permits(graves)
+
+  a_list_is_an_order(graves, tree)
+}
+
+// So a tree never hides a conflict.
+pub proof fn a_tree_has_an_ordering(tree: Group, grave_count: Int, styles: [Style]) {
+  require tree.is_tree_for(grave_count, styles)
+  claim rules.is_solvable(grave_count, styles)
+
+  written_lays_out(tree)
+  a_layout_is_an_order(written(tree), tree)
 }

@@ -3,8 +3,8 @@
 // A part starts where its group does, plus the sizes of the parts that go before it. A group's own
 // layout doesn't depend on where it starts, so every such sum occurs.
 import ./cemetery { Grave }
-import ./groups { Group, fit_in_line, size_of }
-import ./layouts { follow, lists }
+import ./groups { Group, size_of }
+import ./layouts { all_written, can_line_up, lays_out, written }
 import ./rules { Way, has_each_grave_once, is_ahead }
 
 part proofs/offsets, proofs/spans

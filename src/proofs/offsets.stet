@@ -34,86 +34,6 @@ spec fn some_add_up_to(sizes: [Size], total: Int) -> Bool {
     or some_add_up_to(sizes[..sizes.size - 1], total - last)
 }
 
-// The graves as they're written in the tree.
-spec fn written(group: Group) -> [Grave] {
-  if group.kind is :grave(grave) { [grave] } else { group.parts.flat_map(part => written(part)) }
-}
-
-spec fn all_written(parts: [Group]) -> [Grave] { parts.flat_map(part => written(part)) }
-
-// The list is one way to lay out this line of groups.
-spec fn lays_out(graves: [Grave], line: [Group]) -> Bool {
-  lists(graves, line) and every order: List<Grave> {
-    if follow(graves, order, :forward) { fit_in_line(line, order, :forward) }
-  }
-}
-
-proof fn laid_out_by_halves(a: [Grave], early: [Group], b: [Grave], late: [Group]) {
-  require lays_out(a, early), lays_out(b, late)
-  claim lays_out(a + b, early + late)
-
-  prove every order: List<Grave> {
-    if follow(a + b, order, :forward) { fit_in_line(early + late, order, :forward) }
-  }
-}
-
-// The group allows its parts to go in this line.
-spec fn can_line_up(group: Group, line: [Group]) -> Bool {
-  if group.kind is :shuffled { return is_permutation(line, group.parts) }
-  group.kind is :reversible
-    and (identical(line, group.parts) or identical(line, group.parts.reversed()))
-}
-
-proof fn a_line_lays_out_its_group(graves: [Grave], line: [Group], group: Group) {
-  require can_line_up(group, line), lays_out(graves, line)
-  claim lays_out(graves, [group])
-
-  if group.kind is :shuffled {
-    groups.reordering(line, group.parts)
-  } else {
-    groups.reversing(group.parts)
-  }
-}
-
-proof fn written_lays_out(group: Group) {
-  claim lays_out(written(group), [group])
-
-  if group.kind is not :grave(_) {
-    prove every part in group.parts { lays_out(written(part), [part]) } by {
-      written_lays_out(part)
-    }
-
-    each_written_lays_out(group.parts)
-    a_line_lays_out_its_group(written(group), group.parts, group)
-  }
-}
-
-proof fn each_written_lays_out(line: [Group]) {
-  require every part in line { lays_out(written(part), [part]) }
-  claim lays_out(all_written(line), line)
-
-  if line.size > 0 {
-    (earlier, last) = (line[..line.size - 1], line[line.size - 1])
-    each_written_lays_out(earlier)
-    laid_out_by_halves(all_written(earlier), earlier, written(last), [last])
-  }
-}
-
-proof fn all_written_lays_out(line: [Group]) {
-  claim lays_out(all_written(line), line)
-
-  prove every part in line { lays_out(written(part), [part]) } by { written_lays_out(part) }
-
-  each_written_lays_out(line)
-}
-
-proof fn a_layout_is_an_order(graves: List<Grave>, tree: Group) {
-  require tree.covers(tree.size), lays_out(graves, [tree])
-  claim has_each_grave_once(graves, tree.size), tree.permits(graves)
-
-  layouts.a_list_is_an_order(graves, tree)
-}
-
 // Each offset that's worked out occurs in some order
 
 spec data Split { early: List<Group>, late: List<Group> }
@@ -192,10 +112,10 @@ proof fn layout_around(
 
   Split { early, late } = around(group, at, before)
   going_around(group, at, before)
-  all_written_lays_out(early)
-  laid_out_by_halves(all_written(early), early, inner, [group.parts[at]])
+  layouts.all_written_lays_out(early)
+  layouts.laid_out_by_halves(all_written(early), early, inner, [group.parts[at]])
   graves = all_written(early) + inner + all_written(late)
-  a_line_lays_out_its_group(graves, early + [group.parts[at]] + late, group)
+  layouts.a_line_lays_out_its_group(graves, early + [group.parts[at]] + late, group)
 }
 
 proof fn offsets_occur(group: Group, grave: Grave, offset: Int) {
@@ -203,7 +123,7 @@ proof fn offsets_occur(group: Group, grave: Grave, offset: Int) {
   claim has_a_layout(group, grave, offset)
 
   if group.kind is :grave(_) {
-    written_lays_out(group)
+    layouts.written_lays_out(group)
     return
   }
 
@@ -242,7 +162,7 @@ proof fn others_ahead(others: [Group], part: Group, grave: Grave, order: [Grave]
   if others.size > 0 {
     (earlier, last) = (others[..others.size - 1], others[others.size - 1])
     others_ahead(earlier, part, grave, order)
-    written_lays_out(last)
+    layouts.written_lays_out(last)
     prove every other in written(last) { last.has(other) }
     prove count_ahead(written(last), grave, order)
       == if last.precedes(part, order, :forward) { Int(last.size) } else { 0 }
@@ -304,7 +224,7 @@ proof fn offset_is_index(tree: Group, order: [Grave], at: Int) {
   require tree.covers(tree.size), has_each_grave_once(order, tree.size), 0 <= at < order.size
   claim tree.has(order[at]) and count_ahead(written(tree), order[at], order) == at
 
-  written_lays_out(tree)
+  layouts.written_lays_out(tree)
   layouts.a_list_is_an_order(written(tree), tree)
   rules.ranks_are_indexes(order, tree.size)
   prove every grave in written(tree) + order {

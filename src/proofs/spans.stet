@@ -31,8 +31,8 @@ proof fn placing_the_tree(tree: Group, starts: [Span]) {
   require tree.covers(tree.size), starts.size == 1, starts[0].first == 1, starts[0].last == 1
   claim is_placed(tree, starts, tree)
 
-  written_lays_out(tree)
-  a_layout_is_an_order(written(tree), tree)
+  layouts.written_lays_out(tree)
+  layouts.a_layout_is_an_order(written(tree), tree)
 }
 
 proof fn placing_a_grave(group: Group, grave: Grave, starts: [Span], tree: Group) {
