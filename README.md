@@ -71,13 +71,21 @@ One more find, a shield boss in G7, leaves no ordering:
 No style in a conflict is spare, but the table may hold other conflicts, and smaller ones. Mend or remove one of the styles, and run it again.
 
 ## How sure it is
-**Checked on every run.** These answers are checked before they're printed, and the program stops if a check fails. It's proved that an answer that passes has the property, but only tested that answers always pass.
-- An ordering from `order` has each grave once, and keeps each style's graves together.
-- A conflict's styles have no ordering at all, and have one when any one of them is removed.
+The proofs start from the table as it was read, and stop before an answer is put into words. They cover the runs that finish, so it's only tested that the program doesn't crash. What they mean by an ordering is in src/rules.stet, and what a tree permits is at the top of src/groups.stet.
 
-**Proved.** A conflict's styles all come from the table as it was read.
+**Proved, for every table.**
+- There's a tree exactly when there's an ordering, so no conflict is missed or made up.
+- The tree permits every order that has each grave once and keeps each style's graves together, and no other.
+- Each number from 1 to the count gives a valid ordering, and any other number is refused. No two give the same ordering, or one and its reversal, and every ordering or its reversal has a number. So the count is exact.
+- The positions that are worked out for a grave are just those that it has in some ordering. That each grave gets one row is only tested.
+- A conflict's styles all come from the table.
+
+**Checked on every run that has a conflict.** The program stops if one of these checks fails. It's proved that a conflict that passes has these properties, but only tested that conflicts always pass.
+- Its styles have no ordering at all, and have one when any one of them is removed.
+- Each of its three chains links two of the three graves, by styles that the third lacks.
 
 **Only tested.**
-- That the tree permits just the valid orderings, that the count and the positions are exact, and that each number gives a different ordering. These are compared with a model that tries every order of up to seven graves. The tree is also tested by adding every possible style to all 941 trees of five graves.
-- Reading the table, and the printed words and names, including that they never call an end older.
-- Tables of up to 10,000 graves, and a conflict of 5,000 styles, which take seconds at most.
+- Reading the table. Drawn grids and lists have to read as the cemetery that they describe. Damaged ones have to be read as a separate, plain reader reads them, or be refused at the same line.
+- The command line, and the printed words, numbers and names, including that they never call an end older. Drawn tables of up to seven graves go through every command, and what's printed is read back and compared with a model that tries every order.
+- That ordering 1 is the tree as it's printed, and that the order of the styles doesn't change the tree.
+- Tables of up to 10,000 graves, which take under a second, and a conflict of 5,000 styles, which takes 10 to 15 seconds.
