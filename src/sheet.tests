@@ -75,6 +75,13 @@ test "a list that could be misread is refused" {
   expect reading("grave,style\n,bead") == "line 2: a grave has no name"
 }
 
+test "a list's row that has the wrong separator isn't taken for a grave's name" {
+  expect reading("grave,styles\nA;bead\nB,bead")
+    == "line 2: \"A;bead\" is one cell, so use the headings' separator after the grave's name"
+  expect reading("grave{each(";", "\t")}styles\nA,bead").starts_with("line 2: ")
+  expect reading("grave,styles\npit;2,\npit;3,bead") == "pit;2:  | pit;3: bead"
+}
+
 test "a drawn table reads as the cemetery that it describes" (seed: u64, grave_count: GraveCount) {
   var rng = random.new(seed)
   site = drawn.site(edit rng, grave_count)
