@@ -1,3 +1,4 @@
+import csv
 import random
 import ./drawn
 import ./model { GraveCount }
@@ -87,6 +88,29 @@ test "a drawn table reads as the cemetery that it describes" (seed: u64, grave_c
   site = drawn.site(edit rng, grave_count)
   table = drawn.table_for(edit rng, site)
   expect parse(table.text) == table.site
+}
+
+// Writes a row as a spreadsheet does, with quotes only where its own separator needs them.
+fn exported(cells: [Text], separator: csv.Separator) -> Text {
+  var writer = csv.Writer.for_programs(separator)
+  writer.write_row(cells)
+  writer.take_text()
+}
+
+test "a row whose finds have another separator is refused" (seed: u64, grave_count: GraveCount) {
+  var rng = random.new(seed)
+  site = drawn.site(edit rng, grave_count)
+  var separators: List<csv.Separator> = [',', ';', '\t']
+  rng.shuffle(edit separators)
+  odd_grave = rng.below(grave_count)
+  if site.styles_in(odd_grave).is_empty() { return }
+
+  var text = exported(["grave", "styles"], separators[0])
+  for grave, name in site.graves {
+    text.add(exported([name] + site.styles_in(grave), separators[Int(grave == odd_grave)]))
+  }
+
+  expect outcome(text) == :refused(odd_grave + 2)
 }
 
 fn outcome(bytes: [u8]) -> Reading {
