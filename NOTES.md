@@ -4,7 +4,6 @@
 - **What becomes solvable when a conflict's style is removed?** We take it to be the conflict: its other styles can then be kept together. The whole table may hold a second conflict, so no report could promise more.
 - **How small is "a small set"?** We take it to mean that no style in it is spare. It isn't always the smallest conflict in the table.
 - **From which end is a position counted?** From either, since neither is known to be the older. So a grave that can be 2nd of 10 can also be 9th.
-- **In a list, is the row `A;bead` a grave with no finds, or a row with the wrong separator?** Under comma-separated headings we take it to be a grave, since a grave's name may hold a semicolon and a row may have no styles. If it's a slip, its finds are lost with no warning, which sits badly with rule 7. Refusing it would rule out such names.
 
 ## Rules that must always hold
 1. Every ordering has each grave once, and keeps each style's graves together.
@@ -22,5 +21,6 @@
 - A refusal names the first line at fault, except that a line that isn't UTF-8 is reported before any other fault. A table with no graves has no line to name.
 - In a grid, every row has as many cells as the headings, and no grave or style appears twice. Blank rows, and blank columns with no heading, are skipped.
 - In a list, a style's name can't hold a comma or a semicolon, since that may be two styles. A third heading, such as `count`, is refused.
+- In a list, a row of one cell that holds a comma or a semicolon, such as `A;bead`, is refused, since it may have the wrong separator. For a grave with such a name and no finds, put the separator after it: `pit;2,`.
 - The tree and the orderings' numbers depend on the order of the graves in the table, and not on the order of the styles. Which way round they're printed comes from that order too, and means nothing.
 - An ordering's number is only limited by how long a command line can be, which on Linux is about 131,000 digits.

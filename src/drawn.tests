@@ -98,6 +98,7 @@ fn list(edit rng: random.Rng, site: Cemetery) -> Table {
       if rng.below(5) == 0 { first.push("") }
     }
 
+    if first.size == 1 and (name.has(',') or name.has(';')) { first.push("") }
     first_rows.push(first)
     if later.size > 1 { later_rows.push(later) }
   }

@@ -42,6 +42,7 @@ fn Draft.add_list(edit self, headings: Row, rows: [Row]) {
   headings.insist(headings.cells[2..].all(cell => cell == ""))
   for row in rows {
     grave = row.name(0)
+    row.insist(row.cells.size > 1 or grave.chars.all(char => char is not ',' | ';'))
     @graves.push_unique(grave)
     for column in 1..row.cells.size {
       if row.cells[column] == "" { continue }

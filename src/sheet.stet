@@ -93,11 +93,18 @@ fn Survey.read_list(edit self, headings: Row, edit reader: csv.Reader) {
   }
 
   while next_row(edit reader) is some(row) {
-    grave = @add_grave(row.name(row.cells[0], "grave"))
+    name = row.name(row.cells[0], "grave")
+    if row.cells.size == 1 and may_be_several(name) {
+      fail row.fault(
+        "\"{name}\" is one cell, so use the headings' separator after the grave's name"
+      )
+    }
+
+    grave = @add_grave(name)
     for cell in row.cells[1..] {
       if cell.is_empty() { continue }
       style = row.name(cell, "style")
-      if style.has(',') or style.has(';') {
+      if may_be_several(style) {
         fail row.fault("\"{style}\" may be several styles, so give each its own cell")
       }
 
@@ -105,6 +112,9 @@ fn Survey.read_list(edit self, headings: Row, edit reader: csv.Reader) {
     }
   }
 }
+
+// A name can't hold the third separator, a tab, at all.
+fn may_be_several(name: Str) -> Bool { name.has(',') or name.has(';') }
 
 // Reads a table that has a row for each grave and a column for each style.
 fn Survey.read_grid(edit self, headings: Row, edit reader: csv.Reader) {

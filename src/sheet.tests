@@ -107,7 +107,9 @@ test "a row whose finds have another separator is refused" (seed: u64, grave_cou
 
   var text = exported(["grave", "styles"], separators[0])
   for grave, name in site.graves {
-    text.add(exported([name] + site.styles_in(grave), separators[Int(grave == odd_grave)]))
+    var cells: List<Text> = [name] + site.styles_in(grave)
+    if cells.size == 1 { cells.push("") }
+    text.add(exported(cells, separators[Int(grave == odd_grave)]))
   }
 
   expect outcome(text) == :refused(odd_grave + 2)
