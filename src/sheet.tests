@@ -43,6 +43,20 @@ test "names differ by case, but not by how an accent is encoded" {
   expect reading("grave,bead\n\u{e9},x\ne\u{301},") == "line 3: grave \u{e9} already has a row"
 }
 
+test "a character that can't be seen doesn't make a second style or grave" {
+  pin = each("silver\u{a0}pin", "silver  pin", "sil\u{ad}ver pin", "silver pin\u{200b}")
+  expect reading("grave,styles\nA,silver pin\nB,{pin}\n\u{feff}A,urn")
+    == "A: silver pin urn | B: silver pin"
+  expect reading("grave,silver pin,{pin}\nA,x,").ends_with("already has a column")
+  expect reading("grave,styles\u{200b}\nA,1\nB,2") == "A: 1 | B: 2"
+  expect reading("grave,styles\n\u{200b},bead") == "line 2: a grave has no name"
+}
+
+test "a name keeps a joiner that its spelling needs" {
+  earrings = "\u{6af}\u{648}\u{634}\u{648}\u{627}\u{631}\u{647}\u{200c}\u{647}\u{627}"
+  expect reading("grave,styles\nA,{earrings}") == "A: {earrings}"
+}
+
 test "a faulty grid is refused" {
   expect reading("") == "the table is empty"
   expect reading("grave,bead\n") == "the table has no graves"
