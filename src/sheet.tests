@@ -1,5 +1,7 @@
 import csv
 import random
+import unicode
+import ./cemetery { Style }
 import ./drawn
 import ./model { GraveCount }
 import ./plain_sheet { Reading }
@@ -127,6 +129,41 @@ test "a row whose finds have another separator is refused" (seed: u64, grave_cou
   }
 
   expect outcome(text) == :refused(odd_grave + 2)
+}
+
+const unseen: List<Text> = ["\u{ad}", "\u{200b}", "\u{200d}", "\u{2060}", "\u{fe0f}", "\u{feff}"]
+
+// Puts invisible characters beside some letters and digits, and varies the spaces.
+fn disguised(edit rng: random.Rng, text: Str) -> Text {
+  var changed = ""
+  for char in text.chars {
+    hidden = unseen[rng.below(unseen.size)]
+    if char == ' ' {
+      changed.add(drawn.one_of(edit rng, [" ", "  ", "\u{a0}", "\u{2009}", " {hidden} "]))
+    } else if (unicode.is_letter(char) or char.is_digit()) and rng.below(4) == 0 {
+      changed.add(drawn.one_of(edit rng, ["{hidden}{char}", "{char}{hidden}"]))
+    } else {
+      changed.push_char(char)
+    }
+  }
+
+  changed
+}
+
+fn undisguised(name: Str) -> Text {
+  var plain = name.replace("\u{a0}", " ").replace("\u{2009}", " ")
+  for hidden in unseen { plain = plain.replace(hidden, "") }
+  unicode.nfc(plain.replace("  ", " "))
+}
+
+test "what can't be seen doesn't change a table's meaning" (seed: u64, grave_count: GraveCount) {
+  var rng = random.new(seed)
+  site = drawn.site(edit rng, grave_count)
+  table = drawn.table_for(edit rng, site)
+  found = parse(disguised(edit rng, table.text))
+  expect found.graves.map(undisguised) == table.site.graves
+  expect found.styles.map(style => Style { ..style, name: undisguised(style.name) })
+    == table.site.styles
 }
 
 fn outcome(bytes: [u8]) -> Reading {
