@@ -15,7 +15,7 @@
 7. A table that can't be understood is refused, with the line at fault. It's never guessed at.
 
 ## Other rules
-- Names are trimmed, and case matters: `12a` and `12A` are two graves. The two ways to encode an accent are equal. A name can't hold a control character.
+- Names are trimmed, and case matters: `12a` and `12A` are two graves. Names that differ only by invisible characters, by the kind or number of spaces between words, or by how an accent is encoded are equal, and are printed as they first appear. A name can't hold a control character.
 - A grave with no finds still counts. It may go anywhere that doesn't break a style's stretch.
 - A doubtful mark, such as `?`, is refused, since either reading could change the answer.
 - A refusal names the first line at fault, except that a line that isn't UTF-8 is reported before any other fault. A table with no graves has no line to name.

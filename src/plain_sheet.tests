@@ -25,7 +25,7 @@ fn cemetery_in(bytes: [u8]) -> Cemetery {
   (rows, bad_line) = rows_in(text.trim_prefix("\u{feff}"))
   var site = Draft {}
   if rows.first() is some(headings) {
-    if headings.cells.get(1) is some(second) and second.lower_ascii() is "style" | "styles" {
+    if headings.cells.get(1) is some(second) and seen(second).lower_ascii() is "style" | "styles" {
       site.add_list(headings, rows[1..])
     } else {
       site.add_grid(headings, rows[1..])
@@ -43,7 +43,7 @@ fn Draft.add_list(edit self, headings: Row, rows: [Row]) {
   for row in rows {
     grave = row.name(0)
     row.insist(row.cells.size > 1 or grave.chars.all(char => char is not ',' | ';'))
-    @graves.push_unique(grave)
+    if @grave_like(grave) is none { @graves.push(grave) }
     for column in 1..row.cells.size {
       if row.cells[column] == "" { continue }
       name = row.name(column)
@@ -63,10 +63,10 @@ fn Draft.add_grid(edit self, headings: Row, rows: [Row]) {
 
   headings.insist(@styles.size > 0)
   for row in rows {
-    row.insist(row.cells.size == headings.cells.size and not @graves.has(row.name(0)))
+    row.insist(row.cells.size == headings.cells.size and @grave_like(row.name(0)) is none)
     @graves.push(row.name(0))
     for column in 1..row.cells.size {
-      mark = row.cells[column].lower_ascii()
+      mark = seen(row.cells[column]).lower_ascii()
       row.insist(mark == "" or headings.cells[column] != "")
       if mark.trim_chars("0") == "" or mark == "-" or mark == "no" { continue }
       row.insist(mark == "x" or mark == "yes" or mark.chars.all(char => char is '0'..='9'))
@@ -75,12 +75,16 @@ fn Draft.add_grid(edit self, headings: Row, rows: [Row]) {
   }
 }
 
-fn Draft.has_style(self, name: Str) -> Bool { @styles.any(style => style.name == name) }
+fn Draft.has_style(self, name: Str) -> Bool { @styles.any(style => seen(style.name) == seen(name)) }
+
+fn Draft.grave_like(self, name: Str) -> Size? {
+  @graves.find_where(grave => seen(grave) == seen(name))
+}
 
 fn Draft.mark(edit self, grave: Text, name: Str) {
-  at = @graves.find(grave) else panic("the grave has been added")
+  at = @grave_like(grave) else panic("the grave has been added")
   for edit style in @styles {
-    if style.name == name { style.graves.add(at) }
+    if seen(style.name) == seen(name) { style.graves.add(at) }
   }
 }
 
@@ -91,6 +95,21 @@ fn Row.insist(self, condition: Bool) {
 fn Row.name(self, column: Size) -> Text {
   @insist(@cells[column] != "" and not @cells[column].chars.any(char => char.is_unsafe_to_print()))
   unicode.nfc(@cells[column])
+}
+
+// Leaves out the invisible characters, and makes each gap a single space.
+fn seen(cell: Str) -> Text {
+  var text = ""
+  for char in cell.chars {
+    if unicode.is_default_ignorable(char) { continue }
+    if not char.is_space() {
+      text.push_char(char)
+    } else if not text.ends_with(" ") {
+      text.add(" ")
+    }
+  }
+
+  unicode.nfc(text)
 }
 
 type Scan = at_start | in_plain_cell | in_quotes | after_quote
@@ -107,7 +126,7 @@ fn rows_in(text: Str) -> (List<Row>, Size?) {
     if scan is :in_quotes {
       if char == '"' { scan = :after_quote } else { cell.push_char(char) }
     } else if char == separator or char == '\n' {
-      row.cells.push(unicode.trim(cell))
+      row.cells.push(unicode.trim_where(cell, other => seen("a{other}") is "a" | "a "))
       (cell, scan) = ("", :at_start)
       if char != '\n' { continue }
       if row.cells.any(other => other != "") { rows.push(row) }

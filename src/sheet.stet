@@ -28,14 +28,11 @@ pub fn parse(bytes: [u8]) -> Cemetery {
     survey.read_grid(headings, edit reader)
   }
 
-  if survey.graves.is_empty() {
+  if survey.grave_names.is_empty() {
     fail BadTable { line: none, message: "the table has no graves" }
   }
 
-  Cemetery {
-    graves: survey.graves.keys(),
-    styles: survey.styles.map((name, graves) => Style { name, graves }),
-  }
+  Cemetery { graves: survey.grave_names, styles: survey.styles.values() }
 }
 
 // Returns the first comma, semicolon or tab that isn't in quotes, which is in the headings.
@@ -62,27 +59,43 @@ fn next_row(edit reader: csv.Reader) -> Row? {
     }
 
     if not has_row { return none }
-    cells: List<Text> = reader.row.map(cell => copy unicode.trim(cell))
+    cells: List<Text> = reader.row.map(cell => copy unicode.trim_where(cell, is_unseen))
     if cells.any(cell => not cell.is_empty()) { return Row { line: reader.line, cells } }
   }
 }
 
-// Returns a cell as a name, in a form in which the two ways to encode an accent are equal.
-fn Row.name(self, cell: Str, noun: Str) -> Text {
+fn is_unseen(char: Char) -> Bool { char.is_space() or unicode.is_default_ignorable(char) }
+
+// Returns what a person sees of a cell. Cells are compared by this, since text that's pasted from a
+// report often has soft hyphens, no-break spaces and the like.
+fn look_of(cell: Str) -> Text {
+  if cell.is_ascii() and not cell.contains("  ") { return cell }
+  visible = unicode.split_where(cell, unicode.is_default_ignorable).join("")
+  unicode.nfc(unicode.words(visible).join(" "))
+}
+
+// `text` keeps the invisible characters inside it, which some scripts need to join their letters.
+data Name { text: Text, look: Text }
+
+fn Row.name(self, cell: Str, noun: Str) -> Name {
   if cell.is_empty() { fail @fault("a {noun} has no name") }
   if cell.chars.any(char => char.is_unsafe_to_print()) {
     fail @fault("a {noun}'s name has a line break or another control character")
   }
 
-  unicode.nfc(cell)
+  Name { text: unicode.nfc(cell), look: look_of(cell) }
 }
 
-// What the rows so far have said. Both maps are in the order of the table.
-type Survey { graves: Map<Text, Grave> = Map(), styles: Map<Text, BitSet> = Map() }
+// What the rows so far have said, in the order of the table. The maps' keys are the names' looks.
+type Survey {
+  grave_names: List<Text> = [],
+  graves: Map<Text, Grave> = Map(),
+  styles: Map<Text, Style> = Map(),
+}
 
 fn is_list(headings: Row) -> Bool {
   [_, second, ..] = headings.cells else return false
-  second.lower_ascii() is "style" | "styles"
+  look_of(second).lower_ascii() is "style" | "styles"
 }
 
 // Reads rows that each name a grave and then any number of styles. A grave may have several rows.
@@ -94,9 +107,9 @@ fn Survey.read_list(edit self, headings: Row, edit reader: csv.Reader) {
 
   while next_row(edit reader) is some(row) {
     name = row.name(row.cells[0], "grave")
-    if row.cells.size == 1 and may_be_several(name) {
+    if row.cells.size == 1 and may_be_several(name.text) {
       fail row.fault(
-        "\"{name}\" is one cell, so use the headings' separator after the grave's name"
+        "\"{name.text}\" is one cell, so use the headings' separator after the grave's name"
       )
     }
 
@@ -104,8 +117,8 @@ fn Survey.read_list(edit self, headings: Row, edit reader: csv.Reader) {
     for cell in row.cells[1..] {
       if cell.is_empty() { continue }
       style = row.name(cell, "style")
-      if may_be_several(style) {
-        fail row.fault("\"{style}\" may be several styles, so give each its own cell")
+      if may_be_several(style.text) {
+        fail row.fault("\"{style.text}\" may be several styles, so give each its own cell")
       }
 
       @add_find(grave, style)
@@ -125,21 +138,22 @@ fn Survey.read_grid(edit self, headings: Row, edit reader: csv.Reader) {
     }
 
     name = row.name(row.cells[0], "grave")
-    if @graves.has(name) { fail row.fault("grave {name} already has a row") }
+    if @graves.has(name.look) { fail row.fault("grave {name.text} already has a row") }
     grave = @add_grave(name)
     for column, cell in row.cells[1..] {
       if cell.is_empty() { continue }
       style = styles[column] else fail row.fault("column {column + 2} has no heading")
-      is_found = parse_mark(cell)
-        else fail row.fault("under {style}, expected x, a count or a blank, but found \"{cell}\"")
+      is_found = parse_mark(look_of(cell)) else fail row.fault(
+        "under {style.text}, expected x, a count or a blank, but found \"{cell}\""
+      )
       if is_found { @add_find(grave, style) }
     }
   }
 }
 
 // Returns the style of each column after the first, or none for one with a blank heading.
-fn Survey.add_columns(edit self, headings: Row) -> List<Text?> {
-  var columns = List<Text?>()
+fn Survey.add_columns(edit self, headings: Row) -> List<Name?> {
+  var columns = List<Name?>()
   for heading in headings.cells[1..] {
     if heading.is_empty() {
       columns.push(none)
@@ -147,8 +161,11 @@ fn Survey.add_columns(edit self, headings: Row) -> List<Text?> {
     }
 
     name = headings.name(heading, "style")
-    if @styles.has(name) { fail headings.fault("style {name} already has a column") }
-    @styles[name] = BitSet.new()
+    if @styles.has(name.look) {
+      fail headings.fault("style {name.text} already has a column")
+    }
+
+    @styles[name.look] = name.without_finds()
     columns.push(name)
   }
 
@@ -170,11 +187,15 @@ fn parse_mark(cell: Str) -> Bool? {
 }
 
 // Returns the grave with this name, and adds it if it's new.
-fn Survey.add_grave(edit self, name: Str) -> Grave {
-  next = @graves.size
-  @graves.get_or_insert(name, next)
+fn Survey.add_grave(edit self, name: Name) -> Grave {
+  next = @grave_names.size
+  grave = @graves.get_or_insert(name.look, next)
+  if grave == next { @grave_names.push(name.text) }
+  grave
 }
 
-fn Survey.add_find(edit self, grave: Grave, style: Str) {
-  @styles.get_or_insert(style, BitSet.new()).add(grave)
+fn Survey.add_find(edit self, grave: Grave, style: Name) {
+  @styles.get_or_insert_by(style.look, () => style.without_finds()).graves.add(grave)
 }
+
+fn Name.without_finds(self) -> Style { Style { name: @text, graves: BitSet.new() } }
