@@ -99,6 +99,13 @@ test "a list's row that has the wrong separator isn't taken for a grave's name" 
   expect reading("grave,styles\npit;2,\npit;3,bead") == "pit;2:  | pit;3: bead"
 }
 
+test "a second row of headings isn't taken for a grave" {
+  refusal = "line 3: this looks like another row of headings, and a table has just one"
+  again = each("grave,styles", "\u{feff}Grave,bead,pin", "tomb,Style")
+  expect reading("grave,styles\nA,bead\n{again}\nB,pin") == refusal
+  expect reading("grave,1,2\nA,x,\ngrave,{each("1,2", "3,4")}\nB,,x") == refusal
+}
+
 test "a drawn table reads as the cemetery that it describes" (seed: u64, grave_count: GraveCount) {
   var rng = random.new(seed)
   site = drawn.site(edit rng, grave_count)
