@@ -138,6 +138,33 @@ test "a row whose finds have another separator is refused" (seed: u64, grave_cou
   expect outcome(text) == :refused(odd_grave + 2)
 }
 
+// Draws a table whose styles are numbered, so that its headings could pass for a grid's counts.
+fn trench(edit rng: random.Rng, grave_count: Size, separator: csv.Separator) -> Text {
+  site = drawn.site(edit rng, grave_count)
+  numbers = List.filled_by(site.styles.size, at => "{at + 1}")
+  is_grid = rng.below(2) == 0
+  headings: List<Text> = [drawn.one_of(edit rng, ["grave", "Grave", "\u{feff}grave"])]
+  var text = exported(headings + if is_grid { numbers } else { ["styles"] }, separator)
+  for grave, name in site.graves {
+    var cells: List<Text> = [name]
+    for at, style in site.styles {
+      cells.push(if style.graves.has(grave) { numbers[at] } else { "" })
+    }
+
+    text.add(exported(cells, separator))
+  }
+
+  text
+}
+
+test "two joined tables are refused where the second begins" (seed: u64, grave_count: GraveCount) {
+  var rng = random.new(seed)
+  first = trench(edit rng, grave_count, ',')
+  second = trench(edit rng, grave_count, each(',', ';', '\t'))
+  expect outcome(first) is :read(_) and outcome(second) is :read(_)
+  expect outcome(first + second) == :refused(grave_count + 2)
+}
+
 const unseen: List<Text> = ["\u{ad}", "\u{200b}", "\u{200d}", "\u{2060}", "\u{fe0f}", "\u{feff}"]
 
 // Puts invisible characters beside some letters and digits, and varies the spaces.
