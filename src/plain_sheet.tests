@@ -25,7 +25,7 @@ fn cemetery_in(bytes: [u8]) -> Cemetery {
   (rows, bad_line) = rows_in(text.trim_prefix("\u{feff}"))
   var site = Draft {}
   if rows.first() is some(headings) {
-    if headings.cells.get(1) is some(second) and seen(second).lower_ascii() is "style" | "styles" {
+    if headings.heads_a_list() {
       site.add_list(headings, rows[1..])
     } else {
       site.add_grid(headings, rows[1..])
@@ -42,6 +42,7 @@ fn Draft.add_list(edit self, headings: Row, rows: [Row]) {
   headings.insist(headings.cells[2..].all(cell => cell == ""))
   for row in rows {
     grave = row.name(0)
+    row.insist(not row.begins_like(headings) and not row.heads_a_list())
     row.insist(row.cells.size > 1 or grave.chars.all(char => char is not ',' | ';'))
     if @grave_like(grave) is none { @graves.push(grave) }
     for column in 1..row.cells.size {
@@ -64,6 +65,7 @@ fn Draft.add_grid(edit self, headings: Row, rows: [Row]) {
   headings.insist(@styles.size > 0)
   for row in rows {
     row.insist(row.cells.size == headings.cells.size and @grave_like(row.name(0)) is none)
+    row.insist(not row.begins_like(headings))
     @graves.push(row.name(0))
     for column in 1..row.cells.size {
       mark = seen(row.cells[column]).lower_ascii()
@@ -86,6 +88,14 @@ fn Draft.mark(edit self, grave: Text, name: Str) {
   for edit style in @styles {
     if seen(style.name) == seen(name) { style.graves.add(at) }
   }
+}
+
+fn Row.heads_a_list(self) -> Bool {
+  @cells.get(1) is some(second) and seen(second).lower_ascii() is "style" | "styles"
+}
+
+fn Row.begins_like(self, other: Row) -> Bool {
+  unicode.fold_simple(seen(@cells[0])) == unicode.fold_simple(seen(other.cells[0]))
 }
 
 fn Row.insist(self, condition: Bool) {

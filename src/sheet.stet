@@ -86,6 +86,16 @@ fn Row.name(self, cell: Str, noun: Str) -> Name {
   Name { text: unicode.nfc(cell), look: look_of(cell) }
 }
 
+// Refuses a second row of headings, which joined tables have, and which would pass for a grave.
+fn Row.grave_name(self, headings: Row) -> Name {
+  name = @name(@cells[0], "grave")
+  if unicode.equals_no_case(name.look, look_of(headings.cells[0])) or is_list(self) {
+    fail @fault("this looks like another row of headings, and a table has just one")
+  }
+
+  name
+}
+
 // What the rows so far have said, in the order of the table. The maps' keys are the names' looks.
 type Survey {
   grave_names: List<Text> = [],
@@ -106,7 +116,7 @@ fn Survey.read_list(edit self, headings: Row, edit reader: csv.Reader) {
   }
 
   while next_row(edit reader) is some(row) {
-    name = row.name(row.cells[0], "grave")
+    name = row.grave_name(headings)
     if row.cells.size == 1 and may_be_several(name.text) {
       fail row.fault(
         "\"{name.text}\" is one cell, so use the headings' separator after the grave's name"
@@ -137,7 +147,7 @@ fn Survey.read_grid(edit self, headings: Row, edit reader: csv.Reader) {
       fail row.fault("expected {headings.cells.size} cells, but found {row.cells.size}")
     }
 
-    name = row.name(row.cells[0], "grave")
+    name = row.grave_name(headings)
     if @graves.has(name.look) { fail row.fault("grave {name.text} already has a row") }
     grave = @add_grave(name)
     for column, cell in row.cells[1..] {
