@@ -92,6 +92,15 @@ test "a list that could be misread is refused" {
   expect reading("grave,style\n,bead") == "line 2: a grave has no name"
 }
 
+test "a doubt or a dash in a list isn't taken for a style" {
+  doubt = each("?", "bead?")
+  expect reading("grave,styles\nA,bead\nB,{doubt}")
+    == "line 3: \"{doubt}\" is doubtful, so either name the style or leave it out"
+  expect reading("grave,styles\nA,-\nB,-")
+    == "line 2: \"-\" isn't a style, so leave the cell blank if nothing was found"
+  expect reading("grave,styles\nA,S-brooch,\u{25cb}") == "A: S-brooch \u{25cb}"
+}
+
 test "a list's row that has the wrong separator isn't taken for a grave's name" {
   expect reading("grave,styles\nA;bead\nB,bead")
     == "line 2: \"A;bead\" is one cell, so use the headings' separator after the grave's name"
