@@ -147,6 +147,23 @@ test "a row whose finds have another separator is refused" (seed: u64, grave_cou
   expect outcome(text) == :refused(odd_grave + 2)
 }
 
+test "a doubt or a dash is refused anywhere in a list" (seed: u64, grave_count: GraveCount) {
+  var rng = random.new(seed)
+  site = drawn.site(edit rng, grave_count)
+  style = site.styles[rng.below(site.styles.size)].name
+  dash = drawn.one_of(edit rng, ["-", "\u{2013}", "\u{2014}", "\u{2212}"])
+  mark = each("?", "{style}?", "?{style}", "{style} (?)", dash, dash + dash)
+  odd_grave = rng.below(grave_count)
+  var text = exported(["grave", "styles"], ',')
+  for grave, name in site.graves {
+    var cells: List<Text> = [name, ""] + site.styles_in(grave)
+    if grave == odd_grave { cells.insert(1 + rng.below(cells.size), mark) }
+    text.add(exported(cells, ','))
+  }
+
+  expect outcome(text) == :refused(odd_grave + 2)
+}
+
 // Draws a table whose styles are numbered, so that its headings could pass for a grid's counts.
 fn trench(edit rng: random.Rng, grave_count: Size, separator: csv.Separator) -> Text {
   site = drawn.site(edit rng, grave_count)
