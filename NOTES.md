@@ -17,11 +17,11 @@
 ## Other rules
 - Names are trimmed, and case matters: `12a` and `12A` are two graves. Names that differ only by invisible characters, by the kind or number of spaces between words, or by how an accent is encoded are equal, and are printed as they first appear. A name can't hold a control character.
 - A grave with no finds still counts. It may go anywhere that doesn't break a style's stretch.
-- A doubtful mark, such as `?`, is refused, since either reading could change the answer.
+- A doubtful mark, such as `?` in a grid or `bead?` in a list, is refused, since either reading could change the answer.
 - A refusal names the first line at fault, except that a line that isn't UTF-8 is reported before any other fault. A table with no graves has no line to name.
 - A second row of headings, as two joined tables have, is refused. That's any row that begins with the first heading, in any case, or whose second cell is `style` or `styles`.
 - In a grid, every row has as many cells as the headings, and no grave or style appears twice. Blank rows, and blank columns with no heading, are skipped.
-- In a list, a style's name can't hold a comma or a semicolon, since that may be two styles. A third heading, such as `count`, is refused.
+- In a list, a style's name can't hold a comma or a semicolon, since that may be two styles, and it can't be just dashes, which may mean no finds. A third heading, such as `count`, is refused.
 - In a list, a row of one cell that holds a comma or a semicolon, such as `A;bead`, is refused, since it may have the wrong separator. For a grave with such a name and no finds, put the separator after it: `pit;2,`.
 - The tree and the orderings' numbers depend on the order of the graves in the table, and not on the order of the styles. Which way round they're printed comes from that order too, and means nothing.
 - An ordering's number is only limited by how long a command line can be, which on Linux is about 131,000 digits.

@@ -12,6 +12,8 @@ pub fn reading(bytes: [u8]) -> Reading {
   :read(site)
 }
 
+const dashes = "-\u{2010}\u{2011}\u{2012}\u{2013}\u{2014}\u{2015}\u{2212}"
+
 data Fault { line: Size? }
 data Row { line: Size, cells: List<Text> }
 
@@ -48,7 +50,8 @@ fn Draft.add_list(edit self, headings: Row, rows: [Row]) {
     for column in 1..row.cells.size {
       if row.cells[column] == "" { continue }
       name = row.name(column)
-      row.insist(not name.has(',') and not name.has(';'))
+      row.insist(not name.has(',') and not name.has(';') and not name.has('?'))
+      row.insist(seen(name).chars.any(char => not dashes.contains("{char}")))
       if not @has_style(name) { @styles.push(Style { name, graves: BitSet.new() }) }
       @mark(grave, name)
     }

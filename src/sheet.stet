@@ -125,16 +125,30 @@ fn Survey.read_list(edit self, headings: Row, edit reader: csv.Reader) {
 
     grave = @add_grave(name)
     for cell in row.cells[1..] {
-      if cell.is_empty() { continue }
-      style = row.name(cell, "style")
-      if may_be_several(style.text) {
-        fail row.fault("\"{style.text}\" may be several styles, so give each its own cell")
-      }
-
-      @add_find(grave, style)
+      if not cell.is_empty() { @add_find(grave, row.listed_style(cell)) }
     }
   }
 }
+
+// Any text at all in a list would make a new style, so this refuses what may mean something else.
+fn Row.listed_style(self, cell: Str) -> Name {
+  style = @name(cell, "style")
+  if may_be_several(style.text) {
+    fail @fault("\"{style.text}\" may be several styles, so give each its own cell")
+  }
+
+  if style.look.has('?') {
+    fail @fault("\"{style.text}\" is doubtful, so either name the style or leave it out")
+  }
+
+  if style.look.chars.all(is_dash) {
+    fail @fault("\"{style.text}\" isn't a style, so leave the cell blank if nothing was found")
+  }
+
+  style
+}
+
+fn is_dash(char: Char) -> Bool { char is '-' | '\u{2010}'..='\u{2015}' | '\u{2212}' }
 
 // A name can't hold the third separator, a tab, at all.
 fn may_be_several(name: Str) -> Bool { name.has(',') or name.has(';') }
