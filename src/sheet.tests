@@ -40,6 +40,11 @@ test "a spreadsheet's byte-order mark, quotes, spaces and unused cells are allow
     == "A; north: bead, blue"
 }
 
+test "a tab on a blank line doesn't choose the separator" {
+  expect reading("\t\ngrave,bead\nA,x") == "A: bead"
+  expect reading("\t\n\tbead\nA\tx") == "A: bead"
+}
+
 test "names differ by case, but not by how an accent is encoded" {
   expect reading("grave,bead\n1a,x\n1A,") == "1a: bead | 1A: "
   expect reading("grave,bead\n\u{e9},x\ne\u{301},") == "line 3: grave \u{e9} already has a row"
