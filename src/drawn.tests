@@ -122,6 +122,10 @@ fn written(edit rng: random.Rng, rows: [List<Text>]) -> Text {
   var lines = List<Text>()
   for row in rows {
     if rng.below(6) == 0 { lines.push(separator.repeat(rng.below(3))) }
+    if rng.below(6) == 0 {
+      lines.push(one_of(edit rng, [" ", "\t", " \t\t", "\u{a0}\t"]))
+    }
+
     lines.push(row.map(cell => written_cell(edit rng, cell)).join(separator))
   }
 
