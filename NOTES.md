@@ -19,6 +19,7 @@
 - A grave with no finds still counts. It may go anywhere that doesn't break a style's stretch.
 - A doubtful mark, such as `?` in a grid or `bead?` in a list, is refused, since either reading could change the answer.
 - A refusal names the first line at fault, except that a line that isn't UTF-8 is reported before any other fault. A table with no graves has no line to name.
+- The separator is the first comma, semicolon or tab that's outside quotes and isn't on a blank line. So a first heading such as `"Grave, no."` needs its quotes, even between semicolons.
 - A second row of headings, as two joined tables have, is refused. That's any row that begins with the first heading, in any case, or whose second cell is `style` or `styles`.
 - In a grid, every row has as many cells as the headings, and no grave or style appears twice. Blank rows, and blank columns with no heading, are skipped.
 - In a list, a style's name can't hold a comma or a semicolon, since that may be two styles, and it can't be just dashes, which may mean no finds. A third heading, such as `count`, is refused.

@@ -130,7 +130,8 @@ type Scan = at_start | in_plain_cell | in_quotes | after_quote
 // Returns the rows that aren't blank, as far as the first that isn't CSV, and the line of its
 // fault.
 fn rows_in(text: Str) -> (List<Row>, Size?) {
-  outside_quotes = text.split('"').list().chunks(2).list().flat_map(pair => pair[0].char_list())
+  filled = text.lines().filter(line => not seen(line).is_blank()).join("\n")
+  outside_quotes = filled.split('"').list().chunks(2).list().flat_map(pair => pair[0].char_list())
   separator = outside_quotes.first_where(char => char is ',' | ';' | '\t') else ','
   var rows = List<Row>(), row = Row { line: 1, cells: [] }, cell = ""
   var scan = Scan.at_start, line: Size = 1, opening_line: Size = 1

@@ -38,13 +38,16 @@ pub fn parse(bytes: [u8]) -> Cemetery {
 // Returns the first comma, semicolon or tab that isn't in quotes, which is in the headings.
 fn separator_of(text: Str) -> csv.Separator {
   var is_quoted = false
-  for byte in text.bytes {
-    match byte {
-      '"' => is_quoted = not is_quoted
-      ',' if not is_quoted => return ','
-      ';' if not is_quoted => return ';'
-      '\t' if not is_quoted => return '\t'
-      else => {}
+  for line in text.split('\n') {
+    if line.chars.all(is_unseen) { continue }  // A tab on a blank line separates nothing.
+    for byte in line.bytes {
+      match byte {
+        '"' => is_quoted = not is_quoted
+        ',' if not is_quoted => return ','
+        ';' if not is_quoted => return ';'
+        '\t' if not is_quoted => return '\t'
+        else => {}
+      }
     }
   }
 
