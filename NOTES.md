@@ -2,8 +2,13 @@
 
 ## Open questions about the spec
 - **What becomes solvable when a conflict's style is removed?** We take it to be the conflict: its other styles can then be kept together. The whole table may hold a second conflict, so no report could promise more.
-- **How small is "a small set"?** We take it to mean that no style in it is spare. It isn't always the smallest conflict in the table.
+- **How small is "a small set"?** We take it to mean that no style in it is spare. It isn't always the smallest conflict in the table: a ring of 40 styles is reported whole, even if three later styles conflict too.
 - **From which end is a position counted?** From either, since neither is known to be the older. So a grave that can be 2nd of 10 can also be 9th.
+- **Should a table be refused when it's valid, but may not mean what it says?** These are read as README.md describes, with no warning, since each could be meant. The alternatives are to reserve some words, or to have the user say which layout the table has.
+  - A row or a column of totals is a grave or a style. The first row is always the headings, and the graves are always the rows.
+  - Numbered types under the headings `grave,type` are counts of one style, called `type`.
+  - In a list, `none`, `n/a`, `no`, `0` and a count with no heading are styles, and the row `A bead` is a grave with no finds.
+- **Should printed names be quoted?** They aren't, so a grid's style `bead, blue` prints like two styles in an ordering or a conflict.
 
 ## Rules that must always hold
 1. Every ordering has each grave once, and keeps each style's graves together.
