@@ -7,6 +7,7 @@ import ./printout
 
 const hillside: [u8] = embed "../examples/hillside.csv"
 const disturbed: [u8] = embed "../examples/disturbed.csv"
+const commands: List<Text> = ["tree -", "count -", "order - 1", "positions -"]
 
 fn with_tool(scene: fn()) {
   scenarios.run(main, autostart: false, () => {
@@ -134,7 +135,7 @@ test "every command reports a conflict, and exits with 1" with scenarios {
 
     """
   with_tool(() => {
-    for command in ["tree -", "count -", "order - 1", "positions -"] {
+    for command in commands {
       expect run_command(command, input: disturbed) == CommandResult { exit_code: 1, stdout }
     }
   })
@@ -155,6 +156,28 @@ test "a missing or faulty table exits with 2" with scenarios {
       == CommandResult { exit_code: 2, stderr: "graves: the table is empty\n" }
     expect run_command("count -", input: "grave,bead\n,x")
       == CommandResult { exit_code: 2, stderr: "graves: line 2: a grave has no name\n" }
+  })
+}
+
+fn check_refusal(input: Str, message: Str) {
+  for command in commands {
+    expect run_command(command, input: input)
+      == CommandResult { exit_code: 2, stderr: "graves: {message}\n" }
+  }
+}
+
+test "every command refuses a row or a column of totals" with scenarios {
+  advice = "looks like a total, so leave totals out, or else change the name"
+  with_tool(() => {
+    check_refusal(
+      "grave,bead,pin,urn,axe\nA,1,0,0,0\nB,1,1,0,0\nC,0,1,1,0\nD,0,0,1,1\nE,0,0,0,1\n"
+        + "Total,2,2,2,2\n",
+      "line 7: \"Total\" {advice}",
+    )
+    check_refusal(
+      "\nRow Labels;bead;pin;GRAND  Total\nA;1;;1\nB;1;1;2\nC;;1;1\nD;;;0\nSum;2;2;4\n",
+      "line 2: \"GRAND  Total\" {advice}",
+    )
   })
 }
 
@@ -196,7 +219,7 @@ fn check_answers(table: Table) {
 
 fn check_conflict(table: Table) {
   stdout = run_command("tree -", input: table.text).stdout
-  for command in ["tree -", "count -", "order - 1", "positions -"] {
+  for command in commands {
     expect run_command(command, input: table.text) == CommandResult { exit_code: 1, stdout }
   }
 
