@@ -16,6 +16,8 @@ const grave_names: List<Text> = [
   "x",
   "0",
   "style",
+  "Total 2",
+  "Summit",
 ]
 
 const style_names: List<Text> = [
@@ -31,6 +33,8 @@ const style_names: List<Text> = [
   "comb",
   "no",
   "ring",
+  "subtotal",
+  "grand",
 ]
 
 pub fn one_of(edit rng: random.Rng, choices: [Str]) -> Text { choices[rng.below(choices.size)] }
@@ -61,7 +65,7 @@ pub fn table_for(edit rng: random.Rng, site: Cemetery) -> Table {
 }
 
 fn grid(edit rng: random.Rng, site: Cemetery) -> Table {
-  headings: List<Text> = [one_of(edit rng, ["grave", "", "no., site"])]
+  headings: List<Text> = [one_of(edit rng, ["grave", "", "no., site", "Total"])]
   var rows: List<List<Text>> = [headings + site.styles.map(style => copy style.name)]
   for grave, name in site.graves {
     var row: List<Text> = [name]

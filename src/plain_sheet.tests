@@ -13,6 +13,7 @@ pub fn reading(bytes: [u8]) -> Reading {
 }
 
 const dashes = "-\u{2010}\u{2011}\u{2012}\u{2013}\u{2014}\u{2015}\u{2212}"
+const totals: List<Text> = ["total", "totals", "grand total", "sum"]
 
 data Fault { line: Size? }
 data Row { line: Size, cells: List<Text> }
@@ -107,7 +108,12 @@ fn Row.insist(self, condition: Bool) {
 
 fn Row.name(self, column: Size) -> Text {
   @insist(@cells[column] != "" and not @cells[column].chars.any(char => char.is_unsafe_to_print()))
+  @insist(not is_among(@cells[column], totals))
   unicode.nfc(@cells[column])
+}
+
+fn is_among(name: Str, words: [Text]) -> Bool {
+  words.any(word => unicode.equals_no_case(seen(name), word))
 }
 
 // Leaves out the invisible characters, and makes each gap a single space.

@@ -231,6 +231,36 @@ test "what can't be seen doesn't change a table's meaning" (seed: u64, grave_cou
     == table.site.styles
 }
 
+// Writes a word in any case, and with any disguise.
+fn respelled(edit rng: random.Rng, word: Str) -> Text {
+  var letters = ""
+  for char in word.chars {
+    letters.push_char(if rng.below(2) == 0 { unicode.upper_char(char) } else { char })
+  }
+
+  disguised(edit rng, letters)
+}
+
+// Expects a table in which "@" stands for a word to be refused at the first line that has it.
+fn check_reserved(edit rng: random.Rng, text: Str, word: Str) {
+  // A list doesn't name a style that wasn't found.
+  at = text.lines().find_where(line => line.has('@')) else return
+  expect outcome(text.replace("@", respelled(edit rng, word))) == :refused(at + 1)
+}
+
+test "a total is refused as any grave or style" (seed: u64, grave_count: GraveCount) {
+  var rng = random.new(seed)
+  var site = drawn.site(edit rng, grave_count)
+  if rng.below(2) == 0 {
+    site.graves[rng.below(grave_count)] = "@"
+  } else {
+    site.styles[rng.below(site.styles.size)].name = "@"
+  }
+
+  text = drawn.table_for(edit rng, site).text
+  for word in ["total", "totals", "grand total", "sum"] { check_reserved(edit rng, text, word) }
+}
+
 fn outcome(bytes: [u8]) -> Reading {
   site = parse(bytes) catch e { return :refused(e.line) }
   :read(site)
