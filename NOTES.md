@@ -5,7 +5,7 @@
 - **How small is "a small set"?** We take it to mean that no style in it is spare. It isn't always the smallest conflict in the table: a ring of 40 styles is reported whole, even if three later styles conflict too.
 - **From which end is a position counted?** From either, since neither is known to be the older. So a grave that can be 2nd of 10 can also be 9th.
 - **Should a table be refused when it's valid, but may not mean what it says?** These are read as README.md describes, with no warning, since each could be meant. The alternatives are to reserve some words, or to have the user say which layout the table has.
-  - A row or a column of totals is a grave or a style. The first row is always the headings, and the graves are always the rows.
+  - Totals under a name that isn't reserved are a grave or a style. The first row is always the headings, and the graves are always the rows.
   - Numbered types under the headings `grave,type` are counts of one style, called `type`.
   - In a list, `none`, `n/a`, `no`, `0` and a count with no heading are styles, and the row `A bead` is a grave with no finds.
 - **Should printed names be quoted?** They aren't, so a grid's style `bead, blue` prints like two styles in an ordering or a conflict.
@@ -18,9 +18,11 @@
 5. A reported conflict really has no ordering, and has one when any one of its styles is removed.
 6. Nothing that's printed says which end is older.
 7. A table that can't be understood is refused, with the line at fault. It's never guessed at.
+8. A table with one of the names that README.md reserves is refused at its first faulty line. No other name is taken for one of those.
 
 ## Other rules
 - Names are trimmed, and case matters: `12a` and `12A` are two graves. Names that differ only by invisible characters, by the kind or number of spaces between words, or by how an accent is encoded are equal, and are printed as they first appear. A name can't hold a control character.
+- A reserved name is matched like any other, apart from its case, so `GRAND  Total` is refused. The first heading names no grave or style, and may be a reserved word.
 - A grave with no finds still counts. It may go anywhere that doesn't break a style's stretch.
 - A doubtful mark, such as `?` in a grid or `bead?` in a list, is refused, since either reading could change the answer.
 - A refusal names the first line at fault, except that a line that isn't UTF-8 is reported before any other fault. A table with no graves has no line to name.

@@ -86,7 +86,16 @@ fn Row.name(self, cell: Str, noun: Str) -> Name {
     fail @fault("a {noun}'s name has a line break or another control character")
   }
 
-  Name { text: unicode.nfc(cell), look: look_of(cell) }
+  name = Name { text: unicode.nfc(cell), look: look_of(cell) }
+  if name.means_total() {
+    fail @fault("\"{name.text}\" looks like a total, so leave totals out, or else change the name")
+  }
+
+  name
+}
+
+fn Name.means_total(self) -> Bool {
+  unicode.fold_simple(@look) is "total" | "totals" | "grand total" | "sum"
 }
 
 // Refuses a second row of headings, which joined tables have, and which would pass for a grave.
