@@ -181,6 +181,26 @@ test "every command refuses a row or a column of totals" with scenarios {
   })
 }
 
+test "every command refuses a list's word for no finds" with scenarios {
+  advice = "isn't a style, so leave the cell blank if nothing was found"
+  with_tool(() => {
+    check_refusal("grave,styles\nA,none\nB,bead\nC,bead\nD,none\n", "line 2: \"none\" {advice}")
+    check_refusal(
+      "grave,styles\nA,bead\nB,bead,10\nC,N/A\nD,0\ntotals,3\n",
+      "line 4: \"N/A\" {advice}",
+    )
+  })
+}
+
+test "blank cells, other numbers and names that aren't reserved are read" with scenarios {
+  with_tool(() => {
+    expect run_command("count -", input: "grave,styles\nA,\nB,bead\nC,bead\nD,\n")
+      == CommandResult { stdout: "6\n" }
+    input = "grave,styles\n0,1\nTotal 2,1,no rim\nnone,no rim,10\nSummit,10\n"
+    expect run_command("count -", input: input) == CommandResult { stdout: "1\n" }
+  })
+}
+
 // Returns what a command prints, which has to succeed.
 fn answer(command: Str, table: Table) -> Text {
   outcome = run_command(command, input: table.text)
