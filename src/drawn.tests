@@ -18,6 +18,9 @@ const grave_names: List<Text> = [
   "style",
   "Total 2",
   "Summit",
+  "none",
+  "No",
+  "n/a",
 ]
 
 const style_names: List<Text> = [
@@ -31,11 +34,16 @@ const style_names: List<Text> = [
   "7",
   "urn",
   "comb",
-  "no",
+  "no rim",
   "ring",
   "subtotal",
   "grand",
+  "00",
+  "10",
 ]
+
+// A list can't have these styles.
+const grid_style_names: List<Text> = ["none", "no", "N/A", "0"]
 
 pub fn one_of(edit rng: random.Rng, choices: [Str]) -> Text { choices[rng.below(choices.size)] }
 
@@ -64,7 +72,12 @@ pub fn table_for(edit rng: random.Rng, site: Cemetery) -> Table {
   if rng.below(2) == 0 { grid(edit rng, site) } else { list(edit rng, site) }
 }
 
-fn grid(edit rng: random.Rng, site: Cemetery) -> Table {
+// Gives some of the styles names that only a grid can have.
+fn grid(edit rng: random.Rng, take site: Cemetery) -> Table {
+  for name in grid_style_names {
+    if rng.below(4) == 0 { site.styles[rng.below(site.styles.size)].name = name }
+  }
+
   headings: List<Text> = [one_of(edit rng, ["grave", "", "no., site", "Total"])]
   var rows: List<List<Text>> = [headings + site.styles.map(style => copy style.name)]
   for grave, name in site.graves {
@@ -91,7 +104,7 @@ fn grid(edit rng: random.Rng, site: Cemetery) -> Table {
 }
 
 // A list can't name a style that wasn't found, and has the others in the order that it names them.
-fn list(edit rng: random.Rng, site: Cemetery) -> Table {
+pub fn list(edit rng: random.Rng, site: Cemetery) -> Table {
   var first_rows = List<List<Text>>(), later_rows = List<List<Text>>()
   for grave, name in site.graves {
     var first: List<Text> = [name], later: List<Text> = [name]

@@ -14,6 +14,7 @@ pub fn reading(bytes: [u8]) -> Reading {
 
 const dashes = "-\u{2010}\u{2011}\u{2012}\u{2013}\u{2014}\u{2015}\u{2212}"
 const totals: List<Text> = ["total", "totals", "grand total", "sum"]
+const no_finds: List<Text> = ["none", "no", "n/a", "0"]
 
 data Fault { line: Size? }
 data Row { line: Size, cells: List<Text> }
@@ -53,6 +54,7 @@ fn Draft.add_list(edit self, headings: Row, rows: [Row]) {
       name = row.name(column)
       row.insist(not name.has(',') and not name.has(';') and not name.has('?'))
       row.insist(seen(name).chars.any(char => not dashes.contains("{char}")))
+      row.insist(not is_among(name, no_finds))
       if not @has_style(name) { @styles.push(Style { name, graves: BitSet.new() }) }
       @mark(grave, name)
     }

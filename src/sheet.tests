@@ -243,7 +243,7 @@ fn respelled(edit rng: random.Rng, word: Str) -> Text {
 
 // Expects a table in which "@" stands for a word to be refused at the first line that has it.
 fn check_reserved(edit rng: random.Rng, text: Str, word: Str) {
-  // A list doesn't name a style that wasn't found.
+  // A drawn table may have left the style out, or renamed it.
   at = text.lines().find_where(line => line.has('@')) else return
   expect outcome(text.replace("@", respelled(edit rng, word))) == :refused(at + 1)
 }
@@ -261,14 +261,23 @@ test "a total is refused as any grave or style" (seed: u64, grave_count: GraveCo
   for word in ["total", "totals", "grand total", "sum"] { check_reserved(edit rng, text, word) }
 }
 
+test "a word for no finds is refused as any style of a list" (seed: u64, grave_count: GraveCount) {
+  var rng = random.new(seed)
+  var site = drawn.site(edit rng, grave_count)
+  site.styles[rng.below(site.styles.size)].name = "@"
+  text = drawn.list(edit rng, site).text
+  for word in ["none", "no", "n/a", "0"] { check_reserved(edit rng, text, word) }
+}
+
 fn outcome(bytes: [u8]) -> Reading {
   site = parse(bytes) catch e { return :refused(e.line) }
   :read(site)
 }
 
 test "a damaged table is read as the plain reader reads it, or refused at the same line" {
-  headings = each("grave,bead,\"pin\",", "grave,styles")
-  whole = "{headings}\nA,x,2,\r\nB,,no,\n".bytes
+  (headings, cell) =
+    each(("grave,bead,\"pin\",", "no"), ("grave,styles", "no"), ("grave,styles", "sun"))
+  whole = "{headings}\nA,x,2,\r\nB,,{cell},\n".bytes
   for at in 0..whole.size {
     expect outcome(whole[..at]) == plain_sheet.reading(whole[..at])
     for byte in 0..256 {
