@@ -7,7 +7,7 @@
 - **Should a table be refused when it's valid, but may not mean what it says?** These are read as README.md describes, with no warning, since each could be meant. The alternatives are to reserve some words, or to have the user say which layout the table has.
   - Totals under a name that isn't reserved are a grave or a style. The first row is always the headings, and the graves are always the rows.
   - Numbered types under the headings `grave,type` are counts of one style, called `type`.
-  - In a list, `none`, `n/a`, `no`, `0` and a count with no heading are styles, and the row `A bead` is a grave with no finds.
+  - In a list, a count with no heading is a style, and the row `A bead` is a grave with no finds.
 - **Should printed names be quoted?** They aren't, so a grid's style `bead, blue` prints like two styles in an ordering or a conflict.
 
 ## Rules that must always hold

@@ -18,7 +18,9 @@ TABLE is a UTF-8 file, or `-` for standard input, with cells separated by commas
 - **A grid,** such as examples/hillside.csv, with a column for each style. `x`, `yes` or a count above 0 means that the style was found. A blank, `0`, `-` or `no` means that it wasn't.
 - **A list,** such as examples/disturbed.csv, whose second heading is `styles` or `style`. Each row names any number of styles, one to a cell, and a grave may have several rows. For a grave with no finds, leave the cell blank.
 
-A doubtful find, such as `?` or `bead?`, is refused, and so is a second row of headings. Leave out any totals: a grave or a style that's named `total`, `totals`, `grand total` or `sum` is refused. The whole name has to match, in any case, so `Total 2` is an ordinary name.
+A doubtful find, such as `?` or `bead?`, is refused, and so is a second row of headings. So are these reserved names, in any case. The whole name has to match, so `Total 2` and `no rim` are ordinary names.
+- `total`, `totals`, `grand total` and `sum`, for any grave or style. Leave totals out, or else change the name.
+- `none`, `no`, `n/a` and `0`, for a style in a list. Leave the cell blank if nothing was found.
 
 ## Examples
     $ graves tree examples/hillside.csv
@@ -87,7 +89,7 @@ The proofs start from the table as it was read, and stop before an answer is put
 - Each of its three chains links two of the three graves, by styles that the third lacks.
 
 **Only tested.**
-- Reading the table. Drawn grids and lists have to read as the cemetery that they describe, even with invisible characters in their cells. Those with a doubt, a total, a wrong separator or a second row of headings have to be refused at that line. Damaged ones have to be read as a separate, plain reader reads them, or be refused at the same line.
+- Reading the table. Drawn grids and lists have to read as the cemetery that they describe, even with invisible characters in their cells. Those with a doubt, a reserved name, a wrong separator or a second row of headings have to be refused at that line. Damaged ones have to be read as a separate, plain reader reads them, or be refused at the same line.
 - The command line, and the printed words, numbers and names, including that they never call an end older. Drawn tables of up to seven graves go through every command, and what's printed is read back and compared with a model that tries every order.
 - That ordering 1 is the tree as it's printed, and that the order of the styles doesn't change the tree.
 - Tables of up to 10,000 graves, which take under a second, or a few seconds if they have as many styles, and a conflict of 5,000 styles, which takes 10 to 15 seconds.

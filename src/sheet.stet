@@ -153,11 +153,15 @@ fn Row.listed_style(self, cell: Str) -> Name {
     fail @fault("\"{style.text}\" is doubtful, so either name the style or leave it out")
   }
 
-  if style.look.chars.all(is_dash) {
+  if style.means_no_finds() {
     fail @fault("\"{style.text}\" isn't a style, so leave the cell blank if nothing was found")
   }
 
   style
+}
+
+fn Name.means_no_finds(self) -> Bool {
+  @look.chars.all(is_dash) or unicode.fold_simple(@look) is "none" | "no" | "n/a" | "0"
 }
 
 fn is_dash(char: Char) -> Bool { char is '-' | '\u{2010}'..='\u{2015}' | '\u{2212}' }
