@@ -141,6 +141,59 @@ test "every command reports a conflict, and exits with 1" with scenarios {
   })
 }
 
+test "order quotes a name that has a comma or begins with a quote" with scenarios {
+  input = "grave;bead, blue;pin;\"\"\"Kent\"\" urn\"\nA;x;;\n[1023];x;x;\nPit 3, north;;x;x\n"
+  stdout = """
+    An ordering and its reversal count as one. Either end may be the older.
+
+    position  grave           styles
+           1  A               "bead, blue"
+           2  [1023]          "bead, blue", pin
+           3  "Pit 3, north"  pin, \"\"\"Kent"" urn"
+
+    """
+  with_tool(() => {
+    expect run_command("order - 1", input: input) == CommandResult { stdout }
+  })
+}
+
+test "positions quotes a name that has a comma, but not one that ends in a quote" with scenarios {
+  input = "grave,styles\n\"Pit 3, north\",bead\nB,bead,pin\n\"cist 3\"\"\",pin\n"
+  stdout = """
+    Positions are counted from either end, since either may be the older.
+
+    grave           positions
+    "Pit 3, north"  1, 3
+    B               2
+    cist 3"         1, 3
+
+    """
+  with_tool(() => {
+    expect run_command("positions -", input: input) == CommandResult { stdout }
+  })
+}
+
+test "a conflict quotes names in its table and in its sentences" with scenarios {
+  input = "grave;bead, blue;pin;urn\nPit 3, north;x;x;\nB;x;;x\nC;;x;x\n"
+  stdout = """
+    No ordering keeps these 3 styles together. Without any one of them, the others fit.
+
+    style         graves
+    "bead, blue"  "Pit 3, north", B
+    pin           "Pit 3, north", C
+    urn           B, C
+
+    One of "Pit 3, north", B and C has to lie between the other two, but none can:
+      "Pit 3, north" lacks what links B to C: urn
+      B lacks what links "Pit 3, north" to C: pin
+      C lacks what links "Pit 3, north" to B: "bead, blue"
+
+    """
+  with_tool(() => {
+    expect run_command("tree -", input: input) == CommandResult { exit_code: 1, stdout }
+  })
+}
+
 test "the help doesn't say which end is older" with scenarios {
   with_tool(() => {
     help = run_command("--help").stdout.words().list().join(" ")
