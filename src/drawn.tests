@@ -3,7 +3,6 @@ import random
 import ./cemetery { Cemetery, Grave, Style }
 import ./model
 
-// No name holds ", " or two spaces in a row, so that a test can split a printed line.
 const grave_names: List<Text> = [
   "G1",
   "12a",
@@ -65,6 +64,27 @@ pub fn site(edit rng: random.Rng, grave_count: Size) -> Cemetery {
   named(edit rng, grave_count, styles)
 }
 
+// The marks and words that an answer puts between names, and some letters of each width.
+const name_pieces: List<Text> = ["\"", ",", ", ", " and ", " to ", ": ", "  ", ";", "a", "\u{58a8}"]
+
+// Returns a name that's made of those pieces, and adds how it looks to `looks`, where it's new.
+fn awkward_name(edit rng: random.Rng, edit looks: Set<Text>) -> Text {
+  loop {
+    name =
+      List.filled_by(1 + rng.below(4), _ => copy name_pieces[rng.below(name_pieces.size)]).join("")
+    if not name.is_blank() and looks.add(name.words().list().join(" ")) { return name.trim() }
+  }
+}
+
+// Returns a cemetery with these styles, whose names are hard to tell apart in an answer.
+pub fn awkwardly_named(edit rng: random.Rng, grave_count: Size, styles: [Style]) -> Cemetery {
+  var looks = Set<Text>()
+  Cemetery {
+    graves: List.filled_by(grave_count, _ => awkward_name(edit rng, edit looks)),
+    styles: styles.map(style => Style { ..style, name: awkward_name(edit rng, edit looks) }),
+  }
+}
+
 // A table's text, and the cemetery that it describes.
 pub data Table { text: Text, site: Cemetery }
 
@@ -73,7 +93,7 @@ pub fn table_for(edit rng: random.Rng, site: Cemetery) -> Table {
 }
 
 // Gives some of the styles names that only a grid can have.
-fn grid(edit rng: random.Rng, take site: Cemetery) -> Table {
+pub fn grid(edit rng: random.Rng, take site: Cemetery) -> Table {
   for name in grid_style_names {
     if rng.below(4) == 0 { site.styles[rng.below(site.styles.size)].name = name }
   }

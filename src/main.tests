@@ -326,3 +326,10 @@ test "so does each of Tucker's conflicts, and a tree of groups inside groups" wi
   site = drawn.named(edit rng, 7, model.styles_of(styles))
   with_tool(() => check_answers(drawn.table_for(edit rng, site)))
 }
+
+test "awkward names are read back exactly from every answer" (seed: u64) with scenarios {
+  var rng = random.new(seed)
+  (grave_count, styles) = each((1, "0"), (5, "01 12 012 34 2"), (5, "01 12 23 124"))
+  site = drawn.awkwardly_named(edit rng, grave_count, model.styles_of(styles))
+  with_tool(() => check_answers(drawn.grid(edit rng, site)))
+}

@@ -1,4 +1,5 @@
 // Reads the program's answers as an excavator would. Every line has to be accounted for.
+import unicode
 import ./cemetery { Cemetery, Grave, Style }
 import ./model
 
@@ -16,8 +17,13 @@ pub fn tree(text: Str, site: Cemetery, count: Int) -> List<List<Grave>> {
 
 // Returns a printed tree's graves, from top to bottom.
 pub fn tree_graves(text: Str, site: Cemetery) -> List<Grave> {
-  text.lines()[3..].filter_map(line => site.graves.find(copy line.split_text("── ").last() else ""))
+  text.lines()[3..].filter_map(line => {
+    label = line.cut_text("── ").1 else line
+    if is_group(label) { none } else { grave_named(label, site) }
+  })
 }
+
+fn is_group(label: Str) -> Bool { label is "[may be shuffled]" | "[may only be reversed]" }
 
 // Reads a group's label, and the branches below it.
 fn orders_of(lines: [Text], site: Cemetery) -> List<List<Grave>> {
@@ -34,19 +40,19 @@ fn orders_of(lines: [Text], site: Cemetery) -> List<List<Grave>> {
     }
   }
 
-  expect is_last and lines[0] is "[may be shuffled]" | "[may only be reversed]"
+  expect is_last and is_group(lines[0])
   model.joined(branches.map(branch => orders_of(branch, site)), lines[0] == "[may be shuffled]")
 }
 
 pub fn ordering(text: Str, site: Cemetery) -> List<Grave> {
   lines = text.lines()
   expect lines[0] == direction_note and lines[1] == ""
-  expect cells(lines[2]) == ["position", "grave", "styles"]
-  List.filled_by(lines.size - 3, at => {
-    row = cells(lines[at + 3])
+  rows = table_rows(lines[2..], ["position", "grave", "styles"])
+  List.filled_by(rows.size, at => {
+    row = rows[at]
     grave = grave_named(row[1], site)
     found = site.styles.filter(style => style.graves.has(grave)).map(style => copy style.name)
-    expect row[0] == "{at + 1}" and row[2..].join("  ") == found.join(", ")
+    expect row[0] == "{at + 1}" and names_in(row[2]) == found
     grave
   })
 }
@@ -55,11 +61,10 @@ pub fn ordering(text: Str, site: Cemetery) -> List<Grave> {
 pub fn positions(text: Str, site: Cemetery) -> List<List<Int>> {
   lines = text.lines()
   expect lines[0] == "Positions are counted from either end, since either may be the older."
-  expect lines[1] == "" and cells(lines[2]) == ["grave", "positions"]
-  expect lines.size == 3 + site.graves.size
+  expect lines[1] == "" and lines.size == 3 + site.graves.size
   var by_grave = List.filled(site.graves.size, List<Int>())
-  for line in lines[3..] {
-    [name, spans] = cells(line) else panic("a row has two cells")
+  for row in table_rows(lines[2..], ["grave", "positions"]) {
+    [name, spans] = row else panic("a row has two cells")
     for span in spans.split_text(", ") {
       (first, last) = span.cut('-')
       for position in number(first)..=number(last else first) {
@@ -75,16 +80,16 @@ pub fn positions(text: Str, site: Cemetery) -> List<List<Int>> {
 pub fn conflict(text: Str, site: Cemetery) -> List<Style> {
   lines = text.lines()
   end = lines.size - 5
-  styles = lines[3..end].map(line => {
-    [name, graves] = cells(line) else panic("a row has two cells")
-    style = style_named(name, site.styles)
-    expect graves.split_text(", ").map(grave => grave_named(grave, site)) == style.graves.list()
+  styles = table_rows(lines[2..end], ["style", "graves"]).map(row => {
+    [name, graves] = row else panic("a row has two cells")
+    style = style_named(name_in(name), site.styles)
+    expect names_in(graves) == style.graves.list().map(grave => copy site.graves[grave])
     style
   })
 
   verdict = "No ordering keeps these {styles.size} styles together."
   expect lines[0] == "{verdict} Without any one of them, the others fit."
-  expect lines[1] == "" and cells(lines[2]) == ["style", "graves"] and lines[end] == ""
+  expect lines[1] == "" and lines[end] == ""
 
   [a, b, c] = lines[end + 2..].map(line => copy line.trim().cut_text(" lacks ").0)
     else panic("there are three chains")
@@ -92,7 +97,7 @@ pub fn conflict(text: Str, site: Cemetery) -> List<Style> {
   for at, (avoided, from, to) in [(a, b, c), (b, a, c), (c, a, b)] {
     links = lines[end + 2 + at].strip_prefix("  {avoided} lacks what links {from} to {to}: ")
       else panic("a chain links the other two graves")
-    chain = links.split_text(", ").map(name => style_named(name, styles))
+    chain = names_in(links).map(name => style_named(name, styles))
     expect chain.all(style => not style.graves.has(grave_named(avoided, site)))
     expect chain[0].graves.has(grave_named(from, site))
     expect every link in 1..chain.size { chain[link - 1].graves.has_any(chain[link].graves) }
@@ -102,14 +107,71 @@ pub fn conflict(text: Str, site: Cemetery) -> List<Style> {
   styles
 }
 
-fn cells(line: Str) -> List<Text> {
-  line.split_text("  ").map(cell => copy cell.trim()).filter(cell => cell != "")
+// Returns the rows below the headings. It cuts them where the headings begin on a terminal, so the
+// columns have to line up.
+fn table_rows(lines: [Str], headings: [Str]) -> List<List<Text>> {
+  expect lines[0].words().list() == headings
+  starts = headings[1..].map(heading => lines[0].cut_text("  {heading}").0.size + 2)
+  lines[1..].map(line => {
+    var cells: List<Text> = List.filled(headings.size, ""), column = 0
+    for char in line.chars {
+      cells[starts.count(start => start <= column)].push_char(char)
+      column += unicode.display_width("{char}")
+    }
+
+    for at in 1..cells.size {
+      expect cells[at] == "" or (cells[at - 1].ends_with("  ") and not cells[at].starts_with(" "))
+    }
+
+    cells.map(cell => copy cell.trim())
+  })
+}
+
+// Reads names that are separated by commas, with no knowledge of the table.
+fn names_in(text: Str) -> List<Text> {
+  var names = List<Text>(), rest = text
+  while rest != "" {
+    if not names.is_empty() {
+      rest = rest.strip_prefix(", ") else panic("a stray comma or quote")
+    }
+
+    (name, after) = first_name(rest)
+    names.push(name)
+    rest = after
+  }
+
+  names
+}
+
+// Returns the name that a text begins with, and what follows it.
+fn first_name(text: Str) -> (Text, Str) {
+  var rest = text.strip_prefix("\"") else {
+    end = text.find_or_end(',')
+    return (text[..end], text[end..])
+  }
+
+  var name = ""
+  loop {
+    (piece, some(after)) = rest.cut('"') else panic("a quote isn't closed")
+    name.add(piece)
+    rest = after.strip_prefix("\"") else {
+      expect name.has(',') or name.starts_with("\"")  // No other name is put in quotes.
+      return (name, after)
+    }
+
+    name.push('"')
+  }
+}
+
+fn name_in(text: Str) -> Text {
+  [name] = names_in(text) else panic("{text} doesn't read as one name")
+  name
 }
 
 fn number(digits: Str) -> Int { digits.to_int() else panic("{digits} isn't a number") }
 
-fn grave_named(name: Text, site: Cemetery) -> Grave {
-  site.graves.find(name) else panic("there's no grave {name}")
+fn grave_named(printed: Str, site: Cemetery) -> Grave {
+  site.graves.find(name_in(printed)) else panic("there's no grave {printed}")
 }
 
 fn style_named(name: Str, styles: [Style]) -> Style {
