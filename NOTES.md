@@ -8,7 +8,6 @@
   - Totals under a name that isn't reserved are a grave or a style. The first row is always the headings, and the graves are always the rows.
   - Numbered types under the headings `grave,type` are counts of one style, called `type`.
   - In a list, a count with no heading is a style, and the row `A bead` is a grave with no finds.
-- **Should printed names be quoted?** They aren't, so a grid's style `bead, blue` prints like two styles in an ordering or a conflict.
 
 ## Rules that must always hold
 1. Every ordering has each grave once, and keeps each style's graves together.
@@ -19,6 +18,7 @@
 6. Nothing that's printed says which end is older.
 7. A table that can't be understood is refused, with the line at fault. It's never guessed at.
 8. A table with one of the names that README.md reserves is refused at its first faulty line. No other name is taken for one of those.
+9. Each name in an answer can be read back exactly, and told from the names beside it.
 
 ## Other rules
 - Names are trimmed, and case matters: `12a` and `12A` are two graves. Names that differ only by invisible characters, by the kind or number of spaces between words, or by how an accent is encoded are equal, and are printed as they first appear. A name can't hold a control character.

@@ -13,6 +13,8 @@ Build it with `stet build`, and copy tmp/main to a folder on your PATH as `grave
 
 If there's no ordering, each of them prints a conflict instead, and exits with 1. A faulty table or command line exits with 2.
 
+In an answer, a name that holds a comma or begins with a double quote is put in double quotes, and each double quote inside it is doubled. So `"bead, blue", pin` is two styles.
+
 ## The table
 TABLE is a UTF-8 file, or `-` for standard input, with cells separated by commas, semicolons or tabs. Its first row has the headings, and every other row begins with a grave's name. It can be:
 - **A grid,** such as examples/hillside.csv, with a column for each style. `x`, `yes` or a count above 0 means that the style was found. A blank, `0`, `-` or `no` means that it wasn't.
@@ -90,6 +92,6 @@ The proofs start from the table as it was read, and stop before an answer is put
 
 **Only tested.**
 - Reading the table. Drawn grids and lists have to read as the cemetery that they describe, even with invisible characters in their cells. Those with a doubt, a reserved name, a wrong separator or a second row of headings have to be refused at that line. Damaged ones have to be read as a separate, plain reader reads them, or be refused at the same line.
-- The command line, and the printed words, numbers and names, including that they never call an end older. Drawn tables of up to seven graves go through every command, and what's printed is read back and compared with a model that tries every order.
+- The command line, and the printed words, numbers and names, including that they never call an end older. Drawn tables of up to seven graves go through every command, and what's printed is read back and compared with a model that tries every order. Names that are full of commas, quotes and spaces have to be read back exactly, from columns that line up.
 - That ordering 1 is the tree as it's printed, and that the order of the styles doesn't change the tree.
 - Tables of up to 10,000 graves, which take under a second, or a few seconds if they have as many styles, and a conflict of 5,000 styles, which takes 10 to 15 seconds.

@@ -11,6 +11,14 @@ import ./rules
 
 const direction_note = "An ordering and its reversal count as one. Either end may be the older."
 
+// Every name in an answer goes through this, so that it can be told from the names beside it.
+fn printed(name: Str) -> Text {
+  if not name.has(',') and not name.starts_with("\"") { return name }
+  "\"" + name.replace("\"", "\"\"") + "\""
+}
+
+fn grave_name(site: Cemetery, grave: Grave) -> Text { printed(site.graves[grave]) }
+
 pub fn count(site: Cemetery, root: Group, print: fn(Str)) {
   proved require root.is_tree_for(site.graves.size, site.styles)
 
@@ -33,7 +41,7 @@ pub fn tree(site: Cemetery, root: Group, print: fn(Str)) {
 
 fn label(site: Cemetery, group: Group) -> Text {
   match group.kind {
-    :grave(grave) => site.graves[grave]
+    :grave(grave) => grave_name(site, grave)
     :shuffled => "[may be shuffled]"
     :reversible => "[may only be reversed]"
   }
@@ -52,7 +60,7 @@ pub fn ordering(site: Cemetery, order: [Grave], print: fn(Str)) {
 
   var rows: List<List<Text>> = [["position", "grave", "styles"]]
   for at, grave in order {
-    rows.push(["{at + 1}", site.graves[grave], site.styles_in(grave).join(", ")])
+    rows.push(["{at + 1}", grave_name(site, grave), site.styles_in(grave).map(printed).join(", ")])
   }
 
   print(direction_note)
@@ -63,13 +71,14 @@ pub fn ordering(site: Cemetery, order: [Grave], print: fn(Str)) {
 pub fn possible_positions(site: Cemetery, root: Group, print: fn(Str)) {
   proved require root.is_tree_for(site.graves.size, site.styles)
 
-  widest = site.graves.map(name => unicode.display_width(name)).max() else panic("there are graves")
+  names = site.graves.map(printed)
+  widest = names.map(name => unicode.display_width(name)).max() else panic("there are graves")
   width = max(widest, "grave".size)
   print("Positions are counted from either end, since either may be the older.")
   print("")
   print("{unicode.pad_end("grave", width)}  positions")
   positions.each_grave(root, (grave, spans) => {
-    print("{unicode.pad_end(site.graves[grave], width)}  {spans.map(span_text).join(", ")}")
+    print("{unicode.pad_end(names[grave], width)}  {spans.map(span_text).join(", ")}")
   })
 }
 
@@ -83,7 +92,8 @@ pub fn conflicting_styles(site: Cemetery, found: Conflict, print: fn(Str)) {
   Conflict { styles, obstacle } = found
   var rows: List<List<Text>> = [["style", "graves"]]
   for style in styles {
-    rows.push([style.name, style.graves.list().map(grave => site.graves[grave]).join(", ")])
+    graves = style.graves.list().map(grave => grave_name(site, grave))
+    rows.push([printed(style.name), graves.join(", ")])
   }
 
   verdict = "No ordering keeps these {styles.size} styles together."
@@ -91,13 +101,13 @@ pub fn conflicting_styles(site: Cemetery, found: Conflict, print: fn(Str)) {
   print("")
   print_table(rows, [], print)
 
-  names = obstacle.graves.map(grave => site.graves[grave])
+  names = obstacle.graves.map(grave => grave_name(site, grave))
   trio = "{names[0]}, {names[1]} and {names[2]}"
   print("")
   print("One of {trio} has to lie between the other two, but none can:")
   for at, chain in obstacle.chains {
-    ends = "{site.graves[chain.from()]} to {site.graves[chain.to()]}"
-    links = chain.links.map(link => styles[link].name).join(", ")
+    ends = "{grave_name(site, chain.from())} to {grave_name(site, chain.to())}"
+    links = chain.links.map(link => printed(styles[link].name)).join(", ")
     print("  {names[at]} lacks what links {ends}: {links}")
   }
 }
