@@ -1,26 +1,23 @@
 # Notes
 
 ## Open questions about the spec
-- **What becomes solvable when a conflict's style is removed?** We take it to be the conflict: its other styles can then be kept together. The whole table may hold a second conflict, so no report could promise more.
-- **How small is "a small set"?** We take it to mean that no style in it is spare. It isn't always the smallest conflict in the table: a ring of 40 styles is reported whole, even if three later styles conflict too.
-- **From which end is a position counted?** From either, since neither is known to be the older. So a grave that can be 2nd of 10 can also be 9th.
-- **Should a table be refused when it's valid, but may not mean what it says?** These are read as README.md describes, with no warning, since each could be meant. The alternatives are to reserve some words, or to have the user say which layout the table has.
-  - Totals under a name that isn't reserved are a grave or a style. The first row is always the headings, and the graves are always the rows.
-  - Numbered types under the headings `grave,type` are counts of one style, called `type`.
-  - In a list, a count with no heading is a style, and the row `A bead` is a grave with no finds.
+None.
 
 ## Rules that must always hold
 1. Every ordering has each grave once, and keeps each style's graves together.
 2. The tree permits every such ordering, and no other.
 3. The count is exact, with an ordering and its reversal counted as one. Each number from 1 to the count gives a different ordering.
 4. A grave's positions are just those that it has in some ordering.
-5. A reported conflict really has no ordering, and has one when any one of its styles is removed.
+5. A reported conflict really has no ordering, and has one when any one of its styles is removed. It's the conflict that becomes solvable, since the whole table may hold another.
 6. Nothing that's printed says which end is older.
 7. A table that can't be understood is refused, with the line at fault. It's never guessed at.
 8. A table with one of the names that README.md reserves is refused at its first faulty line. No other name is taken for one of those.
 9. Each name in an answer can be read back exactly, and told from the names beside it.
 
 ## Other rules
+- A conflict is "small" when no style in it is spare. It needn't be the smallest in the table: a ring of 40 styles is reported whole, even if three later styles conflict too.
+- Positions are counted from either end. So a grave that can be 2nd of 10 can also be 9th.
+- No words are reserved beyond those in README.md, and the user doesn't name the layout. A table that meets one of README.md's limits is read with no warning.
 - Names are trimmed, and case matters: `12a` and `12A` are two graves. Names that differ only by invisible characters, by the kind or number of spaces between words, or by how an accent is encoded are equal, and are printed as they first appear. A name can't hold a control character.
 - A reserved name is matched like any other, apart from its case, so `GRAND  Total` is refused. The first heading names no grave or style, and may be a reserved word.
 - A grave with no finds still counts. It may go anywhere that doesn't break a style's stretch.
@@ -31,5 +28,7 @@
 - In a grid, every row has as many cells as the headings, and no grave or style appears twice. Blank rows, and blank columns with no heading, are skipped.
 - In a list, a style's name can't hold a comma or a semicolon, since that may be two styles, and it can't be just dashes, which may mean no finds. A third heading, such as `count`, is refused.
 - In a list, a row of one cell that holds a comma or a semicolon, such as `A;bead`, is refused, since it may have the wrong separator. For a grave with such a name and no finds, put the separator after it: `pit;2,`.
+- In a list, a row of one cell that holds no separator, such as `A bead`, is a grave with no finds.
+- A name such as `B and C` or `1 to 3` isn't quoted, even in a conflict's sentences. Each of the three graves there also begins a line of its own, which shows where its name ends.
 - The tree and the orderings' numbers depend on the order of the graves in the table, and not on the order of the styles. Which way round they're printed comes from that order too, and means nothing.
 - An ordering's number is only limited by how long a command line can be, which on Linux is about 131,000 digits.

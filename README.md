@@ -24,6 +24,12 @@ A doubtful find, such as `?` or `bead?`, is refused, and so is a second row of h
 - `total`, `totals`, `grand total` and `sum`, for any grave or style. Leave totals out, or else change the name.
 - `none`, `no`, `n/a` and `0`, for a style in a list. Leave the cell blank if nothing was found.
 
+No other words are reserved, and the layout is told from the headings alone. So mind these limits, which give no warning:
+- Totals under another name, such as `All`, count as a grave or a style.
+- The first row is always the headings, and graves are always rows.
+- In a list, a count is taken for a style, so `A,bead,3` has the styles `bead` and `3`.
+- Numbered types under any heading but `style` or `styles` are counts of one style. Under `grave,type`, the rows `A,1` and `B,2` both have the style `type`.
+
 ## Examples
     $ graves tree examples/hillside.csv
     9 graves, 6 styles, 8 orderings
