@@ -94,9 +94,11 @@ fn Row.name(self, cell: Str, noun: Str) -> Name {
   name
 }
 
-fn Name.means_total(self) -> Bool {
-  unicode.fold_simple(@look) is "total" | "totals" | "grand total" | "sum"
+fn Name.is_any_of(self, words: [Str]) -> Bool {
+  words.any(word => unicode.equals_no_case(@look, word))
 }
+
+fn Name.means_total(self) -> Bool { @is_any_of(["total", "totals", "grand total", "sum"]) }
 
 // Refuses a second row of headings, which joined tables have, and which would pass for a grave.
 fn Row.grave_name(self, headings: Row) -> Name {
@@ -161,7 +163,7 @@ fn Row.listed_style(self, cell: Str) -> Name {
 }
 
 fn Name.means_no_finds(self) -> Bool {
-  @look.chars.all(is_dash) or unicode.fold_simple(@look) is "none" | "no" | "n/a" | "0"
+  @look.chars.all(is_dash) or @is_any_of(["none", "no", "n/a", "0"])
 }
 
 fn is_dash(char: Char) -> Bool { char is '-' | '\u{2010}'..='\u{2015}' | '\u{2212}' }
