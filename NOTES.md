@@ -1,10 +1,10 @@
 # Notes
 
 ## Open questions about the spec
-None.
+- When the styles that `--keep` names conflict, two rules of the ticket on setting styles aside can't both hold. One asks for a conflict of only those styles, with nothing set aside but what `--without` names. The other says that every style is kept or listed, and that the answer is that for the kept ones, which could be a different conflict. The first is the more specific, so the program follows it: the answer is that for the trusted styles alone, and the styles that `--fit` never tried aren't listed. Should the answer say that they weren't tried?
 
 ## Rules that must always hold
-1. Every ordering has each grave once, and keeps each style's graves together.
+1. Every ordering has each grave once, and keeps each kept style's graves together.
 2. The tree permits every such ordering, and no other.
 3. The count is exact, with an ordering and its reversal counted as one. Each number from 1 to the count gives a different ordering.
 4. A grave's positions are just those that it has in some ordering.
@@ -13,6 +13,9 @@ None.
 7. A table that can't be understood is refused, with the line at fault. It's never guessed at.
 8. A table with one of the names that README.md reserves is refused at its first faulty line. No other name is taken for one of those.
 9. Each name in an answer can be read back exactly, and told from the names beside it.
+10. No style that `--fit` sets aside could be put back: each conflicts with the kept styles, and those have an ordering.
+11. Every style is either kept or listed as set aside, and the answer is exactly that for the same graves with only the kept styles. The one exception is the open question above.
+12. A style is only set aside by `--without` or `--fit`, and never if `--keep` names it. Without those two options, an answer says nothing of setting aside.
 
 ## Other rules
 - A conflict is "small" when no style in it is spare. It needn't be the smallest in the table: a ring of 40 styles is reported whole, even if three later styles conflict too.
@@ -32,3 +35,7 @@ None.
 - A name such as `B and C` or `1 to 3` isn't quoted, even in a conflict's sentences. Each of the three graves there also begins a line of its own, which shows where its name ends.
 - The tree and the orderings' numbers depend on the order of the graves in the table, and not on the order of the styles. Which way round they're printed comes from that order too, and means nothing.
 - An ordering's number is only limited by how long a command line can be, which on Linux is about 131,000 digits.
+- A style on the command line is written as it is, without the quotes that an answer may put around it. An answer prints it as the table has it. Whatever follows `--without` or `--keep` is taken for a style, even if it begins with a dash.
+- A refusal prints nothing on standard output, so an ordering's number that's out of range gets no list of what was set aside. `why` refuses a style that the table lacks even if the kept styles conflict.
+- If `order` prints a conflict, there's no ordering, so what was set aside is listed with its graves.
+- A grid's style that was never found counts as a style. `--fit` keeps it, and if `--without` names it, its last column is blank.
