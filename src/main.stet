@@ -3,10 +3,12 @@ import big { Nat }
 import cli
 import io
 import system
+import ./cemetery { Cemetery }
 import ./conflict
 import ./groups
 import ./numbering
 import ./report
+import ./selection { Wishes }
 import ./sheet
 
 // Orders excavated graves so that each style keeps to one unbroken stretch.
@@ -14,6 +16,13 @@ import ./sheet
 // If there's no ordering, every command prints a set of conflicting styles, and exits with 1.
 // TABLE is a CSV file, or - for standard input. Each row begins with a grave. Under the headings
 // "grave,styles", the row then names its styles. Otherwise each heading is a style, marked with x.
+data Options {
+  command: Command,
+  without: List<cli.AnyText>,  // set this style aside (may be repeated)
+}
+
+Options is cli.Cli { command as "COMMAND", without as "--without STYLE" }
+
 type Command =
   | tree(table: cli.FileOrDash)  // print the groups that may be shuffled or only reversed
   | count(table: cli.FileOrDash)  // print how many orderings there are
@@ -26,6 +35,9 @@ Command is cli.Cli
 type Number = Text
   where not it.is_empty() and it.bytes.all(byte => byte.is_digit()), "expected only digits"
 
+// A command line that asks for something that this table doesn't have.
+data Refusal { message: Text }
+
 const exit_conflict: u8 = 1
 const exit_bad_input: u8 = 2
 
@@ -37,9 +49,20 @@ fn Command.table(self) -> cli.FileOrDash {
 
 fn print(line: Str) { Console.print(line) }
 
+fn Options.wishes(self, site: Cemetery) -> Wishes {
+  Wishes { without: Set.of(sheet.find_styles(site, @without.map(name => name.text()))) }
+}
+
 // Returns the exit code.
-fn run(command: Command) -> u8 {
-  site = sheet.parse(io.reader_or_stdin(command.table().path()).read_all())
+fn run(options: Options) -> u8 {
+  site = sheet.parse(io.reader_or_stdin(options.command.table().path()).read_all())
+  entries = selection.choose(site, options.wishes(site))
+  exit_code = print_answer(options.command, Cemetery { ..site, styles: selection.kept(entries) })
+  if not options.without.is_empty() { report.set_aside(site, entries, print) }
+  exit_code
+}
+
+fn print_answer(command: Command, site: Cemetery) -> u8 {
   tree = groups.build(site.graves.size, site.styles) else {
     report.conflicting_styles(site, conflict.find(site.graves.size, site.styles), print)
     return exit_conflict
@@ -50,8 +73,10 @@ fn run(command: Command) -> u8 {
     :count(_) => report.count(site, tree, print)
     :order(_, digits) => {
       number = Nat.parse_decimal(digits, system.no_limit) else panic("a Number has only digits")
-      order = numbering.ordering(tree, number)
-        else return refuse("the orderings are numbered from 1 to {numbering.count(tree)}")
+      order = numbering.ordering(tree, number) else fail Refusal {
+        message: "the orderings are numbered from 1 to {numbering.count(tree)}",
+      }
+
       report.ordering(site, order, print)
     }
     :positions(_) => report.possible_positions(site, tree, print)
@@ -65,12 +90,14 @@ fn refuse(message: Str) -> u8 {
 }
 
 fn main() -> u8 {
-  command = cli.read<Command>("graves") catch e { return cli.report(e) }
-  run(command) catch e {
+  options = cli.read<Options>("graves") catch e { return cli.report(e) }
+  run(options) catch e {
     match e {
       io.Error(reason) => refuse("{reason}")
       sheet.BadTable { line: some(line), message } => refuse("line {line}: {message}")
       sheet.BadTable { line: none, message } => refuse(message)
+      sheet.UnknownStyle { name } => refuse("the table has no style \"{name}\"")
+      Refusal { message } => refuse(message)
     }
   }
 }

@@ -254,6 +254,86 @@ test "blank cells, other numbers and names that aren't reserved are read" with s
   })
 }
 
+test "a style that's set aside is left out of the answer, and listed below it" with scenarios {
+  stdout = """
+    48
+
+    Set aside 1 of 6 styles.
+
+    style        reason  graves
+    shield boss  named   G3, G7, G12, G30, G31
+
+    """
+  with_tool(() => {
+    options = "--without 'shield boss'"
+    for command in ["count - {options}", "{options} count -", "count {options} - {options}"] {
+      expect run_command(command, input: disturbed) == CommandResult { stdout }
+    }
+  })
+}
+
+test "every grave stays when a table's only style is set aside" with scenarios {
+  stdout = """
+    2 graves, 0 styles, 1 ordering
+    An ordering and its reversal count as one. Either end may be the older.
+
+    [may be shuffled]
+    ├── A
+    └── B
+
+    Set aside 1 of 1 style.
+
+    style  reason  graves
+    -ware  named   B
+
+    """
+  with_tool(() => {
+    expect run_command("tree - --without -ware", input: "grave,styles\nA,\nB,-ware\n")
+      == CommandResult { stdout }
+  })
+}
+
+test "a style is named whole, and matched as the table's names are" with scenarios {
+  input = "grave;\u{e9}p\u{e9}e, long;long;urn\nA;x;x;\nB;x;;\n"
+  stdout = """
+    1
+
+    Set aside 2 of 3 styles.
+
+    style         reason  graves
+    "\u{e9}p\u{e9}e, long"  named   A, B
+    urn           named
+
+    """
+  name = each("\u{e9}p\u{e9}e, long", " e\u{301}p\u{e9}e,\u{a0} lo\u{ad}ng\t")
+  with_tool(() => {
+    expect run_command("count - --without ' urn' --without '{name}'", input: input)
+      == CommandResult { stdout }
+  })
+}
+
+test "a style that the table lacks is refused" with scenarios {
+  name = each("Spearhead", "spear", "spearhead,silver pin", "\"spearhead\"", "G3", "")
+  with_tool(() => {
+    for command in commands {
+      expect run_command("{command} --without '{name}'", input: disturbed)
+        == CommandResult { exit_code: 2, stderr: "graves: the table has no style \"{name}\"\n" }
+    }
+  })
+}
+
+test "a faulty table or number is still refused, whatever is set aside" with scenarios {
+  with_tool(() => {
+    expect run_command("count - --without pin", input: "grave,bead,pin\nA,x,?\n") == CommandResult {
+      exit_code: 2,
+      stderr: "graves: line 2: under pin, expected x, a count or a blank, but found \"?\"\n",
+    }
+
+    expect run_command("order - 49 --without 'shield boss'", input: disturbed)
+      == CommandResult { exit_code: 2, stderr: "graves: the orderings are numbered from 1 to 48\n" }
+  })
+}
+
 // Returns what a command prints, which has to succeed.
 fn answer(command: Str, table: Table) -> Text {
   outcome = run_command(command, input: table.text)

@@ -2,12 +2,13 @@
 // callers have to prove that what they give it is right for the cemetery.
 import big { Nat }
 import unicode
-import ./cemetery { Cemetery, Grave }
+import ./cemetery { Cemetery, Grave, Style }
 import ./conflict { Conflict }
 import ./groups { Group }
 import ./numbering
 import ./positions { Span }
 import ./rules
+import ./selection { Entry }
 
 const direction_note = "An ordering and its reversal count as one. Either end may be the older."
 
@@ -18,6 +19,10 @@ fn printed(name: Str) -> Text {
 }
 
 fn grave_name(site: Cemetery, grave: Grave) -> Text { printed(site.graves[grave]) }
+
+fn graves_with(site: Cemetery, style: Style) -> Text {
+  style.graves.list().map(grave => grave_name(site, grave)).join(", ")
+}
 
 pub fn count(site: Cemetery, root: Group, print: fn(Str)) {
   proved require root.is_tree_for(site.graves.size, site.styles)
@@ -91,10 +96,7 @@ pub fn conflicting_styles(site: Cemetery, found: Conflict, print: fn(Str)) {
 
   Conflict { styles, obstacle } = found
   var rows: List<List<Text>> = [["style", "graves"]]
-  for style in styles {
-    graves = style.graves.list().map(grave => grave_name(site, grave))
-    rows.push([printed(style.name), graves.join(", ")])
-  }
+  for style in styles { rows.push([printed(style.name), graves_with(site, style)]) }
 
   verdict = "No ordering keeps these {styles.size} styles together."
   print("{verdict} Without any one of them, the others fit.")
@@ -110,6 +112,23 @@ pub fn conflicting_styles(site: Cemetery, found: Conflict, print: fn(Str)) {
     links = chain.links.map(link => printed(styles[link].name)).join(", ")
     print("  {names[at]} lacks what links {ends}: {links}")
   }
+}
+
+// This goes below any of the answers above.
+pub fn set_aside(site: Cemetery, entries: [Entry], print: fn(Str)) {
+  var rows = List<List<Text>>()
+  for entry in entries {
+    reason = entry.status.reason else continue
+    rows.push([printed(entry.style.name), reason, graves_with(site, entry.style)])
+  }
+
+  print("")
+  print("Set aside {rows.size.with_commas()} of {entries.size.with_noun("style", "styles")}.")
+  if rows.is_empty() { return }
+
+  rows.insert(0, ["style", "reason", "graves"])
+  print("")
+  print_table(rows, [], print)
 }
 
 fn print_table(rows: [List<Text>], alignments: [unicode.Align], print: fn(Str)) {

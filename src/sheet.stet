@@ -77,6 +77,17 @@ fn look_of(cell: Str) -> Text {
   unicode.nfc(unicode.words(visible).join(" "))
 }
 
+pub data UnknownStyle { name: Text }
+
+// Returns the index of each named style. The names are matched as the table's cells are.
+pub fn find_styles(site: Cemetery, names: [Text]) -> List<Size> {
+  var by_look = Map<Text, Size>()
+  for at, style in site.styles { by_look[look_of(style.name)] = at }
+  names.map(name => {
+    by_look.get(look_of(unicode.trim_where(name, is_unseen))) else fail UnknownStyle { name }
+  })
+}
+
 // `text` keeps the invisible characters inside it, which some scripts need to join their letters.
 data Name { text: Text, look: Text }
 
