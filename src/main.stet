@@ -3,7 +3,7 @@ import big { Nat }
 import cli
 import io
 import system
-import ./cemetery { Cemetery }
+import ./cemetery { Cemetery, Grave }
 import ./conflict
 import ./groups
 import ./numbering
@@ -38,6 +38,9 @@ type Number = Text
 // A command line that asks for something that this table doesn't have.
 data Refusal { message: Text }
 
+// What kind of answer was printed.
+type Answer = conflict | ordering(List<Grave>) | other
+
 const exit_conflict: u8 = 1
 const exit_bad_input: u8 = 2
 
@@ -57,15 +60,18 @@ fn Options.wishes(self, site: Cemetery) -> Wishes {
 fn run(options: Options) -> u8 {
   site = sheet.parse(io.reader_or_stdin(options.command.table().path()).read_all())
   entries = selection.choose(site, options.wishes(site))
-  exit_code = print_answer(options.command, Cemetery { ..site, styles: selection.kept(entries) })
-  if not options.without.is_empty() { report.set_aside(site, entries, print) }
-  exit_code
+  printed = print_answer(options.command, Cemetery { ..site, styles: selection.kept(entries) })
+  if not options.without.is_empty() {
+    report.set_aside(site, entries, if printed is :ordering(order) { order } else { none }, print)
+  }
+
+  if printed is :conflict { exit_conflict } else { 0 }
 }
 
-fn print_answer(command: Command, site: Cemetery) -> u8 {
+fn print_answer(command: Command, site: Cemetery) -> Answer {
   tree = groups.build(site.graves.size, site.styles) else {
     report.conflicting_styles(site, conflict.find(site.graves.size, site.styles), print)
-    return exit_conflict
+    return :conflict
   }
 
   match command {
@@ -78,11 +84,12 @@ fn print_answer(command: Command, site: Cemetery) -> u8 {
       }
 
       report.ordering(site, order, print)
+      return :ordering(order)
     }
     :positions(_) => report.possible_positions(site, tree, print)
   }
 
-  0
+  :other
 }
 
 fn refuse(message: Str) -> u8 {

@@ -272,6 +272,51 @@ test "a style that's set aside is left out of the answer, and listed below it" w
   })
 }
 
+test "below an ordering, a style that's set aside has its positions" with scenarios {
+  stdout = """
+    An ordering and its reversal count as one. Either end may be the older.
+
+    position  grave  styles
+           1  G3     spearhead
+           2  G18    spearhead, amber bead
+           3  G24    spearhead, amber bead
+           4  G7     saucer brooch, amber bead
+           5  G15    saucer brooch
+           6  G12    claw beaker, silver pin
+           7  G30    claw beaker, silver pin
+           8  G21    claw beaker
+           9  G31    claw beaker
+
+    Set aside 1 of 6 styles.
+
+    style        reason  positions
+    shield boss  named   1, 4, 6-7, 9
+
+    """
+  with_tool(() => {
+    expect run_command("order - 1 --without 'shield boss'", input: disturbed)
+      == CommandResult { stdout }
+  })
+}
+
+test "below a conflict it has its graves, whatever the command" with scenarios {
+  aside = """
+
+    Set aside 1 of 6 styles.
+
+    style       reason  graves
+    silver pin  named   G12, G30
+
+    """
+  with_tool(() => {
+    stdout = run_command("tree -", input: disturbed).stdout + aside
+    for command in commands {
+      expect run_command("{command} --without 'silver pin'", input: disturbed)
+        == CommandResult { exit_code: 1, stdout }
+    }
+  })
+}
+
 test "every grave stays when a table's only style is set aside" with scenarios {
   stdout = """
     2 graves, 0 styles, 1 ordering

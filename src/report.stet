@@ -114,21 +114,42 @@ pub fn conflicting_styles(site: Cemetery, found: Conflict, print: fn(Str)) {
   }
 }
 
-// This goes below any of the answers above.
-pub fn set_aside(site: Cemetery, entries: [Entry], print: fn(Str)) {
+// This goes below any of the answers above. `order` is the ordering that was printed, if any.
+pub fn set_aside(site: Cemetery, entries: [Entry], order: [Grave]?, print: fn(Str)) {
   var rows = List<List<Text>>()
   for entry in entries {
     reason = entry.status.reason else continue
-    rows.push([printed(entry.style.name), reason, graves_with(site, entry.style)])
+    places = if order is some(graves) {
+      stretches(graves, entry.style).map(span_text).join(", ")
+    } else {
+      graves_with(site, entry.style)
+    }
+
+    rows.push([printed(entry.style.name), reason, places])
   }
 
   print("")
   print("Set aside {rows.size.with_commas()} of {entries.size.with_noun("style", "styles")}.")
   if rows.is_empty() { return }
 
-  rows.insert(0, ["style", "reason", "graves"])
+  rows.insert(0, ["style", "reason", if order is none { "graves" } else { "positions" }])
   print("")
   print_table(rows, [], print)
+}
+
+// Returns where the style's graves lie in the order.
+fn stretches(order: [Grave], style: Style) -> List<Span> {
+  var spans = List<Span>()
+  for at, grave in order {
+    if not style.graves.has(grave) { continue }
+    if edit spans.last() is some(previous) and previous.last == at {
+      previous.last = at + 1
+    } else {
+      spans.push(Span { first: at + 1, last: at + 1 })
+    }
+  }
+
+  spans
 }
 
 fn print_table(rows: [List<Text>], alignments: [unicode.Align], print: fn(Str)) {
