@@ -19,6 +19,7 @@ import ./sheet
 data Options {
   command: Command,
   without: List<cli.AnyText>,  // set this style aside (may be repeated)
+  fit: Bool,  // set aside each style that conflicts with those kept, trying the commonest first
 }
 
 Options is cli.Cli { command as "COMMAND", without as "--without STYLE" }
@@ -53,7 +54,7 @@ fn Command.table(self) -> cli.FileOrDash {
 fn print(line: Str) { Console.print(line) }
 
 fn Options.wishes(self, site: Cemetery) -> Wishes {
-  Wishes { without: Set.of(sheet.find_styles(site, @without.map(name => name.text()))) }
+  Wishes { without: Set.of(sheet.find_styles(site, @without.map(name => name.text()))), fit: @fit }
 }
 
 // Returns the exit code.
@@ -61,7 +62,7 @@ fn run(options: Options) -> u8 {
   site = sheet.parse(io.reader_or_stdin(options.command.table().path()).read_all())
   entries = selection.choose(site, options.wishes(site))
   printed = print_answer(options.command, Cemetery { ..site, styles: selection.kept(entries) })
-  if not options.without.is_empty() {
+  if options.fit or not options.without.is_empty() {
     report.set_aside(site, entries, if printed is :ordering(order) { order } else { none }, print)
   }
 

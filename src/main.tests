@@ -317,6 +317,79 @@ test "below a conflict it has its graves, whatever the command" with scenarios {
   })
 }
 
+test "--fit sets aside what conflicts with the commoner styles" with scenarios {
+  stdout = """
+    9 graves, 3 styles, 24 orderings
+    An ordering and its reversal count as one. Either end may be the older.
+
+    [may be shuffled]
+    ├── [may only be reversed]
+    │   ├── [may be shuffled]
+    │   │   ├── G18
+    │   │   └── G24
+    │   ├── G3
+    │   ├── G7
+    │   ├── [may be shuffled]
+    │   │   ├── G12
+    │   │   ├── G30
+    │   │   └── G31
+    │   └── G21
+    └── G15
+
+    Set aside 3 of 6 styles.
+
+    style          reason    graves
+    saucer brooch  conflict  G7, G15
+    amber bead     conflict  G7, G18, G24
+    silver pin     named     G12, G30
+
+    """
+  with_tool(() => {
+    expect run_command("tree - --without 'silver pin' --fit", input: disturbed)
+      == CommandResult { stdout }
+  })
+}
+
+// Each of the first three styles is in two of the same three graves.
+const triangle = """
+  grave,"bead, blue",urn,pin,axe
+  A,,x,x,
+  "Pit 3, north",x,,x,
+  C,x,x,,
+  D,,,,x
+
+  """
+
+test "--fit breaks a tie by the graves, and not by the columns" with scenarios {
+  stdout = """
+    Positions are counted from either end, since either may be the older.
+
+    grave           positions
+    "Pit 3, north"  1-4
+    A               2-3
+    C               1-4
+    D               1, 4
+
+    Set aside 1 of 4 styles.
+
+    style         reason    graves
+    "bead, blue"  conflict  "Pit 3, north", C
+
+    """
+  with_tool(() => {
+    expect run_command("positions - --fit", input: triangle) == CommandResult { stdout }
+  })
+}
+
+test "--fit says so if it sets nothing aside" with scenarios {
+  with_tool(() => {
+    expect run_command("count hillside.csv --fit")
+      == CommandResult { stdout: "8\n\nSet aside 0 of 6 styles.\n" }
+    expect run_command("count - --fit", input: "grave,styles\nA,\n")
+      == CommandResult { stdout: "1\n\nSet aside 0 of 0 styles.\n" }
+  })
+}
+
 test "every grave stays when a table's only style is set aside" with scenarios {
   stdout = """
     2 graves, 0 styles, 1 ordering

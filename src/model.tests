@@ -32,6 +32,32 @@ pub fn orderings(grave_count: Size, styles: [Style]) -> List<List<Grave>> {
   valid_orders(grave_count, styles).filter(order => order <= order.reversed())
 }
 
+// Returns the indexes of the styles that `--fit` keeps out of `untried`.
+pub fn fitted(grave_count: Size, styles: [Style], take untried: List<Size>) -> List<Size> {
+  var kept = List<Size>(), orders = permutations(grave_count)
+  while not untried.is_empty() {
+    turn = untried.find_where(a => untried.all(b => not goes_before(styles[b], styles[a])))
+      else panic("some style goes first")
+    next = untried.remove(turn)
+    if orders.any(order => is_unbroken(order, styles[next])) {
+      orders.retain(order => is_unbroken(order, styles[next]))
+      kept.push(next)
+    }
+  }
+
+  kept.sorted()
+}
+
+fn goes_before(a: Style, b: Style) -> Bool {
+  if a.graves.count() != b.graves.count() { return a.graves.count() > b.graves.count() }
+  for at, grave in a.graves.list() {
+    other = b.graves.list()[at]
+    if grave != other { return grave < other }
+  }
+
+  false
+}
+
 // Returns the positions that each grave has in these orders, counted from either end.
 pub fn seen_in(orders: [List<Grave>], grave_count: Size) -> List<List<Int>> {
   var seen = List.filled(grave_count, Set<Int>())
