@@ -20,9 +20,12 @@ data Options {
   command: Command,
   without: List<cli.AnyText>,  // set this style aside (may be repeated)
   fit: Bool,  // set aside each style that conflicts with those kept, trying the commonest first
-}
+  keep: List<cli.AnyText>,  // have --fit start with this style as kept (may be repeated)
+} where fit or keep.is_empty(), "--keep needs --fit"
 
-Options is cli.Cli { command as "COMMAND", without as "--without STYLE" }
+Options is cli.Cli {
+  command as "COMMAND", without as "--without STYLE", keep as "--keep STYLE"
+}
 
 type Command =
   | tree(table: cli.FileOrDash)  // print the groups that may be shuffled or only reversed
@@ -36,7 +39,7 @@ Command is cli.Cli
 type Number = Text
   where not it.is_empty() and it.bytes.all(byte => byte.is_digit()), "expected only digits"
 
-// A command line that asks for something that this table doesn't have.
+// Why the command line can't be carried out on this table.
 data Refusal { message: Text }
 
 // What kind of answer was printed.
@@ -54,7 +57,13 @@ fn Command.table(self) -> cli.FileOrDash {
 fn print(line: Str) { Console.print(line) }
 
 fn Options.wishes(self, site: Cemetery) -> Wishes {
-  Wishes { without: Set.of(sheet.find_styles(site, @without.map(name => name.text()))), fit: @fit }
+  without = Set.of(sheet.find_styles(site, @without.map(name => name.text())))
+  trusted = Set.of(sheet.find_styles(site, @keep.map(name => name.text())))
+  if trusted.intersection(without).keys().first() is some(at) {
+    fail Refusal { message: "\"{site.styles[at].name}\" is given to both --without and --keep" }
+  }
+
+  Wishes { without, trusted, fit: @fit }
 }
 
 // Returns the exit code.

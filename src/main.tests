@@ -390,6 +390,76 @@ test "--fit says so if it sets nothing aside" with scenarios {
   })
 }
 
+test "--fit starts with the styles that --keep names" with scenarios {
+  stdout = """
+    48
+
+    Set aside 1 of 6 styles.
+
+    style        reason    graves
+    shield boss  conflict  G3, G7, G12, G30, G31
+
+    """
+  command = "count - --fit --keep spearhead --keep 'amber bead'" + each("", " --keep spearhead")
+  with_tool(() => {
+    expect run_command(command, input: disturbed) == CommandResult { stdout }
+  })
+}
+
+test "if the trusted styles conflict, just what --without names is set aside" with scenarios {
+  stdout = """
+    No ordering keeps these 3 styles together. Without any one of them, the others fit.
+
+    style         graves
+    "bead, blue"  "Pit 3, north", C
+    urn           A, C
+    pin           A, "Pit 3, north"
+
+    One of A, "Pit 3, north" and C has to lie between the other two, but none can:
+      A lacks what links "Pit 3, north" to C: "bead, blue"
+      "Pit 3, north" lacks what links A to C: urn
+      C lacks what links A to "Pit 3, north": pin
+
+    Set aside 1 of 4 styles.
+
+    style  reason  graves
+    axe    named   D
+
+    """
+  options = "--without axe --fit --keep pin --keep 'bead, blue' --keep urn"
+  with_tool(() => {
+    for command in commands {
+      expect run_command("{command} {options}", input: triangle)
+        == CommandResult { exit_code: 1, stdout }
+    }
+  })
+}
+
+test "the conflict is of the trusted styles, even if earlier ones conflict too" with scenarios {
+  with_tool(() => {
+    trusted = run_command("count -", input: "grave,styles\nA,u,v\nB,v,w\nC,u,w\n").stdout
+    input = "grave,styles\nA,a,b,u,v\nB,b,c,v,w\nC,a,c,u,w\n"
+    expect run_command("count - --fit --keep w --keep v --keep u", input: input)
+      == CommandResult { exit_code: 1, stdout: trusted + "\nSet aside 0 of 6 styles.\n" }
+  })
+}
+
+test "--keep is refused without --fit, or for a style that's also set aside" with scenarios {
+  (options, message) = each(
+    ("--keep spearhead", "--keep needs --fit (see --help)"),
+    (
+      "--fit --keep spearhead --keep 'amber  bead ' --without 'amber bead'",
+      "\"amber bead\" is given to both --without and --keep",
+    ),
+  )
+  with_tool(() => {
+    for command in commands {
+      expect run_command("{command} {options}", input: disturbed)
+        == CommandResult { exit_code: 2, stderr: "graves: {message}\n" }
+    }
+  })
+}
+
 test "every grave stays when a table's only style is set aside" with scenarios {
   stdout = """
     2 graves, 0 styles, 1 ordering
@@ -432,9 +502,10 @@ test "a style is named whole, and matched as the table's names are" with scenari
 
 test "a style that the table lacks is refused" with scenarios {
   name = each("Spearhead", "spear", "spearhead,silver pin", "\"spearhead\"", "G3", "")
+  option = each("--without", "--fit --keep")
   with_tool(() => {
     for command in commands {
-      expect run_command("{command} --without '{name}'", input: disturbed)
+      expect run_command("{command} {option} '{name}'", input: disturbed)
         == CommandResult { exit_code: 2, stderr: "graves: the table has no style \"{name}\"\n" }
     }
   })

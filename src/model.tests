@@ -32,9 +32,15 @@ pub fn orderings(grave_count: Size, styles: [Style]) -> List<List<Grave>> {
   valid_orders(grave_count, styles).filter(order => order <= order.reversed())
 }
 
-// Returns the indexes of the styles that `--fit` keeps out of `untried`.
-pub fn fitted(grave_count: Size, styles: [Style], take untried: List<Size>) -> List<Size> {
-  var kept = List<Size>(), orders = permutations(grave_count)
+// Returns the indexes of the styles that `--fit` ends with. It keeps no more if the trusted ones
+// conflict.
+pub fn fitted(
+  grave_count: Size,
+  styles: [Style],
+  trusted: [Size],
+  take untried: List<Size>,
+) -> List<Size> {
+  var kept = copy trusted, orders = valid_orders(grave_count, trusted.map(at => copy styles[at]))
   while not untried.is_empty() {
     turn = untried.find_where(a => untried.all(b => not goes_before(styles[b], styles[a])))
       else panic("some style goes first")

@@ -3,13 +3,13 @@ import ./cemetery { Cemetery, Style }
 import ./groups
 
 // What the excavator asked for. Each style is known by its index in the table.
-pub data Wishes { without: Set<Size>, fit: Bool }
+pub data Wishes { without: Set<Size> = Set(), trusted: Set<Size> = Set(), fit: Bool }
 
 pub table Status | reason: Str? {  // Only a style that's set aside has a reason.
   kept           | none
   named          | "named"
   conflict       | "conflict"
-  untried        | none
+  untried        | none  // Any that's left so is in no answer, since the trusted styles conflict.
 }
 
 pub data Entry { style: Style, status: Status }
@@ -26,12 +26,13 @@ pub fn choose(site: Cemetery, wishes: Wishes) -> List<Entry> {
 }
 
 fn Wishes.first_status(self, at: Size) -> Status {
-  if @without.has(at) { :named } else if @fit { :untried } else { :kept }
+  if @without.has(at) { :named } else if @fit and not @trusted.has(at) { :untried } else { :kept }
 }
 
-// Keeps each untried style that has an ordering with all that are kept so far.
+// Keeps each untried style that has an ordering with all that are kept so far. If those that are
+// kept already have none, it tries nothing.
 fn fit(grave_count: Size, edit entries: List<Entry>) {
-  var tree = groups.unconstrained(grave_count)
+  var tree = groups.build(grave_count, kept(entries)) else return
   for at in turns(entries) {
     if entries[at].status is not :untried { continue }
 

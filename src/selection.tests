@@ -9,7 +9,7 @@ fn statuses(styles: Str, wishes: Wishes) -> Text {
   choose(site_with(7, model.styles_of(styles)), wishes).map(entry => entry.status.name).join(" ")
 }
 
-const just_fit = Wishes { without: Set(), fit: true }
+const just_fit = Wishes { fit: true }
 
 expect statuses("", just_fit) == ""
 expect statuses("01 02 123", just_fit) == "kept conflict kept"
@@ -17,6 +17,11 @@ expect statuses("12 02 01", just_fit) == "conflict kept kept"
 expect statuses("014 013 012", just_fit) == "conflict kept kept"
 expect statuses("12 01 02 12 01", just_fit) == "conflict kept kept conflict kept"
 expect statuses("12 02 01", Wishes { without: Set.of([2]), fit: true }) == "kept kept named"
+expect statuses("12 02 01", Wishes { trusted: Set.of([0]), fit: true }) == "kept conflict kept"
+
+expect statuses("12 02 01 3", Wishes { trusted: Set.of([0, 1, 2]), fit: true })
+  == "kept kept kept untried"
+
 expect statuses("12 02 01 3", Wishes { without: Set.of([3]), fit: false }) == "kept kept kept named"
 
 // Returns styles that often conflict, and often tie.
@@ -32,12 +37,19 @@ test "fitting keeps the styles that the model does" (seed: u64, grave_count: Gra
   styles = noisy_styles(edit rng, grave_count)
   all = model.indexes(styles.size)
   without = Set.of(all.filter(_ => rng.below(6) == 0))
-  entries = choose(site_with(grave_count, styles), Wishes { without, fit: true })
-  expected = model.fitted(grave_count, styles, all.filter(at => not without.has(at)))
+  odds = 1 + rng.below(8)
+  trusted = all.filter(at => not without.has(at) and rng.below(odds) == 0)
+  untried = all.filter(at => not without.has(at) and not trusted.has(at))
+  entries =
+    choose(site_with(grave_count, styles), Wishes { without, trusted: Set.of(trusted), fit: true })
+  expected = model.fitted(grave_count, styles, trusted, untried)
   expect kept(entries) == expected.map(at => copy styles[at])
+
+  has_ordering = not model.valid_orders(grave_count, kept(entries)).is_empty()
+  others: Status = if has_ordering { :conflict } else { :untried }
   for at in all {
     expect entries[at].status
-      == if without.has(at) { :named } else if expected.has(at) { :kept } else { :conflict }
+      == if without.has(at) { :named } else if expected.has(at) { :kept } else { others }
   }
 }
 
