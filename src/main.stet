@@ -8,7 +8,8 @@ import ./conflict
 import ./groups
 import ./numbering
 import ./report
-import ./selection { Wishes }
+import ./rules
+import ./selection { Entry, Wishes }
 import ./sheet
 
 // Orders excavated graves so that each style keeps to one unbroken stretch.
@@ -32,6 +33,7 @@ type Command =
   | count(table: cli.FileOrDash)  // print how many orderings there are
   | order(table: cli.FileOrDash, number: Number)  // print an ordering, from 1 to the count
   | positions(table: cli.FileOrDash)  // print the positions that each grave can have
+  | why(table: cli.FileOrDash, style: cli.AnyText)  // say whether a style fits with the kept ones
 
 Command is cli.Cli
 
@@ -50,7 +52,7 @@ const exit_bad_input: u8 = 2
 
 fn Command.table(self) -> cli.FileOrDash {
   match self {
-    :tree(table) | :count(table) | :order(table, _) | :positions(table) => table
+    :tree(table) | :count(table) | :order(table, _) | :positions(table) | :why(table, _) => table
   }
 }
 
@@ -70,7 +72,7 @@ fn Options.wishes(self, site: Cemetery) -> Wishes {
 fn run(options: Options) -> u8 {
   site = sheet.parse(io.reader_or_stdin(options.command.table().path()).read_all())
   entries = selection.choose(site, options.wishes(site))
-  printed = print_answer(options.command, Cemetery { ..site, styles: selection.kept(entries) })
+  printed = print_answer(options.command, site, entries)
   if options.fit or not options.without.is_empty() {
     report.set_aside(site, entries, if printed is :ordering(order) { order } else { none }, print)
   }
@@ -78,11 +80,11 @@ fn run(options: Options) -> u8 {
   if printed is :conflict { exit_conflict } else { 0 }
 }
 
-fn print_answer(command: Command, site: Cemetery) -> Answer {
-  tree = groups.build(site.graves.size, site.styles) else {
-    report.conflicting_styles(site, conflict.find(site.graves.size, site.styles), print)
-    return :conflict
-  }
+fn print_answer(command: Command, whole: Cemetery, entries: [Entry]) -> Answer {
+  // This comes first, so that an unknown style is refused even if the kept ones conflict.
+  asked = if command is :why(_, name) { sheet.find_styles(whole, [name.text()])[0] } else { none }
+  site = Cemetery { graves: whole.graves, styles: selection.kept(entries) }
+  tree = groups.build(site.graves.size, site.styles) else return print_conflict(site)
 
   match command {
     :tree(_) => report.tree(site, tree, print)
@@ -97,9 +99,22 @@ fn print_answer(command: Command, site: Cemetery) -> Answer {
       return :ordering(order)
     }
     :positions(_) => report.possible_positions(site, tree, print)
+    :why(_, _) => {
+      at = asked else panic("the style was looked up")
+      wider = Cemetery { graves: site.graves, styles: selection.kept_with(entries, at) }
+      if groups.build(wider.graves.size, wider.styles) is none { return print_conflict(wider) }
+      report.fits(entries[at].style, print)
+    }
   }
 
   :other
+}
+
+fn print_conflict(site: Cemetery) -> Answer {
+  proved require not rules.is_solvable(site.graves.size, site.styles)
+
+  report.conflicting_styles(site, conflict.find(site.graves.size, site.styles), print)
+  :conflict
 }
 
 fn refuse(message: Str) -> u8 {

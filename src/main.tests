@@ -523,6 +523,71 @@ test "a faulty table or number is still refused, whatever is set aside" with sce
   })
 }
 
+test "why prints the conflict that a style has with the kept ones" with scenarios {
+  stdout = """
+    No ordering keeps these 3 styles together. Without any one of them, the others fit.
+
+    style        graves
+    spearhead    G3, G18, G24
+    shield boss  G3, G7, G12, G30, G31
+    amber bead   G7, G18, G24
+
+    One of G3, G7 and G18 has to lie between the other two, but none can:
+      G3 lacks what links G7 to G18: amber bead
+      G7 lacks what links G3 to G18: spearhead
+      G18 lacks what links G3 to G7: shield boss
+
+    Set aside 2 of 6 styles.
+
+    style          reason    graves
+    saucer brooch  conflict  G7, G15
+    amber bead     conflict  G7, G18, G24
+
+    """
+  with_tool(() => {
+    expect run_command("why - 'amber bead' --fit", input: disturbed)
+      == CommandResult { exit_code: 1, stdout }
+  })
+}
+
+test "why says that a style fits, whether it's kept or set aside" with scenarios {
+  stdout = """
+    silver pin fits with the kept styles.
+
+    Set aside 2 of 6 styles.
+
+    style        reason  graves
+    shield boss  named   G3, G7, G12, G30, G31
+    silver pin   named   G12, G30
+
+    """
+  options = "--without 'silver pin' --without 'shield boss' --without 'silver pin'"
+  with_tool(() => {
+    expect run_command("why - 'silver pin' {options}", input: disturbed) == CommandResult { stdout }
+    expect run_command("why hillside.csv ' silver  pin'")
+      == CommandResult { stdout: "silver pin fits with the kept styles.\n" }
+    expect run_command("why - '-ware, red'", input: "grave;-ware, red\nA;x\n")
+      == CommandResult { stdout: "\"-ware, red\" fits with the kept styles.\n" }
+  })
+}
+
+// With `a`, the first conflict in this table would be another one.
+test "why answers as the other commands do if the kept styles conflict" with scenarios {
+  input = "grave,styles\nA,a,b\nB,b,c\nC,a,c\nD,u,v\nE,v,w\nF,u,w\n"
+  options = each("", "--without a", "--fit --keep b --keep c --keep u --keep v --keep w")
+  with_tool(() => {
+    outcome = run_command("why - a {options}", input: input)
+    expect outcome.exit_code == 1 and outcome == run_command("tree - {options}", input: input)
+  })
+}
+
+test "why refuses a style that the table lacks, even if the kept ones conflict" with scenarios {
+  with_tool(() => {
+    expect run_command("why - Spearhead {each("", "--fit")}", input: disturbed)
+      == CommandResult { exit_code: 2, stderr: "graves: the table has no style \"Spearhead\"\n" }
+  })
+}
+
 // Returns what a command prints, which has to succeed.
 fn answer(command: Str, table: Table) -> Text {
   outcome = run_command(command, input: table.text)

@@ -114,6 +114,10 @@ pub fn conflicting_styles(site: Cemetery, found: Conflict, print: fn(Str)) {
   }
 }
 
+pub fn fits(style: Style, print: fn(Str)) {
+  print("{printed(style.name)} fits with the kept styles.")
+}
+
 // This goes below any of the answers above. `order` is the ordering that was printed, if any.
 pub fn set_aside(site: Cemetery, entries: [Entry], order: [Grave]?, print: fn(Str)) {
   var rows = List<List<Text>>()

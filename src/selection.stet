@@ -56,3 +56,9 @@ fn turns(entries: [Entry]) -> List<Size> {
 pub fn kept(entries: [Entry]) -> List<Style> {
   entries.filter_map(entry => if entry.status is :kept { entry.style } else { none })
 }
+
+// Returns the kept styles and the one at this index, in the table's order.
+pub fn kept_with(take entries: List<Entry>, at: Size) -> List<Style> {
+  entries[at].status = :kept
+  kept(entries)
+}
