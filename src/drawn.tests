@@ -153,6 +153,21 @@ pub fn list(edit rng: random.Rng, site: Cemetery) -> Table {
   Table { text: written(edit rng, [headings] + rows), site: Cemetery { ..site, styles } }
 }
 
+// Returns a table that reads as exactly this cemetery, even if it has no styles.
+pub fn exact(edit rng: random.Rng, site: Cemetery) -> Text {
+  if site.styles.is_empty() { return list(edit rng, site).text }
+  var rows: List<List<Text>> = [["grave"]]
+  for name in site.graves { rows.push([name]) }
+  for style in site.styles {
+    rows[0].push(style.name)
+    for grave in 0..site.graves.size {
+      rows[grave + 1].push(if style.graves.has(grave) { "x" } else { "" })
+    }
+  }
+
+  written(edit rng, rows)
+}
+
 fn written(edit rng: random.Rng, rows: [List<Text>]) -> Text {
   separator = one_of(edit rng, [",", ";", "\t"])
   ending = one_of(edit rng, ["\n", "\r\n"])

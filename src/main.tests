@@ -1,5 +1,6 @@
 // These tests run the real main on a simulated machine.
 import random
+import shlex
 import server/scenarios { CommandResult, run_command }
 import ./drawn { Table }
 import ./model { GraveCount }
@@ -666,4 +667,96 @@ test "awkward names are read back exactly from every answer" (seed: u64) with sc
   (grave_count, styles) = each((1, "0"), (5, "01 12 012 34 2"), (5, "01 12 23 124"))
   site = drawn.awkwardly_named(edit rng, grave_count, model.styles_of(styles))
   with_tool(() => check_answers(drawn.grid(edit rng, site)))
+}
+
+// Options for a table, with the styles that the model keeps and sets aside for them.
+data Selection { options: Text, kept: List<Size>, aside: List<(Size, Text)> }
+
+fn drawn_selection(edit rng: random.Rng, site: Cemetery) -> Selection {
+  all = model.indexes(site.styles.size)
+  without = all.filter(_ => rng.below(5) == 0)
+  fit = without.is_empty() or rng.below(3) > 0
+  odds = 1 + rng.below(8)
+  trusted = all.filter(at => not without.has(at) and (not fit or rng.below(odds) == 0))
+  untried = all.filter(at => not without.has(at) and not trusted.has(at))
+  kept = model.fitted(site.graves.size, site.styles, trusted, untried)
+  has_ordering = not model.orderings(site.graves.size, only(kept, site).styles).is_empty()
+
+  var aside = List<(Size, Text)>(), options = List<Text>()
+  for at, style in site.styles {
+    if without.has(at) {
+      aside.push((at, "named"))
+      options.push(shlex.join(["--without", style.name]))
+    } else if fit and trusted.has(at) {
+      options.push(shlex.join(["--keep", style.name]))
+    } else if has_ordering and not kept.has(at) {
+      aside.push((at, "conflict"))
+    }
+  }
+
+  if fit { options.push("--fit") }
+  rng.shuffle(edit options)
+  Selection { options: options.join(" "), kept, aside }
+}
+
+fn only(indexes: [Size], site: Cemetery) -> Cemetery {
+  Cemetery { graves: site.graves, styles: indexes.sorted().map(at => copy site.styles[at]) }
+}
+
+// Runs a command with the options, and expects this answer and then what was set aside.
+fn check_selected(
+  command: Str,
+  table: Table,
+  chosen: Selection,
+  expected: CommandResult,
+  order: [Grave]?,
+) {
+  outcome = run_command("{command} {chosen.options}", input: table.text)
+  expect outcome.exit_code == expected.exit_code and outcome.stderr == ""
+  below = outcome.stdout.strip_prefix(expected.stdout) else panic("the answer is {outcome.stdout}")
+  expect printout.set_aside(below, table.site, order) == chosen.aside
+}
+
+// Compares each command's answer with the one for a table that has only the kept styles.
+fn check_selection(edit rng: random.Rng, table: Table) {
+  chosen = drawn_selection(edit rng, table.site)
+  kept = only(chosen.kept, table.site)
+  input = drawn.exact(edit rng, kept)
+  count = model.orderings(kept.graves.size, kept.styles).size
+  for command in ["tree -", "count -", "positions -"] {
+    check_selected(command, table, chosen, run_command(command, input: input), none)
+  }
+
+  numbered = "order - {1 + rng.below(max(count, 1))}"
+  ordering = run_command(numbered, input: input)
+  order = if count > 0 { printout.ordering(ordering.stdout, kept) } else { none }
+  check_selected(numbered, table, chosen, ordering, order)
+
+  for at, style in table.site.styles {
+    wider = only(chosen.kept.filter(other => other != at) + [at], table.site)
+    expected = if count == 0 {
+      ordering
+    } else if model.orderings(wider.graves.size, wider.styles).is_empty() {
+      run_command("count -", input: drawn.exact(edit rng, wider))
+    } else {
+      is_quoted = style.name.has(',') or style.name.starts_with("\"")
+      name = if is_quoted { "\"" + style.name.replace("\"", "\"\"") + "\"" } else { style.name }
+      CommandResult { stdout: "{name} fits with the kept styles.\n" }
+    }
+
+    check_selected(shlex.join(["why", "-", style.name]), table, chosen, expected, none)
+  }
+}
+
+test "drawn options give the answers for the model's kept styles" (seed: u64) with scenarios {
+  var rng = random.new(seed)
+  grave_count = 1 + rng.below(6)
+  site = drawn.site(edit rng, grave_count)
+  with_tool(() => check_selection(edit rng, drawn.table_for(edit rng, site)))
+}
+
+test "so do they with awkward names, and several conflicts" (seed: u64) with scenarios {
+  var rng = random.new(seed)
+  site = drawn.awkwardly_named(edit rng, 5, model.styles_of("34 12 124 01 23 02 04"))
+  with_tool(() => check_selection(edit rng, drawn.grid(edit rng, site)))
 }

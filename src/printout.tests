@@ -65,15 +65,48 @@ pub fn positions(text: Str, site: Cemetery) -> List<List<Int>> {
   var by_grave = List.filled(site.graves.size, List<Int>())
   for row in table_rows(lines[2..], ["grave", "positions"]) {
     [name, spans] = row else panic("a row has two cells")
-    for span in spans.split_text(", ") {
-      (first, last) = span.cut('-')
-      for position in number(first)..=number(last else first) {
-        by_grave[grave_named(name, site)].push(position)
-      }
-    }
+    by_grave[grave_named(name, site)].extend(positions_in(spans))
   }
 
   by_grave
+}
+
+// Reads runs such as "2, 5-7", which have to rise and to be joined.
+fn positions_in(spans: Str) -> List<Int> {
+  var found = List<Int>()
+  if spans == "" { return found }
+  for span in spans.split_text(", ") {
+    (first, last) = span.cut('-')
+    if found.last() is some(previous) { expect previous + 1 < number(first) }
+    if last is some(digits) { expect number(first) < number(digits) }
+    for position in number(first)..=number(last else first) { found.push(position) }
+  }
+
+  found
+}
+
+// Returns the index and the reason of each style that's listed below an answer, having checked its
+// graves, or its positions if the answer was an ordering.
+pub fn set_aside(text: Str, site: Cemetery, order: [Grave]?) -> List<(Size, Text)> {
+  lines = text.lines()
+  total = "{site.styles.size} style{if site.styles.size == 1 { "" } else { "s" }}"
+  if text == "\nSet aside 0 of {total}.\n" { return [] }
+
+  rows =
+    table_rows(lines[3..], ["style", "reason", if order is none { "graves" } else { "positions" }])
+  expect not rows.is_empty() and lines[..3] == ["", "Set aside {rows.size} of {total}.", ""]
+  rows.map(row => {
+    [name, reason, places] = row else panic("a row has three cells")
+    style = style_named(name_in(name), site.styles)
+    if order is some(graves) {
+      expect positions_in(places).map(position => graves[position - 1])
+        == graves.filter(grave => style.graves.has(grave))
+    } else {
+      expect names_in(places) == style.graves.list().map(grave => copy site.graves[grave])
+    }
+
+    (site.styles.find(style) else panic("the style is in the table"), reason)
+  })
 }
 
 // Returns a printed conflict's styles, having checked all that it says about their graves.
