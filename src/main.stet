@@ -17,11 +17,13 @@ import ./sheet
 // If there's no ordering, every command prints a set of conflicting styles, and exits with 1.
 // TABLE is a CSV file, or - for standard input. Each row begins with a grave. Under the headings
 // "grave,styles", the row then names its styles. Otherwise each heading is a style, marked with x.
+// With --without or --fit, each answer is for the kept styles, and then lists those set aside.
+// --fit needn't set aside the fewest styles, or the faulty ones.
 data Options {
   command: Command,
-  without: List<cli.AnyText>,  // set this style aside (may be repeated)
+  without: List<cli.AnyText>,  // set this style aside
   fit: Bool,  // set aside each style that conflicts with those kept, trying the commonest first
-  keep: List<cli.AnyText>,  // have --fit start with this style as kept (may be repeated)
+  keep: List<cli.AnyText>,  // have --fit start with this style as kept
 } where fit or keep.is_empty(), "--keep needs --fit"
 
 Options is cli.Cli {

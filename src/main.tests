@@ -202,6 +202,16 @@ test "the help doesn't say which end is older" with scenarios {
   })
 }
 
+test "the help shows why, and each command's help shows the options" with scenarios {
+  with_tool(() => {
+    expect run_command("--help").stdout.contains("why TABLE STYLE")
+    for command in ["", "tree", "count", "order", "positions", "why"] {
+      help = run_command("{command} --help").stdout
+      expect ["--without STYLE", "--fit", "--keep STYLE"].all(option => help.contains(option))
+    }
+  })
+}
+
 test "a missing or faulty table exits with 2" with scenarios {
   with_tool(() => {
     expect run_command("count x")

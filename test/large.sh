@@ -41,3 +41,28 @@ awk 'BEGIN {
 same "nested tree" "$("$PROGRAM" tree nested.csv | grep -c 'may be shuffled')" 1999
 same "nested order" "$("$PROGRAM" order nested.csv 1 | awk '$2 == "G" ($1 - 1)' | grep -c .)" 2000
 same "nested positions" "$("$PROGRAM" positions nested.csv | tail -n 1)" "G1999  1, 2000"
+
+# 5,000 styles each last for up to 40 of 10,000 graves, and a tenth of their finds are missing.
+awk 'function draw(n) { seed = seed * 16807 % 2147483647; return seed % n }
+BEGIN {
+  seed = 1
+  print "grave,styles"
+  for (row = 0; row < 10000; row++) print "G" row * 7 % 10000 ","
+  for (s = 0; s < 5000; s++) {
+    span = 10 + draw(31)
+    start = draw(10001 - span)
+    for (g = start; g < start + span; g++) if (draw(10) > 0) print "G" g ",s" s
+  }
+}' > gappy.csv
+timeout 60 "$PROGRAM" order gappy.csv 1 --fit > out
+awk '$2 == "conflict" { print $1 }' out > aside
+same "gappy summary" "$(grep '^Set aside' out | tr -d ,)" "Set aside $(grep -c . aside) of 5000 styles."
+
+# The answer is that for a table without those styles, and one of them can't be put back.
+awk -F, 'NR == FNR { aside[$1]; next } !($2 in aside)' aside gappy.csv > kept.csv
+same "gappy order" "$(head -n 10003 out)" "$("$PROGRAM" order kept.csv 1)"
+style=$(tail -n 1 aside)
+code=0
+timeout 60 "$PROGRAM" why gappy.csv "$style" --fit > out || code=$?
+same "gappy why's exit code" "$code" 1
+same "gappy why's rows for the style" "$(grep -c "^$style " out)" 2
