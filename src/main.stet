@@ -105,7 +105,7 @@ fn print_answer(command: Command, whole: Cemetery, entries: [Entry]) -> Answer {
       at = asked else panic("the style was looked up")
       wider = Cemetery { graves: site.graves, styles: selection.kept_with(entries, at) }
       if groups.build(wider.graves.size, wider.styles) is none { return print_conflict(wider) }
-      report.fits(entries[at].style, print)
+      report.fits(site, entries[at].style, print)
     }
   }
 

@@ -114,7 +114,9 @@ pub fn conflicting_styles(site: Cemetery, found: Conflict, print: fn(Str)) {
   }
 }
 
-pub fn fits(style: Style, print: fn(Str)) {
+pub fn fits(site: Cemetery, style: Style, print: fn(Str)) {
+  proved require rules.is_solvable(site.graves.size, site.styles + [style])
+
   print("{printed(style.name)} fits with the kept styles.")
 }
 

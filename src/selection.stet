@@ -1,6 +1,8 @@
 // Decides which styles an answer is for, and which are set aside.
-import ./cemetery { Cemetery, Style }
-import ./groups
+import ./cemetery { Cemetery, Grave, Style }
+import ./groups { Group }
+import ./layouts
+import ./rules { has_each_grave_once, is_ordering, is_solvable, keeps_together }
 
 // What the excavator asked for. Each style is known by its index in the table.
 pub data Wishes { without: Set<Size> = Set(), trusted: Set<Size> = Set(), fit: Bool }
@@ -14,8 +16,46 @@ pub table Status | reason: Str? {  // Only a style that's set aside has a reason
 
 pub data Entry { style: Style, status: Status }
 
+// The order has each grave once, and keeps each kept style together.
+spec fn suits(order: [Grave], grave_count: Int, entries: [Entry]) -> Bool {
+  has_each_grave_once(order, grave_count) and every entry in entries {
+    if entry.status is :kept { keeps_together(order, entry.style) }
+  }
+}
+
+// The trusted styles have an ordering.
+spec fn Wishes.can_be_met(self, site: Cemetery) -> Bool {
+  any order: List<Grave> {
+    has_each_grave_once(order, site.graves.size) and every at, style in site.styles {
+      if @trusted.has(at) and not @without.has(at) { keeps_together(order, style) }
+    }
+  }
+}
+
 // Returns an entry for each style, in the table's order.
 pub fn choose(site: Cemetery, wishes: Wishes) -> List<Entry> {
+  claim result.size == site.styles.size
+  claim every at, entry in result {
+    identical(entry.style, site.styles[at])
+      and if wishes.without.has(at) {
+        entry.status is :named
+      } else if wishes.trusted.has(at) or not wishes.fit {
+        entry.status is :kept
+      } else if wishes.can_be_met(site) {
+        entry.status is :kept | :conflict
+      } else {
+        entry.status is :untried
+      }
+  }
+
+  // No style that's set aside for a conflict could be put back.
+  claim if wishes.fit and wishes.can_be_met(site) { is_solvable(site.graves.size, kept(result)) }
+  claim every entry in result {
+    if entry.status is :conflict {
+      not is_solvable(site.graves.size, kept(result) + [entry.style])
+    }
+  }
+
   var entries = List.filled_by(site.styles.size, at => Entry {
     style: site.styles[at],
     status: wishes.first_status(at),
@@ -32,8 +72,22 @@ fn Wishes.first_status(self, at: Size) -> Status {
 // Keeps each untried style that has an ordering with all that are kept so far. If those that are
 // kept already have none, it tries nothing.
 fn fit(grave_count: Size, edit entries: List<Entry>) {
+  proved require every entry in entries { entry.status is not :conflict }
+  claim is_sifted(entries, old entries, grave_count)
+  claim if any order: List<Grave> { suits(order, grave_count, old entries) } {
+    (any order: List<Grave> { suits(order, grave_count, entries) })
+      and every entry in entries { entry.status is not :untried }
+  } else {
+    identical(entries, old entries)
+  }
+
   var tree = groups.build(grave_count, kept(entries)) else return
-  for at in turns(entries) {
+  queue = turns(entries)
+  for done, at in queue {
+    invariant is_sifted(entries, old entries, grave_count)
+      and stands_for(tree, grave_count, entries)
+    invariant every earlier in queue[..done] { entries[earlier].status is not :untried }
+
     if entries[at].status is not :untried { continue }
 
     // This works on a copy, since a style that doesn't fit uses up the tree.
@@ -44,21 +98,68 @@ fn fit(grave_count: Size, edit entries: List<Entry>) {
       entries[at].status = :conflict
     }
   }
+
+  proof {
+    layouts.written_lays_out(tree)
+    layouts.a_layout_is_an_order(layouts.written(tree), tree)
+  }
+}
+
+// Only untried styles have a new status, and each that's set aside conflicts with the kept ones.
+spec fn is_sifted(entries: [Entry], before: [Entry], grave_count: Int) -> Bool {
+  entries.size == before.size
+    and (every at, entry in entries {
+      identical(entry.style, before[at].style)
+        and if before[at].status is :untried {
+          entry.status is not :named
+        } else {
+          entry.status == before[at].status
+        }
+    })
+    and every entry in entries {
+      if entry.status is :conflict {
+        every order: List<Grave> {
+          not (suits(order, grave_count, entries) and keeps_together(order, entry.style))
+        }
+      }
+    }
+}
+
+spec fn stands_for(tree: Group, grave_count: Int, entries: [Entry]) -> Bool {
+  tree.covers(grave_count) and every order: List<Grave> {
+    suits(order, grave_count, entries)
+      == (has_each_grave_once(order, grave_count) and tree.permits(order))
+  }
 }
 
 // Returns the entries' indexes, with the styles that are in the most graves first. In a tie, the
 // one with the earlier graves goes first.
 fn turns(entries: [Entry]) -> List<Size> {
+  claim (every at in result { at < entries.size })
+    and every at in 0..entries.size { result.has(at) }
+
   graves = entries.map(entry => entry.style.graves.list())
   List<Size>.filled_by(entries.size, at => at).sorted_by(at => (-graves[at].size, graves[at][..]))
 }
 
 pub fn kept(entries: [Entry]) -> List<Style> {
+  claim every order: List<Grave> {
+    (every style in result { keeps_together(order, style) }) == every entry in entries {
+      if entry.status is :kept { keeps_together(order, entry.style) }
+    }
+  }
+
   entries.filter_map(entry => if entry.status is :kept { entry.style } else { none })
 }
 
 // Returns the kept styles and the one at this index, in the table's order.
 pub fn kept_with(take entries: List<Entry>, at: Size) -> List<Style> {
+  require at < entries.size
+  claim every order: List<Grave> {
+    (every style in result { keeps_together(order, style) })
+      == every style in kept(entries) + [entries[at].style] { keeps_together(order, style) }
+  }
+
   entries[at].status = :kept
   kept(entries)
 }
