@@ -4,6 +4,8 @@ import ./groups { Group }
 import ./layouts
 import ./rules { has_each_grave_once, is_ordering, is_solvable, keeps_together }
 
+part proofs/selection
+
 // What the excavator asked for. Each style is known by its index in the table.
 pub data Wishes { without: Set<Size> = Set(), trusted: Set<Size> = Set(), fit: Bool }
 
@@ -11,23 +13,41 @@ pub table Status | reason: Str? {  // Only a style that's set aside has a reason
   kept           | none
   named          | "named"
   conflict       | "conflict"
-  untried        | none  // Any that's left so is in no answer, since the trusted styles conflict.
+  untried        | none  // A style is only left so if the trusted ones conflict.
 }
 
 pub data Entry { style: Style, status: Status }
-
-// The order has each grave once, and keeps each kept style together.
-spec fn suits(order: [Grave], grave_count: Int, entries: [Entry]) -> Bool {
-  has_each_grave_once(order, grave_count) and every entry in entries {
-    if entry.status is :kept { keeps_together(order, entry.style) }
-  }
-}
 
 // The trusted styles have an ordering.
 spec fn Wishes.can_be_met(self, site: Cemetery) -> Bool {
   any order: List<Grave> {
     has_each_grave_once(order, site.graves.size) and every at, style in site.styles {
       if @trusted.has(at) and not @without.has(at) { keeps_together(order, style) }
+    }
+  }
+}
+
+// The style is in more graves, or else in earlier ones.
+spec fn outranks(style: Style, other: Style) -> Bool {
+  (own, others) = (style.graves.list(), other.graves.list())
+  own.size > others.size or (own.size == others.size and own < others)
+}
+
+// The style conflicts with the kept ones, even leaving out those that it outranks and that aren't
+// trusted.
+spec fn is_pushed_out(
+  style: Style,
+  entries: [Entry],
+  trusted: Set<Size>,
+  grave_count: Int,
+) -> Bool {
+  every order: List<Grave> {
+    if has_each_grave_once(order, grave_count) and keeps_together(order, style) {
+      any at, rival in entries {
+        rival.status is :kept
+          and (trusted.has(at) or not outranks(style, rival.style))
+          and not keeps_together(order, rival.style)
+      }
     }
   }
 }
@@ -56,12 +76,22 @@ pub fn choose(site: Cemetery, wishes: Wishes) -> List<Entry> {
     }
   }
 
+  // The styles are tried in their turn.
+  claim every entry in result {
+    if entry.status is :conflict {
+      is_pushed_out(entry.style, result, wishes.trusted, site.graves.size)
+    }
+  }
+
   var entries = List.filled_by(site.styles.size, at => Entry {
     style: site.styles[at],
     status: wishes.first_status(at),
   })
 
-  if wishes.fit { fit(site.graves.size, edit entries) }
+  if wishes.fit {
+    fit(site.graves.size, edit entries, proof_only(wishes.trusted))
+  }
+
   entries
 }
 
@@ -71,9 +101,12 @@ fn Wishes.first_status(self, at: Size) -> Status {
 
 // Keeps each untried style that has an ordering with all that are kept so far. If those that are
 // kept already have none, it tries nothing.
-fn fit(grave_count: Size, edit entries: List<Entry>) {
-  proved require every entry in entries { entry.status is not :conflict }
-  claim is_sifted(entries, old entries, grave_count)
+fn fit(grave_count: Size, edit entries: List<Entry>, trusted: ProofOnly<Set<Size>>) {
+  proved require every at, entry in entries {
+    entry.status is not :conflict and (entry.status is not :kept or trusted.has(at))
+  }
+
+  claim is_sifted(entries, old entries, trusted, grave_count)
   claim if any order: List<Grave> { suits(order, grave_count, old entries) } {
     (any order: List<Grave> { suits(order, grave_count, entries) })
       and every entry in entries { entry.status is not :untried }
@@ -84,9 +117,12 @@ fn fit(grave_count: Size, edit entries: List<Entry>) {
   var tree = groups.build(grave_count, kept(entries)) else return
   queue = turns(entries)
   for done, at in queue {
-    invariant is_sifted(entries, old entries, grave_count)
+    invariant is_sifted(entries, old entries, trusted, grave_count)
       and stands_for(tree, grave_count, entries)
     invariant every earlier in queue[..done] { entries[earlier].status is not :untried }
+    invariant every other, entry in entries {
+      entry.status == (old entries)[other].status or queue[..done].has(other)
+    }
 
     if entries[at].status is not :untried { continue }
 
@@ -105,38 +141,17 @@ fn fit(grave_count: Size, edit entries: List<Entry>) {
   }
 }
 
-// Only untried styles have a new status, and each that's set aside conflicts with the kept ones.
-spec fn is_sifted(entries: [Entry], before: [Entry], grave_count: Int) -> Bool {
-  entries.size == before.size
-    and (every at, entry in entries {
-      identical(entry.style, before[at].style)
-        and if before[at].status is :untried {
-          entry.status is not :named
-        } else {
-          entry.status == before[at].status
-        }
-    })
-    and every entry in entries {
-      if entry.status is :conflict {
-        every order: List<Grave> {
-          not (suits(order, grave_count, entries) and keeps_together(order, entry.style))
-        }
-      }
-    }
-}
-
-spec fn stands_for(tree: Group, grave_count: Int, entries: [Entry]) -> Bool {
-  tree.covers(grave_count) and every order: List<Grave> {
-    suits(order, grave_count, entries)
-      == (has_each_grave_once(order, grave_count) and tree.permits(order))
-  }
-}
-
 // Returns the entries' indexes, with the styles that are in the most graves first. In a tie, the
 // one with the earlier graves goes first.
 fn turns(entries: [Entry]) -> List<Size> {
   claim (every at in result { at < entries.size })
     and every at in 0..entries.size { result.has(at) }
+
+  claim every late in 0..result.size {
+    every early in 0..late {
+      not outranks(entries[result[late]].style, entries[result[early]].style)
+    }
+  }
 
   graves = entries.map(entry => entry.style.graves.list())
   List<Size>.filled_by(entries.size, at => at).sorted_by(at => (-graves[at].size, graves[at][..]))
