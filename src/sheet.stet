@@ -84,7 +84,9 @@ pub fn find_styles(site: Cemetery, names: [Text]) -> List<Size> {
   var by_look = Map<Text, Size>()
   for at, style in site.styles { by_look[look_of(style.name)] = at }
   names.map(name => {
-    by_look.get(look_of(unicode.trim_where(name, is_unseen))) else fail UnknownStyle { name }
+    cell = unicode.trim_where(name, is_unseen)
+    if cell.chars.any(char => char.is_unsafe_to_print()) { fail UnknownStyle { name } }
+    by_look.get(look_of(cell)) else fail UnknownStyle { name }
   })
 }
 

@@ -303,3 +303,10 @@ test "so is a drawn table that's damaged in several places" (seed: u64, grave_co
     expect outcome(bytes) == plain_sheet.reading(bytes)
   }
 }
+
+test "as in a table, a control character doesn't pass for a space in a style's name" {
+  site = parse("grave,silver pin\nA,x\n")
+  expect find_styles(site, [
+    each("silver\tpin", "silver\t  pin", "silver\n\u{a0}pin"),
+  ]) fails UnknownStyle { .. }
+}
