@@ -39,3 +39,4 @@
 - A refusal prints nothing on standard output, so an ordering's number that's out of range gets no list of what was set aside. `why` refuses a style that the table lacks even if the kept styles conflict.
 - If `order` prints a conflict, there's no ordering, so what was set aside is listed with its graves.
 - A grid's style that was never found counts as a style. `--fit` keeps it, and if `--without` names it, its last column is blank.
+- Both numbers in `Set aside 1,511 of 5,000 styles.` have commas, as the graves and styles in the tree's first line do. Positions have none.

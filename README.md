@@ -10,8 +10,9 @@ Build it with `stet build`, and copy tmp/main to a folder on your PATH as `grave
 | `graves count TABLE` | just the count, exactly, however large |
 | `graves order TABLE NUMBER` | one ordering, numbered from 1 to the count. Number 1 is the tree as it's printed |
 | `graves positions TABLE` | the positions that each grave can have, counted from either end |
+| `graves why TABLE STYLE` | whether that style fits with the kept ones, or else a conflict that shows why not |
 
-If there's no ordering, each of them prints a conflict instead, and exits with 1. A faulty table or command line exits with 2.
+If there's no ordering, each of them prints a conflict instead, and exits with 1. A faulty table or command line exits with 2. Real tables nearly always conflict, so see [Setting styles aside](#setting-styles-aside).
 
 In an answer, a name that holds a comma or begins with a double quote is put in double quotes, and each double quote inside it is doubled. So `"bead, blue", pin` is two styles.
 
@@ -80,17 +81,68 @@ One more find, a shield boss in G7, leaves no ordering:
       G7 lacks what links G3 to G18: spearhead
       G18 lacks what links G3 to G7: shield boss
 
-No style in a conflict is spare, but the table may hold other conflicts, and smaller ones. Mend or remove one of the styles, and run it again.
+No style in a conflict is spare, but the table may hold other conflicts, and smaller ones. Mend one of the styles or set it aside, and run it again.
+
+## Setting styles aside
+Every command takes these options, which leave the table as it is.
+
+| Option | What it does |
+|-|-|
+| `--without STYLE` | sets that style aside |
+| `--fit` | takes the remaining styles in turn, keeps each one that has an ordering with all that are kept so far, and sets the others aside |
+| `--keep STYLE` | names a style that you trust, which `--fit` starts with as kept |
+
+`--fit` takes first the styles that are in the most graves. In a tie, it takes the one whose first grave is earlier in the table, then compares their second graves, and so on. No style that it sets aside could be put back. But **it needn't set aside the fewest styles, or the faulty ones,** since one stray find of a common style can push out several sound styles. Here the stray shield boss pushes out two:
+
+    $ graves count examples/disturbed.csv --fit
+    16
+
+    Set aside 2 of 6 styles.
+
+    style          reason    graves
+    saucer brooch  conflict  G7, G15
+    amber bead     conflict  G7, G18, G24
+
+Trusting two other styles sets it aside instead:
+
+    $ graves count examples/disturbed.csv --fit --keep spearhead --keep "amber bead"
+    48
+
+    Set aside 1 of 6 styles.
+
+    style        reason    graves
+    shield boss  conflict  G3, G7, G12, G30, G31
+
+If the trusted styles conflict, the answer is a conflict of only those. `--fit` then tries no others, and only what `--without` names is set aside.
+
+`--without` and `--keep` may be repeated. Each names one whole style, commas included, which is matched as the table's names are, so case matters. A style that the table lacks, a style that's given to both, and `--keep` without `--fit` are refused, with exit code 2. So is a faulty table, whatever is set aside.
+
+The answer is that for every grave and just the kept styles, and may still be a conflict. With `--without` or `--fit`, it ends with what was set aside. The reason is `named` for `--without`, and `conflict` for `--fit`. After an ordering, the last column says where each style's graves lie in it, which helps to tell an heirloom from a missing find:
+
+    $ graves order examples/disturbed.csv 1 --without "shield boss" | tail -n 4
+    Set aside 1 of 6 styles.
+
+    style        reason  positions
+    shield boss  named   1, 4, 6-7, 9
+
+`graves why` asks about one style, which may be kept or set aside. If it has an ordering with the kept styles, `why` says so, and exits with 0. If not, it prints the conflict that a table of the kept styles and this one would give, and exits with 1. If the kept styles conflict by themselves, it answers as the other commands do.
+
+    $ graves why examples/disturbed.csv "silver pin" --fit | head -n 1
+    silver pin fits with the kept styles.
 
 ## How sure it is
-The proofs start from the table as it was read, and stop before an answer is put into words. They cover the runs that finish, so it's only tested that the program doesn't crash. What they mean by an ordering is in src/rules.stet, and what a tree permits is at the top of src/groups.stet.
+The proofs start from the table and the options as they were read, and stop before an answer is put into words. They cover the runs that finish, so it's only tested that the program doesn't crash. What they mean by an ordering is in src/rules.stet, and what a tree permits is at the top of src/groups.stet.
 
-**Proved, for every table.**
+**Proved, for every table.** An ordering here is one of the kept styles.
 - There's a tree exactly when there's an ordering, so no conflict is missed or made up.
 - The tree permits every order that has each grave once and keeps each style's graves together, and no other.
 - Each number from 1 to the count gives a valid ordering, and any other number is refused. No two give the same ordering, or one and its reversal, and every ordering or its reversal has a number. So the count is exact.
 - The positions that are worked out for a grave are just those that it has in some ordering. That each grave gets one row is only tested.
-- A conflict's styles all come from the table.
+- A conflict's styles all come from those that were searched for one.
+- The styles that are set aside as `named` are just those that `--without` names. All the others are kept if there's no `--fit`, and a trusted style always is.
+- If the trusted styles have an ordering, `--fit` keeps or sets aside every style, and those that it keeps have an ordering. If they have none, it keeps only them, and sets nothing aside.
+- Each style that `--fit` sets aside conflicts with the kept ones. It does so even with just those that are trusted, or whose turn is no later than its own.
+- `why` only says that a style fits if it has an ordering with the kept ones.
 
 **Checked on every run that has a conflict.** The program stops if one of these checks fails. It's proved that a conflict that passes has these properties, but only tested that conflicts always pass.
 - Its styles have no ordering at all, and have one when any one of them is removed.
@@ -99,5 +151,6 @@ The proofs start from the table as it was read, and stop before an answer is put
 **Only tested.**
 - Reading the table. Drawn grids and lists have to read as the cemetery that they describe, even with invisible characters in their cells. Those with a doubt, a reserved name, a wrong separator or a second row of headings have to be refused at that line. Damaged ones have to be read as a separate, plain reader reads them, or be refused at the same line.
 - The command line, and the printed words, numbers and names, including that they never call an end older. Drawn tables of up to seven graves go through every command, and what's printed is read back and compared with a model that tries every order. Names that are full of commas, quotes and spaces have to be read back exactly, from columns that line up.
+- Finding the styles that the options name, handing the kept ones to each command in the table's order, and listing what was set aside. Drawn tables and options go through every command. A plain model chooses the styles, the answer has to be exactly that for a table of only those, and the list below it is read back.
 - That ordering 1 is the tree as it's printed, and that the order of the styles doesn't change the tree.
-- Tables of up to 10,000 graves, which take under a second, or a few seconds if they have as many styles, and a conflict of 5,000 styles, which takes 10 to 15 seconds.
+- Tables of up to 10,000 graves, which take under a second, or a few seconds if they have as many styles, and a conflict of 5,000 styles, which takes 10 to 15 seconds. `--fit` takes a few seconds on 10,000 graves and 5,000 styles with a tenth of the finds missing.
