@@ -138,6 +138,15 @@ pub fn Group.graves(self) -> List<Grave> {
   if @kind is :grave(grave) { [grave] } else { @parts.flat_map(part => part.graves()) }
 }
 
+// Returns the index of the part that has one of the group's graves.
+pub fn Group.part_with(self, grave: Grave) -> Size {
+  @parts.find_where(part => part.contains(grave)) else panic("the group has the grave")
+}
+
+fn Group.contains(self, grave: Grave) -> Bool {
+  if @kind is :grave(own) { own == grave } else { @parts.any(part => part.contains(grave)) }
+}
+
 // No ordering keeps the style together.
 type Broken {}
 

@@ -5,8 +5,10 @@ import io
 import system
 import ./cemetery { Cemetery, Grave }
 import ./conflict
+import ./ends
 import ./groups
 import ./numbering
+import ./positions
 import ./report
 import ./rules
 import ./selection { Entry, Wishes }
@@ -24,10 +26,13 @@ data Options {
   without: List<cli.AnyText>,  // set this style aside
   fit: Bool,  // set aside each style that conflicts with those kept, trying the commonest first
   keep: List<cli.AnyText>,  // have --fit start with this style as kept
-} where fit or keep.is_empty(), "--keep needs --fit"
+  from: cli.AnyText?,  // have order count from the end that's nearer to this grave
+}
+  where fit or keep.is_empty(), "--keep needs --fit",
+    from is none or command is :order(_, _), "--from only goes with order"
 
 Options is cli.Cli {
-  command as "COMMAND", without as "--without STYLE", keep as "--keep STYLE"
+  command as "COMMAND", without as "--without STYLE", keep as "--keep STYLE", from as "--from GRAVE"
 }
 
 type Command =
@@ -73,8 +78,9 @@ fn Options.wishes(self, site: Cemetery) -> Wishes {
 // Returns the exit code.
 fn run(options: Options) -> u8 {
   site = sheet.parse(io.reader_or_stdin(options.command.table().path()).read_all())
+  from = if options.from is some(name) { sheet.find_grave(site, name.text()) } else { none }
   entries = selection.choose(site, options.wishes(site))
-  printed = print_answer(options.command, site, entries)
+  printed = print_answer(options.command, site, entries, from)
   if options.fit or not options.without.is_empty() {
     report.set_aside(site, entries, if printed is :ordering(order) { order } else { none }, print)
   }
@@ -82,21 +88,27 @@ fn run(options: Options) -> u8 {
   if printed is :conflict { exit_conflict } else { 0 }
 }
 
-fn print_answer(command: Command, whole: Cemetery, entries: [Entry]) -> Answer {
+fn print_answer(command: Command, whole: Cemetery, entries: [Entry], from: Grave?) -> Answer {
   // This comes first, so that an unknown style is refused even if the kept ones conflict.
   asked = if command is :why(_, name) { sheet.find_styles(whole, [name.text()])[0] } else { none }
   site = Cemetery { graves: whole.graves, styles: selection.kept(entries) }
   tree = groups.build(site.graves.size, site.styles) else return print_conflict(site)
+  if from is some(grave) and positions.can_be_in_the_middle(grave, tree) {
+    fail Refusal {
+      message: "\"{site.graves[grave]}\" can lie exactly in the middle, so neither end is nearer",
+    }
+  }
 
   match command {
     :tree(_) => report.tree(site, tree, print)
     :count(_) => report.count(site, tree, print)
     :order(_, digits) => {
       number = Nat.parse_decimal(digits, system.no_limit) else panic("a Number has only digits")
-      order = numbering.ordering(tree, number) else fail Refusal {
+      var order = numbering.ordering(tree, number) else fail Refusal {
         message: "the orderings are numbered from 1 to {numbering.count(tree)}",
       }
 
+      if from is some(grave) { order = ends.read_from(grave, order) }
       report.ordering(site, order, print)
       return :ordering(order)
     }
@@ -124,13 +136,14 @@ fn refuse(message: Str) -> u8 {
 }
 
 fn main() -> u8 {
-  options = cli.read<Options>("graves") catch e { return cli.report(e) }
+  options = cli.read<Options>("graves", reject_repeats: true) catch e { return cli.report(e) }
   run(options) catch e {
     match e {
       io.Error(reason) => refuse("{reason}")
       sheet.BadTable { line: some(line), message } => refuse("line {line}: {message}")
       sheet.BadTable { line: none, message } => refuse(message)
       sheet.UnknownStyle { name } => refuse("the table has no style \"{name}\"")
+      sheet.UnknownGrave { name } => refuse("the table has no grave \"{name}\"")
       Refusal { message } => refuse(message)
     }
   }

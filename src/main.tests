@@ -770,3 +770,136 @@ test "so do they with awkward names, and several conflicts" (seed: u64) with sce
   site = drawn.awkwardly_named(edit rng, 5, model.styles_of("34 12 124 01 23 02 04"))
   with_tool(() => check_selection(edit rng, drawn.grid(edit rng, site)))
 }
+
+// The hillside as a list, which has its styles in another order than the grid does.
+const hillside_list = """
+  grave,styles
+  G3,spearhead,shield boss
+  G7,saucer brooch,amber bead
+  G12,shield boss,claw beaker,silver pin
+  G15,saucer brooch
+  G18,amber bead,spearhead
+  G21,claw beaker
+  G24,amber bead,spearhead
+  G30,shield boss,claw beaker,silver pin
+  G31,shield boss,claw beaker
+
+  """
+
+// Its ends are joined by the comb.
+const ring = """
+  grave,styles
+  A,urn,comb
+  B,urn,pin
+  C,pin,axe
+  D,axe,bead
+  "Pit 3, north",bead
+  F,bead,comb
+
+  """
+
+const from_commands: List<Text> = ["order - 1"]
+
+test "--from turns an ordering round if the grave is in its second half" with scenarios {
+  stdout = """
+    An ordering and its reversal count as one. Either end may be the older.
+
+    position  grave  styles
+           1  G21    claw beaker
+           2  G30    shield boss, claw beaker, silver pin
+           3  G12    shield boss, claw beaker, silver pin
+           4  G31    shield boss, claw beaker
+           5  G3     spearhead, shield boss
+           6  G24    spearhead, amber bead
+           7  G18    spearhead, amber bead
+           8  G7     saucer brooch, amber bead
+           9  G15    saucer brooch
+
+    """
+  with_tool(() => {
+    expect run_command("order - 3 --from G21", input: hillside_list) == CommandResult { stdout }
+    expect run_command("--from G18 order hillside.csv 3") == run_command("order hillside.csv 3")
+  })
+}
+
+test "the positions of a style that's set aside follow the turned ordering" with scenarios {
+  stdout = """
+    An ordering and its reversal count as one. Either end may be the older.
+
+    position  grave           styles
+           1  F               bead
+           2  "Pit 3, north"  bead
+           3  D               axe, bead
+           4  C               pin, axe
+           5  B               urn, pin
+           6  A               urn
+
+    Set aside 1 of 5 styles.
+
+    style  reason  positions
+    comb   named   1, 6
+
+    """
+  with_tool(() => {
+    expect run_command("order - 1 --without comb --from D", input: ring) == CommandResult { stdout }
+    expect run_command("order - 1 --without 'shield boss' --from G31", input: disturbed).stdout
+      .ends_with("shield boss  named   1, 3-4, 6, 9\n")
+  })
+}
+
+test "--from leaves a conflict as it is" with scenarios {
+  options = each("", "--without 'silver pin'") + each(" --from G15", " --from G3")
+  with_tool(() => {
+    for command in from_commands {
+      outcome = run_command("{command} {options}", input: disturbed)
+      expect outcome.exit_code == 1
+      expect outcome == run_command("{command} {options.cut_text(" --from").0}", input: disturbed)
+    }
+  })
+}
+
+test "--from refuses a grave that's in the middle of any ordering" with scenarios {
+  // In the second table, B is only in the middle of ordering 2.
+  (input, name) = each(
+    (hillside_list, "G3"),
+    ("grave,styles\nA,a\nB,a,b\nC,a,b\nD,b,c\nE,c\n", "B"),
+    ("grave,styles\nA,\n", "A"),
+  )
+  stderr = "graves: \"{name}\" can lie exactly in the middle, so neither end is nearer\n"
+  with_tool(() => {
+    for command in from_commands {
+      expect run_command("{command} --from {name}", input: input)
+        == CommandResult { exit_code: 2, stderr }
+    }
+  })
+}
+
+test "--from refuses a grave that the table lacks, even if the styles conflict" with scenarios {
+  name = each("g15", "G1", "spearhead", "\"G15\"", "--fit", "")
+  with_tool(() => {
+    for command in from_commands {
+      expect run_command("{command} --from '{name}'", input: disturbed)
+        == CommandResult { exit_code: 2, stderr: "graves: the table has no grave \"{name}\"\n" }
+    }
+  })
+}
+
+test "--from is refused with another command, or if it's given twice" with scenarios {
+  with_tool(() => {
+    for command in ["tree -", "count -", "why - spearhead"] {
+      expect run_command("{command} --from G15", input: disturbed) == CommandResult {
+        exit_code: 2,
+        stderr: "graves: --from only goes with order (see --help)\n",
+      }
+    }
+
+    for command in from_commands {
+      for line in ["{command} --from G15 --from G21", "--from G15 {command} --from G15"] {
+        expect run_command(line, input: hillside)
+          == CommandResult { exit_code: 2, stderr: "graves: --from was given twice (see --help)\n" }
+      }
+    }
+
+    expect run_command("count hillside.csv --fit --fit") == run_command("count hillside.csv --fit")
+  })
+}

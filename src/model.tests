@@ -74,6 +74,19 @@ pub fn seen_in(orders: [List<Grave>], grave_count: Size) -> List<List<Int>> {
   seen.map(positions => positions.keys().sorted())
 }
 
+// Returns each order from the end that's nearer to the grave, or none if one has no nearer end.
+pub fn read_from(grave: Grave, orders: [List<Grave>]) -> List<List<Grave>>? {
+  var turned = List<List<Grave>>()
+  for order in orders {
+    before = order.find(grave) else panic("an order has every grave")
+    after = order[before + 1..].size
+    if before == after { return none }
+    turned.push(if before < after { order } else { order.reversed() })
+  }
+
+  turned
+}
+
 // Returns the orders of a group, given those of each of its parts.
 pub fn joined(parts: [List<List<Grave>>], is_shuffled: Bool) -> List<List<Grave>> {
   forward = indexes(parts.size)

@@ -34,6 +34,32 @@ pub fn each_grave(tree: Group, visit: fn(Grave, [Span])) {
   place(tree, starts, proof_only(tree), visit)
 }
 
+// Returns true if some ordering has as many graves before this one as after it.
+pub fn can_be_in_the_middle(grave: Grave, tree: Group) -> Bool {
+  if tree.size % 2 == 0 { return false }
+  middle = tree.size / 2 + 1
+  spans = positions_of(grave, tree, [Span { first: 1, last: 1 }])
+  spans.any(span => span.first <= middle <= span.last)
+}
+
+// Returns the positions of one of the group's graves, if the group can begin at `starts`.
+fn positions_of(grave: Grave, group: Group, starts: [Span]) -> List<Span> {
+  if group.kind is :grave(_) { return copy starts }
+  at = group.part_with(grave)
+  positions_of(grave, group.parts[at], starts_of(group, at, starts))
+}
+
+// Returns where one part can begin, if its group can begin at `starts`.
+fn starts_of(group: Group, at: Size, starts: [Span]) -> List<Span> {
+  size = group.parts[at].size
+  if group.kind is :shuffled {
+    return after_any_others(starts, size, count_by_size(group.parts), proof_only(group))
+  }
+
+  before = group.parts[..at].sum(part => part.size)
+  shifted_either(starts, before, group.size - before - size)
+}
+
 // Every visit goes through here, so that a grave is only ever given its exact positions.
 fn tell(grave: Grave, spans: [Span], tree: ProofOnly<Group>, visit: fn(Grave, [Span])) {
   proved require every position: Int {

@@ -62,3 +62,13 @@ test "a lone grave can follow any number of threes and fives" {
 
   expect listed(next, styles)[0] == expected.keys().sorted()
 }
+
+test "a grave can be in the middle if the model has it there" (seed: u64, grave_count: GraveCount) {
+  var rng = random.new(seed)
+  styles = model.solvable_styles(edit rng, grave_count, rng.below(8))
+  tree = groups.build(grave_count, styles) else panic("the styles are solvable")
+  orderings = model.orderings(grave_count, styles)
+  for grave in 0..grave_count {
+    expect can_be_in_the_middle(grave, tree) == (model.read_from(grave, orderings) is none)
+  }
+}

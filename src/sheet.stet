@@ -84,10 +84,22 @@ pub fn find_styles(site: Cemetery, names: [Text]) -> List<Size> {
   var by_look = Map<Text, Size>()
   for at, style in site.styles { by_look[look_of(style.name)] = at }
   names.map(name => {
-    cell = unicode.trim_where(name, is_unseen)
-    if cell.chars.any(char => char.is_unsafe_to_print()) { fail UnknownStyle { name } }
-    by_look.get(look_of(cell)) else fail UnknownStyle { name }
+    look = look_of_name(name) else fail UnknownStyle { name }
+    by_look.get(look) else fail UnknownStyle { name }
   })
+}
+
+pub data UnknownGrave { name: Text }
+
+pub fn find_grave(site: Cemetery, name: Str) -> Grave {
+  look = look_of_name(name) else fail UnknownGrave { name }
+  site.graves.find_where(grave => look_of(grave) == look) else fail UnknownGrave { name }
+}
+
+// Returns the look of a name from the command line, or none if no table could have that name.
+fn look_of_name(name: Str) -> Text? {
+  cell = unicode.trim_where(name, is_unseen)
+  if cell.chars.any(char => char.is_unsafe_to_print()) { none } else { look_of(cell) }
 }
 
 // `text` keeps the invisible characters inside it, which some scripts need to join their letters.

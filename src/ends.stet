@@ -1,0 +1,14 @@
+// Tells an ordering's two ends apart by a grave that's nearer to one of them.
+import ./cemetery { Grave }
+
+// Returns true if the grave lies beyond the middle of the order.
+fn is_in_second_half(grave: Grave, order: [Grave]) -> Bool {
+  at = order.find(grave) else panic("an ordering has every grave")
+  2 * at >= order.size
+}
+
+// Returns the order as it's read from the end that's nearer to the grave.
+pub fn read_from(grave: Grave, take order: List<Grave>) -> List<Grave> {
+  if is_in_second_half(grave, order) { order.reverse() }
+  order
+}
