@@ -74,6 +74,16 @@ pub fn seen_in(orders: [List<Grave>], grave_count: Size) -> List<List<Int>> {
   seen.map(positions => positions.keys().sorted())
 }
 
+// Returns the positions that each grave has in these orders, counted from their starts.
+pub fn seen_forward_in(orders: [List<Grave>], grave_count: Size) -> List<List<Int>> {
+  var seen = List.filled(grave_count, Set<Int>())
+  for order in orders {
+    for at, grave in order { seen[grave].add(at + 1) }
+  }
+
+  seen.map(positions => positions.keys().sorted())
+}
+
 // Returns each order from the end that's nearer to the grave, or none if one has no nearer end.
 pub fn read_from(grave: Grave, orders: [List<Grave>]) -> List<List<Grave>>? {
   var turned = List<List<Grave>>()

@@ -34,6 +34,12 @@ pub fn each_grave(tree: Group, visit: fn(Grave, [Span])) {
   place(tree, starts, proof_only(tree), visit)
 }
 
+// Does the same for just the directions that have the grave `near` in the first half. These aren't
+// always one half of a grave's mirrored positions, since it may cross the middle without `near`.
+pub fn each_grave_from(near: Grave, tree: Group, visit: fn(Grave, [Span])) {
+  place_around(near, tree.size / 2, tree, [Span { first: 1, last: 1 }], proof_only(tree), visit)
+}
+
 // Returns true if some ordering has as many graves before this one as after it.
 pub fn can_be_in_the_middle(grave: Grave, tree: Group) -> Bool {
   if tree.size % 2 == 0 { return false }
@@ -56,7 +62,7 @@ fn starts_of(group: Group, at: Size, starts: [Span]) -> List<Span> {
     return after_any_others(starts, size, count_by_size(group.parts), proof_only(group))
   }
 
-  before = group.parts[..at].sum(part => part.size)
+  before = graves_before(group, at)
   shifted_either(starts, before, group.size - before - size)
 }
 
@@ -109,6 +115,93 @@ fn place(group: Group, starts: [Span], tree: ProofOnly<Group>, visit: fn(Grave, 
       }
     }
   }
+}
+
+// Does the same for a group that has the grave `near`, whose position can be `last` at most.
+fn place_around(
+  near: Grave,
+  last: Int,
+  group: Group,
+  starts: [Span],
+  tree: ProofOnly<Group>,
+  visit: fn(Grave, [Span]),
+) {
+  if group.kind is :grave(_) { return tell(near, up_to(starts, last), tree, visit) }
+
+  // All that matters to the other parts is how late the one with `near` can begin.
+  held = group.part_with(near)
+  lead = least_offset(near, group.parts[held]) else panic("that part has the grave")
+  holder = Holder { at: held, before: graves_before(group, held), latest: last - lead }
+  var starts_by_size = Map<Size, List<Span>>(), before = 0
+  for at, part in group.parts {
+    if at == held {
+      place_around(near, last, part, starts_of(group, at, starts), tree, visit)
+    } else if group.kind is :shuffled {
+      part_starts = starts_by_size.get_or_insert_by(
+        part.size,
+        () => shuffled_beside(holder, group, part.size, starts),
+      )
+      place(part, part_starts, tree, visit)
+    } else {
+      place(part, in_line_beside(holder, group, at, before, starts), tree, visit)
+    }
+
+    before += part.size
+  }
+}
+
+// The part of a group that has the named grave.
+data Holder {
+  at: Size,
+  before: Int,  // how many of the group's graves are written before it
+  latest: Int,  // the last position at which it may begin
+}
+
+// Returns the fewest of the group's graves that can go before this one, or none if it lacks it.
+fn least_offset(grave: Grave, group: Group) -> Int? {
+  if group.kind is :grave(own) {
+    return if own == grave { 0 } else { none }
+  }
+
+  for at, part in group.parts {
+    inside = least_offset(grave, part) else continue
+    if group.kind is :shuffled { return inside }
+    before = graves_before(group, at)
+    return inside + min(before, group.size - before - part.size)
+  }
+
+  none
+}
+
+fn graves_before(group: Group, at: Size) -> Int { group.parts[..at].sum(part => part.size) }
+
+// Returns where another part of a reversible group can begin. Each direction can only use the
+// starts that put the holder early enough.
+fn in_line_beside(
+  holder: Holder,
+  group: Group,
+  at: Size,
+  before: Int,
+  starts: [Span],
+) -> List<Span> {
+  after = group.size - before - group.parts[at].size
+  after_holder = group.size - holder.before - group.parts[holder.at].size
+  forward = up_to(starts, holder.latest - holder.before)
+  backward = up_to(starts, holder.latest - after_holder)
+  merged(shifted_by(forward, before) + shifted_by(backward, after))
+}
+
+// Returns where another part of a shuffled group can begin. If it's ahead of the holder, that does
+// best to come right after it. If it's behind, the holder does best to come first.
+fn shuffled_beside(holder: Holder, group: Group, size: Size, starts: [Span]) -> List<Span> {
+  holder_size = group.parts[holder.at].size
+  var part_counts = count_by_size(group.parts)
+  part_counts[holder_size] -= 1
+
+  ahead = after_any_others(starts, size, part_counts, proof_only(group))
+  past_holder = shifted_by(up_to(starts, holder.latest), holder_size)
+  behind = after_any_others(past_holder, size, part_counts, proof_only(group))
+  merged(up_to(ahead, holder.latest - size) + behind)
 }
 
 fn count_by_size(parts: [Group]) -> Map<Size, Int> {
@@ -185,6 +278,14 @@ fn shifted_by(spans: [Span], shift: Int) -> List<Span> {
   }
 
   spans.map(span => Span { first: span.first + shift, last: span.last + shift })
+}
+
+fn up_to(spans: [Span], last: Int) -> List<Span> {
+  spans.filter_map(span => if span.first <= last {
+    Span { first: span.first, last: min(span.last, last) }
+  } else {
+    none
+  })
 }
 
 fn merged(take spans: List<Span>) -> List<Span> {

@@ -4,18 +4,30 @@ import ./cemetery { Style }
 import ./model { GraveCount, seen_in }
 import ./numbering
 
-// Returns each grave's positions one by one.
-fn listed(grave_count: Size, styles: [Style]) -> List<List<Int>> {
+// Returns each grave's positions one by one, from either end or from the one nearer to a grave.
+fn listed(grave_count: Size, styles: [Style], from: Grave? = none) -> List<List<Int>> {
   tree = groups.build(grave_count, styles) else panic("the styles are solvable")
   var by_grave = List.filled(grave_count, List<Int>())
-  each_grave(tree, (grave, spans) => {
-    expect every at in 1..spans.size { spans[at - 1].last + 1 < spans[at].first }
-    for span in spans {
-      for position in span.first..=span.last { by_grave[grave].push(position) }
-    }
-  })
+  if from is some(near) {
+    each_grave_from(near, tree, (grave, spans) => by_grave[grave].extend(one_by_one(spans)))
+  } else {
+    each_grave(tree, (grave, spans) => by_grave[grave].extend(one_by_one(spans)))
+  }
 
   by_grave
+}
+
+fn one_by_one(spans: [Span]) -> List<Int> {
+  expect every at in 1..spans.size { spans[at - 1].last + 1 < spans[at].first }
+  spans.flat_map(span => List.filled_by(span.last - span.first + 1, at => span.first + at))
+}
+
+// Counts from each grave in turn, and compares its positions with those in the turned orderings.
+fn check_from_each(grave_count: Size, styles: [Style], orderings: [List<Grave>]) {
+  for near in 0..grave_count {
+    orders = model.read_from(near, orderings) else continue
+    expect listed(grave_count, styles, near) == model.seen_forward_in(orders, grave_count)
+  }
 }
 
 expect listed(1, [])[0] == [1]
@@ -41,6 +53,7 @@ test "in a larger tree, the positions are those of the numbered orderings" (seed
       })
 
       expect listed(16, styles) == seen_in(orders, 16)
+      check_from_each(16, styles, orders)
       return
     }
   }
@@ -71,4 +84,16 @@ test "a grave can be in the middle if the model has it there" (seed: u64, grave_
   for grave in 0..grave_count {
     expect can_be_in_the_middle(grave, tree) == (model.read_from(grave, orderings) is none)
   }
+}
+
+// Grave 2 is in the middle of ordering 1, and can only come nearer.
+expect listed(5, model.styles_of("012 123 34"), 0) == [[1], [2, 3], [2, 3], [4], [5]]
+
+// With nothing to go on, only the named grave keeps to one half.
+expect listed(4, [], 2) == [[1, 2, 3, 4], [1, 2, 3, 4], [1, 2], [1, 2, 3, 4]]
+
+test "the positions from one end are the model's" (seed: u64, grave_count: GraveCount) {
+  var rng = random.new(seed)
+  styles = model.solvable_styles(edit rng, grave_count, rng.below(8))
+  check_from_each(grave_count, styles, model.orderings(grave_count, styles))
 }
