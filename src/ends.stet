@@ -1,5 +1,6 @@
 // Tells an ordering's two ends apart by a grave that's nearer to one of them.
 import ./cemetery { Grave }
+import ./groups { Group }
 
 // Returns true if the grave lies beyond the middle of the order.
 fn is_in_second_half(grave: Grave, order: [Grave]) -> Bool {
@@ -11,4 +12,10 @@ fn is_in_second_half(grave: Grave, order: [Grave]) -> Bool {
 pub fn read_from(grave: Grave, take order: List<Grave>) -> List<Grave> {
   if is_in_second_half(grave, order) { order.reverse() }
   order
+}
+
+// Returns the tree as it's written from the end that's nearer to the grave.
+pub fn written_from(grave: Grave, take tree: Group) -> Group {
+  if is_in_second_half(grave, tree.graves()) { tree.turn() }
+  tree
 }

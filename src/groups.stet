@@ -138,6 +138,12 @@ pub fn Group.graves(self) -> List<Grave> {
   if @kind is :grave(grave) { [grave] } else { @parts.flat_map(part => part.graves()) }
 }
 
+// Writes the tree the other way round.
+pub fn Group.turn(edit self) {
+  for edit part in @parts { part.turn() }
+  @parts.reverse()
+}
+
 // Returns the index of the part that has one of the group's graves.
 pub fn Group.part_with(self, grave: Grave) -> Size {
   @parts.find_where(part => part.contains(grave)) else panic("the group has the grave")

@@ -26,10 +26,11 @@ data Options {
   without: List<cli.AnyText>,  // set this style aside
   fit: Bool,  // set aside each style that conflicts with those kept, trying the commonest first
   keep: List<cli.AnyText>,  // have --fit start with this style as kept
-  from: cli.AnyText?,  // have order count from the end that's nearer to this grave
+  from: cli.AnyText?,  // have order or positions count from the end that's nearer to this grave
 }
   where fit or keep.is_empty(), "--keep needs --fit",
-    from is none or command is :order(_, _), "--from only goes with order"
+    from is none or command is :order(_, _) | :positions(_),
+    "--from only goes with order or positions"
 
 Options is cli.Cli {
   command as "COMMAND", without as "--without STYLE", keep as "--keep STYLE", from as "--from GRAVE"
@@ -92,7 +93,7 @@ fn print_answer(command: Command, whole: Cemetery, entries: [Entry], from: Grave
   // This comes first, so that an unknown style is refused even if the kept ones conflict.
   asked = if command is :why(_, name) { sheet.find_styles(whole, [name.text()])[0] } else { none }
   site = Cemetery { graves: whole.graves, styles: selection.kept(entries) }
-  tree = groups.build(site.graves.size, site.styles) else return print_conflict(site)
+  var tree = groups.build(site.graves.size, site.styles) else return print_conflict(site)
   if from is some(grave) and positions.can_be_in_the_middle(grave, tree) {
     fail Refusal {
       message: "\"{site.graves[grave]}\" can lie exactly in the middle, so neither end is nearer",
@@ -112,7 +113,10 @@ fn print_answer(command: Command, whole: Cemetery, entries: [Entry], from: Grave
       report.ordering(site, order, print)
       return :ordering(order)
     }
-    :positions(_) => report.possible_positions(site, tree, print)
+    :positions(_) => {
+      if from is some(grave) { tree = ends.written_from(grave, tree) }
+      report.possible_positions(site, tree, from, print)
+    }
     :why(_, _) => {
       at = asked else panic("the style was looked up")
       wider = Cemetery { graves: site.graves, styles: selection.kept_with(entries, at) }

@@ -207,7 +207,8 @@ test "the help shows why, and each command's help shows the options" with scenar
     expect run_command("--help").stdout.contains("why TABLE STYLE")
     for command in ["", "tree", "count", "order", "positions", "why"] {
       help = run_command("{command} --help").stdout
-      expect ["--without STYLE", "--fit", "--keep STYLE"].all(option => help.contains(option))
+      options = ["--without STYLE", "--fit", "--keep STYLE", "--from GRAVE"]
+      expect options.all(option => help.contains(option))
     }
   })
 }
@@ -798,7 +799,7 @@ const ring = """
 
   """
 
-const from_commands: List<Text> = ["order - 1"]
+const from_commands: List<Text> = ["order - 1", "positions -"]
 
 test "--from turns an ordering round if the grave is in its second half" with scenarios {
   stdout = """
@@ -847,6 +848,91 @@ test "the positions of a style that's set aside follow the turned ordering" with
   })
 }
 
+test "--from counts positions from the end that's nearer to the grave" with scenarios {
+  stdout = """
+    Positions are counted from the end nearer to G15. Either end may be the older.
+
+    grave  positions
+    G15    1
+    G7     2
+    G18    3-4
+    G24    3-4
+    G3     5
+    G12    6-8
+    G30    6-8
+    G31    6, 8
+    G21    9
+
+    """
+  with_tool(() => {
+    expect run_command("positions - --from G15", input: hillside_list) == CommandResult { stdout }
+  })
+}
+
+test "the rows of positions come from that end too" with scenarios {
+  stdout = """
+    Positions are counted from the end nearer to G12. Either end may be the older.
+
+    grave  positions
+    G21    1
+    G31    2, 4
+    G30    2-4
+    G12    2-4
+    G3     5
+    G24    6-7
+    G18    6-7
+    G7     8
+    G15    9
+
+    """
+  with_tool(() => {
+    expect run_command("positions - --from G12", input: hillside_list) == CommandResult { stdout }
+  })
+}
+
+test "positions names the grave as the table does, in quotes if need be" with scenarios {
+  stdout = """
+    Positions are counted from the end nearer to "Pit 3, north". Either end may be the older.
+
+    grave           positions
+    F               1-2
+    "Pit 3, north"  1-2
+    D               3
+    C               4
+    B               5
+    A               6
+
+    Set aside 1 of 5 styles.
+
+    style  reason  graves
+    comb   named   A, F
+
+    """
+  name = each("Pit 3, north", " Pit  3,\u{a0}north")
+  with_tool(() => {
+    expect run_command("positions - --without comb --from '{name}'", input: ring)
+      == CommandResult { stdout }
+  })
+}
+
+// One half of the mirrored positions would give B just 2, and D just 4.
+test "a grave that can cross the middle keeps its positions on both sides" with scenarios {
+  stdout = """
+    Positions are counted from the end nearer to A. Either end may be the older.
+
+    grave  positions
+    A      1-2
+    B      2-3
+    C      3-4
+    D      1, 4
+
+    """
+  with_tool(() => {
+    expect run_command("positions - --from A", input: "grave,styles\nA,a\nB,a,b\nC,b\nD,\n")
+      == CommandResult { stdout }
+  })
+}
+
 test "--from leaves a conflict as it is" with scenarios {
   options = each("", "--without 'silver pin'") + each(" --from G15", " --from G3")
   with_tool(() => {
@@ -889,7 +975,7 @@ test "--from is refused with another command, or if it's given twice" with scena
     for command in ["tree -", "count -", "why - spearhead"] {
       expect run_command("{command} --from G15", input: disturbed) == CommandResult {
         exit_code: 2,
-        stderr: "graves: --from only goes with order (see --help)\n",
+        stderr: "graves: --from only goes with order or positions (see --help)\n",
       }
     }
 

@@ -25,19 +25,19 @@ pub spec fn can_be_at(position: Int, grave: Grave, tree: Group) -> Bool {
   }
 }
 
-// Visits the graves as they're written in the tree. Both directions of each ordering are counted.
-pub fn each_grave(tree: Group, visit: fn(Grave, [Span])) {
+// Visits the graves as they're written in the tree. Both directions of each ordering are counted,
+// or else just the one that has the grave `from` in the first half. That doesn't always leave one
+// half of a grave's mirrored positions, since it may cross the middle while `from` doesn't.
+pub fn each_grave(tree: Group, from: Grave?, visit: fn(Grave, [Span])) {
   proved require tree.covers(tree.size)
 
   starts = [Span { first: 1, last: 1 }]
-  proof placing_the_tree(tree, starts)
-  place(tree, starts, proof_only(tree), visit)
-}
-
-// Does the same for just the directions that have the grave `near` in the first half. These aren't
-// always one half of a grave's mirrored positions, since it may cross the middle without `near`.
-pub fn each_grave_from(near: Grave, tree: Group, visit: fn(Grave, [Span])) {
-  place_around(near, tree.size / 2, tree, [Span { first: 1, last: 1 }], proof_only(tree), visit)
+  if from is some(near) {
+    place_around(near, tree.size / 2, tree, starts, proof_only(tree), visit)
+  } else {
+    proof placing_the_tree(tree, starts)
+    place(tree, starts, proof_only(tree), visit)
+  }
 }
 
 // Returns true if some ordering has as many graves before this one as after it.

@@ -8,12 +8,7 @@ import ./numbering
 fn listed(grave_count: Size, styles: [Style], from: Grave? = none) -> List<List<Int>> {
   tree = groups.build(grave_count, styles) else panic("the styles are solvable")
   var by_grave = List.filled(grave_count, List<Int>())
-  if from is some(near) {
-    each_grave_from(near, tree, (grave, spans) => by_grave[grave].extend(one_by_one(spans)))
-  } else {
-    each_grave(tree, (grave, spans) => by_grave[grave].extend(one_by_one(spans)))
-  }
-
+  each_grave(tree, from, (grave, spans) => by_grave[grave].extend(one_by_one(spans)))
   by_grave
 }
 

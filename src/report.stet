@@ -73,16 +73,22 @@ pub fn ordering(site: Cemetery, order: [Grave], print: fn(Str)) {
   print_table(rows, [:right], print)
 }
 
-pub fn possible_positions(site: Cemetery, root: Group, print: fn(Str)) {
+pub fn possible_positions(site: Cemetery, root: Group, from: Grave?, print: fn(Str)) {
   proved require root.is_tree_for(site.graves.size, site.styles)
 
   names = site.graves.map(printed)
   widest = names.map(name => unicode.display_width(name)).max() else panic("there are graves")
   width = max(widest, "grave".size)
-  print("Positions are counted from either end, since either may be the older.")
+  print(
+    if from is some(near) {
+      "Positions are counted from the end nearer to {names[near]}. Either end may be the older."
+    } else {
+      "Positions are counted from either end, since either may be the older."
+    }
+  )
   print("")
   print("{unicode.pad_end("grave", width)}  positions")
-  positions.each_grave(root, (grave, spans) => {
+  positions.each_grave(root, from, (grave, spans) => {
     print("{unicode.pad_end(names[grave], width)}  {spans.map(span_text).join(", ")}")
   })
 }
