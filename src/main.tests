@@ -989,3 +989,78 @@ test "--from is refused with another command, or if it's given twice" with scena
     expect run_command("count hillside.csv --fit --fit") == run_command("count hillside.csv --fit")
   })
 }
+
+// Counts from a drawn grave, and compares the answers with the model's and with those without it.
+// It then adds the option to drawn ones, which have to keep the same styles as they do without it.
+fn check_from(edit rng: random.Rng, table: Table) {
+  chosen = drawn_selection(edit rng, table.site)
+  site = only(chosen.kept, table.site)
+  kept = Table { text: drawn.exact(edit rng, site), site }
+  orderings = model.orderings(site.graves.size, site.styles)
+  near = rng.below(site.graves.size)
+  from = shlex.join(["--from", site.graves[near]])
+  numbered = "order - {1 + rng.below(max(orderings.size, 1))}"
+
+  orders = model.read_from(near, orderings) else {
+    for command in [numbered, "positions -"] {
+      outcome = run_command("{command} {from} {chosen.options}", input: table.text)
+      expect outcome.exit_code == 2 and outcome.stdout == ""
+      expect outcome.stderr.contains("\"{site.graves[near]}\" can lie exactly in the middle")
+    }
+
+    return
+  }
+
+  if orders.is_empty() {
+    for command in [numbered, "positions -"] {
+      check_selected(
+        "{command} {from}",
+        table,
+        chosen,
+        run_command(command, input: kept.text),
+        none,
+      )
+    }
+
+    return
+  }
+
+  stdout = answer("{numbered} {from}", kept)
+  order = printout.ordering(stdout, site)
+  expect model.read_from(near, [printout.ordering(answer(numbered, kept), site)]) == [order]
+  check_selected("{numbered} {from}", table, chosen, CommandResult { stdout }, order)
+
+  rows = answer("positions - {from}", kept)
+  first = printout.ordering(answer("order - 1 {from}", kept), site)
+  found = printout.positions_from(near, rows, site, first)
+  expect found == model.seen_forward_in(orders, site.graves.size)
+  check_halves(found, printout.positions(answer("positions -", kept), site), first)
+  check_selected("positions - {from}", table, chosen, CommandResult { stdout: rows }, none)
+}
+
+// A grave that keeps to its side of the middle has just that half of its mirrored positions.
+fn check_halves(found: [List<Int>], mirrored: [List<Int>], first: [Grave]) {
+  for at, grave in first {
+    is_low = 2 * (at + 1) < first.size + 1
+    half = mirrored[grave].filter(position => if is_low {
+      2 * position <= first.size + 1
+    } else {
+      2 * position >= first.size + 1
+    })
+
+    if found[grave].all(position => half.has(position)) { expect found[grave] == half }
+  }
+}
+
+test "a drawn table gets the model's answers from one end" (seed: u64) with scenarios {
+  var rng = random.new(seed)
+  grave_count = 1 + rng.below(7)
+  site = drawn.site(edit rng, grave_count)
+  with_tool(() => check_from(edit rng, drawn.table_for(edit rng, site)))
+}
+
+test "so does one with awkward names" (seed: u64) with scenarios {
+  var rng = random.new(seed)
+  site = drawn.awkwardly_named(edit rng, 6, model.styles_of("34 12 124 01 23 02 45"))
+  with_tool(() => check_from(edit rng, drawn.grid(edit rng, site)))
+}

@@ -61,6 +61,22 @@ pub fn ordering(text: Str, site: Cemetery) -> List<Grave> {
 pub fn positions(text: Str, site: Cemetery) -> List<List<Int>> {
   lines = text.lines()
   expect lines[0] == "Positions are counted from either end, since either may be the older."
+  positions_below(lines, site)
+}
+
+// Returns the same for an answer that counts from a grave, having checked the order of its rows.
+pub fn positions_from(near: Grave, text: Str, site: Cemetery, order: [Grave]) -> List<List<Int>> {
+  lines = text.lines()
+  name = lines[0].strip_prefix("Positions are counted from the end nearer to ")
+      ?.strip_suffix(". Either end may be the older.")
+    else panic("the answer begins {lines[0]}")
+  expect grave_named(name, site) == near
+  rows = table_rows(lines[2..], ["grave", "positions"])
+  expect rows.map(row => grave_named(row[0], site)) == order
+  positions_below(lines, site)
+}
+
+fn positions_below(lines: [Str], site: Cemetery) -> List<List<Int>> {
   expect lines[1] == "" and lines.size == 3 + site.graves.size
   var by_grave = List.filled(site.graves.size, List<Int>())
   for row in table_rows(lines[2..], ["grave", "positions"]) {

@@ -15,6 +15,8 @@ same "line count" "$("$PROGRAM" count line.csv)" 1
 same "line tree" "$("$PROGRAM" tree line.csv | tail -n 1)" "└── G4999"
 same "line order" "$("$PROGRAM" order line.csv 1 | awk '$2 == "G" ($1 - 1)' | grep -c .)" 5000
 same "line positions" "$("$PROGRAM" positions line.csv | grep '^G10 ')" "G10    11, 4990"
+same "line order from" "$("$PROGRAM" order line.csv 1 --from G2500 | awk '$2 == "G" (5000 - $1)' | grep -c .)" 5000
+same "line positions from" "$("$PROGRAM" positions line.csv --from G2500 | grep '^G10 ')" "G10    4990"
 
 # One stray find joins the ends of that line into a ring, all of which is needed for the conflict.
 code=0
@@ -29,6 +31,8 @@ same "free count's length" "${#count}" 35660
 same "free count's start" "$(echo "$count" | cut -c 1-10)" 1423129840
 same "last ordering" "$("$PROGRAM" order free.csv "$count" | awk '$1 == 1 { print $2 }')" G9999
 same "free positions" "$("$PROGRAM" positions free.csv | grep -c ' 1-10000$')" 10000
+"$PROGRAM" positions free.csv --from G9999 > out
+same "free positions from" "$(sed -n 4p out), $(grep -c ' 1-10000$' out)" "G9999  1-5000, 9999"
 
 # Each style takes in one more grave, which makes a tree that's 1,999 groups deep.
 awk 'BEGIN {
@@ -41,6 +45,7 @@ awk 'BEGIN {
 same "nested tree" "$("$PROGRAM" tree nested.csv | grep -c 'may be shuffled')" 1999
 same "nested order" "$("$PROGRAM" order nested.csv 1 | awk '$2 == "G" ($1 - 1)' | grep -c .)" 2000
 same "nested positions" "$("$PROGRAM" positions nested.csv | tail -n 1)" "G1999  1, 2000"
+same "nested positions from" "$("$PROGRAM" positions nested.csv --from G0 | sed -n 4p)" "G0     1-1000"
 
 # 5,000 styles each last for up to 40 of 10,000 graves, and a tenth of their finds are missing.
 awk 'function draw(n) { seed = seed * 16807 % 2147483647; return seed % n }
