@@ -140,16 +140,27 @@ pub fn Group.graves(self) -> List<Grave> {
 
 // Writes the tree the other way round.
 pub fn Group.turn(edit self) {
+  claim means_the_same(self, old self)
+
+  spec before = self
   for edit part in @parts { part.turn() }
+
+  proof same_parts_mean_the_same(self, before)
+  spec inside_turned = self
   @parts.reverse()
+  proof rearranging(self, inside_turned)
 }
 
 // Returns the index of the part that has one of the group's graves.
 pub fn Group.part_with(self, grave: Grave) -> Size {
+  claim result < @parts.size and @parts[result].has(grave)
+
   @parts.find_where(part => part.contains(grave)) else panic("the group has the grave")
 }
 
 fn Group.contains(self, grave: Grave) -> Bool {
+  claim result == @has(grave)
+
   if @kind is :grave(own) { own == grave } else { @parts.any(part => part.contains(grave)) }
 }
 

@@ -90,6 +90,8 @@ fn run(options: Options) -> u8 {
 }
 
 fn print_answer(command: Command, whole: Cemetery, entries: [Entry], from: Grave?) -> Answer {
+  proved require if from is some(grave) { grave < whole.graves.size }
+
   // This comes first, so that an unknown style is refused even if the kept ones conflict.
   asked = if command is :why(_, name) { sheet.find_styles(whole, [name.text()])[0] } else { none }
   site = Cemetery { graves: whole.graves, styles: selection.kept(entries) }
@@ -109,8 +111,9 @@ fn print_answer(command: Command, whole: Cemetery, entries: [Entry], from: Grave
         message: "the orderings are numbered from 1 to {numbering.count(tree)}",
       }
 
+      proof rules.a_reversal_is_an_ordering(order, site.graves.size, site.styles)
       if from is some(grave) { order = ends.read_from(grave, order) }
-      report.ordering(site, order, print)
+      report.ordering(site, order, proof_only(from), print)
       return :ordering(order)
     }
     :positions(_) => {

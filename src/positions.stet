@@ -5,7 +5,7 @@
 import ./cemetery { Grave }
 import ./groups { Group, size_of }
 import ./layouts { all_written, can_line_up, lays_out, written }
-import ./rules { Way, has_each_grave_once, is_ahead }
+import ./rules { Way, has_each_grave_once, is_ahead, is_in_the_middle }
 
 part proofs/offsets, proofs/spans
 
@@ -42,24 +42,46 @@ pub fn each_grave(tree: Group, from: Grave?, visit: fn(Grave, [Span])) {
 
 // Returns true if some ordering has as many graves before this one as after it.
 pub fn can_be_in_the_middle(grave: Grave, tree: Group) -> Bool {
+  proved require tree.covers(tree.size), grave < tree.size
+  claim result == any order: List<Grave> {
+    has_each_grave_once(order, tree.size) and tree.permits(order) and is_in_the_middle(grave, order)
+  }
+
   if tree.size % 2 == 0 { return false }
   middle = tree.size / 2 + 1
-  spans = positions_of(grave, tree, [Span { first: 1, last: 1 }])
+  starts = [Span { first: 1, last: 1 }]
+  proof placing_the_tree(tree, starts)
+  spans = positions_of(grave, tree, starts, proof_only(tree))
+  prove include(spans, middle) == can_be_at(middle, grave, tree)
   spans.any(span => span.first <= middle <= span.last)
 }
 
 // Returns the positions of one of the group's graves, if the group can begin at `starts`.
-fn positions_of(grave: Grave, group: Group, starts: [Span]) -> List<Span> {
-  if group.kind is :grave(_) { return copy starts }
+fn positions_of(grave: Grave, group: Group, starts: [Span], tree: ProofOnly<Group>) -> List<Span> {
+  proved require tree.covers(tree.size), is_placed(group, starts, tree), group.has(grave)
+  claim every position: Int {
+    include(result, position) == can_be_at(position, grave, tree)
+  }
+
+  if group.kind is :grave(_) {
+    proof placing_a_grave(group, grave, starts, tree)
+    return copy starts
+  }
+
   at = group.part_with(grave)
-  positions_of(grave, group.parts[at], starts_of(group, at, starts))
+  part_starts = starts_of(group, at, starts)
+  proof placing_a_part(part_starts, group, at, starts, tree)
+  positions_of(grave, group.parts[at], part_starts, tree)
 }
 
 // Returns where one part can begin, if its group can begin at `starts`.
 fn starts_of(group: Group, at: Size, starts: [Span]) -> List<Span> {
+  proved require at < group.parts.size
+  claim are_starts_of(result, group, at, starts)
+
   size = group.parts[at].size
   if group.kind is :shuffled {
-    return after_any_others(starts, size, count_by_size(group.parts), proof_only(group))
+    return after_any_others(starts, size, count_by_size(group.parts), proof_only(group.parts))
   }
 
   before = graves_before(group, at)
@@ -100,7 +122,7 @@ fn place(group: Group, starts: [Span], tree: ProofOnly<Group>, visit: fn(Grave, 
     :shuffled => {
       // Parts of the same size have the same starts, and a large group has few different sizes.
       part_counts = count_by_size(group.parts)
-      whole: ProofOnly<Group> = proof_only(group)
+      parts: ProofOnly<List<Group>> = proof_only(group.parts)
       var starts_by_size = Map<Size, List<Span>>()
       for part in group.parts {
         invariant every size, spans in starts_by_size {
@@ -109,7 +131,7 @@ fn place(group: Group, starts: [Span], tree: ProofOnly<Group>, visit: fn(Grave, 
 
         part_starts = starts_by_size.get_or_insert_by(
           part.size,
-          () => after_any_others(starts, part.size, part_counts, whole),
+          () => after_any_others(starts, part.size, part_counts, parts),
         )
         place(part, part_starts, tree, visit)
       }
@@ -197,10 +219,11 @@ fn shuffled_beside(holder: Holder, group: Group, size: Size, starts: [Span]) -> 
   holder_size = group.parts[holder.at].size
   var part_counts = count_by_size(group.parts)
   part_counts[holder_size] -= 1
+  others: ProofOnly<List<Group>> = proof_only(group.parts.without(holder.at))
 
-  ahead = after_any_others(starts, size, part_counts, proof_only(group))
+  ahead = after_any_others(starts, size, part_counts, others)
   past_holder = shifted_by(up_to(starts, holder.latest), holder_size)
-  behind = after_any_others(past_holder, size, part_counts, proof_only(group))
+  behind = after_any_others(past_holder, size, part_counts, others)
   merged(up_to(ahead, holder.latest - size) + behind)
 }
 
@@ -217,17 +240,15 @@ fn count_by_size(parts: [Group]) -> Map<Size, Int> {
 }
 
 // Returns where a part can start if any of the other parts may go before it. `part_counts` says how
-// many parts the group has of each size, including this one.
+// many of the parts have each size, including this one.
 fn after_any_others(
   starts: [Span],
   own_size: Size,
   part_counts: Map<Size, Int>,
-  group: ProofOnly<Group>,
+  parts: ProofOnly<List<Group>>,
 ) -> List<Span> {
-  proved require group.kind is :shuffled,
-    counts_sizes(part_counts, group.parts),
-    sizes_of(group.parts).has(own_size)
-  claim are_starts_by_size(result, own_size, group, starts)
+  proved require counts_sizes(part_counts, parts), sizes_of(parts).has(own_size)
+  claim are_after_others(result, own_size, parts, starts)
 
   var spans = copy starts
   spec var done = List<Size>()
@@ -236,11 +257,7 @@ fn after_any_others(
     invariant are_after_some(spans, done, starts)
     invariant every each: Size {
       done.count_of(each)
-        == if _rest.has(each) {
-          0
-        } else {
-          sizes_of(group.parts).count_of(each) - Int(each == own_size)
-        }
+        == if _rest.has(each) { 0 } else { sizes_of(parts).count_of(each) - Int(each == own_size) }
     }
 
     others = if size == own_size { part_count - 1 } else { part_count }
@@ -261,7 +278,7 @@ fn after_any_others(
     spec done = with_copies(done, size, others)
   }
 
-  proof starts_in_a_shuffle(spans, done, own_size, group, starts)
+  proof starts_in_a_shuffle(spans, done, own_size, parts, starts)
   spans
 }
 

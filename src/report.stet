@@ -60,8 +60,9 @@ fn branches(site: Cemetery, group: Group, margin: Str, print: fn(Str)) {
   }
 }
 
-pub fn ordering(site: Cemetery, order: [Grave], print: fn(Str)) {
+pub fn ordering(site: Cemetery, order: [Grave], from: ProofOnly<Grave?>, print: fn(Str)) {
   proved require rules.is_ordering(order, site.graves.size, site.styles)
+  proved require if from is some(grave) { rules.is_in_first_half(grave, order) }
 
   var rows: List<List<Text>> = [["position", "grave", "styles"]]
   for at, grave in order {

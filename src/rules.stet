@@ -115,3 +115,18 @@ pub proof fn ranks_are_indexes(order: [Grave], grave_count: Int) {
 
 // An ordering and its reversal count as one.
 pub spec fn is_same_ordering(a: [Grave], b: [Grave]) -> Bool { a == b or a == b.reversed() }
+
+pub proof fn a_reversal_is_an_ordering(order: [Grave], grave_count: Int, styles: [Style]) {
+  require is_ordering(order, grave_count, styles)
+  claim is_ordering(order.reversed(), grave_count, styles)
+}
+
+// Fewer graves lie before this one than after it.
+pub spec fn is_in_first_half(grave: Grave, order: [Grave]) -> Bool {
+  any at, each in order { each == grave and at < order.size - 1 - at }
+}
+
+// As many graves lie before this one as after it.
+pub spec fn is_in_the_middle(grave: Grave, order: [Grave]) -> Bool {
+  any at, each in order { each == grave and at == order.size - 1 - at }
+}

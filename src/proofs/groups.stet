@@ -78,7 +78,7 @@ pub proof fn opening(group: Group) {
   }
 }
 
-spec fn means_the_same(a: Group, b: Group) -> Bool {
+pub spec fn means_the_same(a: Group, b: Group) -> Bool {
   a.size == b.size
     and (every grave: Grave { a.has(grave) == b.has(grave) })
     and every order: List<Grave> { a.permits(order) == b.permits(order) }

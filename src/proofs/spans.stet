@@ -246,27 +246,43 @@ spec fn are_starts_by_size(spans: [Span], size: Size, group: Group, starts: [Spa
   }
 }
 
+// The spans have each of the starts, plus the sizes of any of the parts.
+spec fn are_after_parts(spans: [Span], parts: [Group], starts: [Span]) -> Bool {
+  every position: Int {
+    include(spans, position) == any start in 1..position + 1 {
+      include(starts, start) and some_add_up_to(sizes_of(parts), position - start)
+    }
+  }
+}
+
+// That holds of the other parts, for each part that has this size.
+spec fn are_after_others(spans: [Span], size: Size, parts: [Group], starts: [Span]) -> Bool {
+  every at, part in parts {
+    if part.size == size { are_after_parts(spans, parts.without(at), starts) }
+  }
+}
+
 proof fn starts_in_a_shuffle(
   spans: [Span],
   others: [Size],
   size: Size,
-  group: Group,
+  parts: [Group],
   starts: [Span],
 ) {
-  require group.kind is :shuffled, are_after_some(spans, others, starts)
+  require are_after_some(spans, others, starts)
   require every other: Size {
-    others.count_of(other) + Int(other == size) == sizes_of(group.parts).count_of(other)
+    others.count_of(other) + Int(other == size) == sizes_of(parts).count_of(other)
   }
 
-  claim are_starts_by_size(spans, size, group, starts)
+  claim are_after_others(spans, size, parts, starts)
 
-  prove every at, part in group.parts {
-    if part.size == size { are_starts_of(spans, group, at, starts) }
+  prove every at, part in parts {
+    if part.size == size { are_after_parts(spans, parts.without(at), starts) }
   } by {
-    rest = sizes_of(group.parts.without(at))
+    rest = sizes_of(parts.without(at))
     prove every position: Int {
       include(spans, position) == any start in 1..position + 1 {
-        include(starts, start) and can_go_before(group, at, position - start)
+        include(starts, start) and some_add_up_to(rest, position - start)
       }
     } by {
       sizes_go_in_any_order(position, others, rest, starts)
