@@ -7,7 +7,7 @@ import ./groups { Group, size_of }
 import ./layouts { all_written, can_line_up, lays_out, written }
 import ./rules { Way, has_each_grave_once, is_ahead, is_in_the_middle }
 
-part proofs/offsets, proofs/spans
+part proofs/offsets, proofs/pairs, proofs/spans
 
 // The positions from `first` to `last`, counted from 1. Spans in a list rise, and don't touch.
 pub data Span { first: Int, last: Int } where 1 <= first <= last

@@ -1,0 +1,308 @@
+// Why a grave's offsets can still be worked out a group at a time when another grave, `near`, has
+// to come early. `room` is how many places at the start of the group `near` may take.
+part of positions
+
+spec fn can_pair(group: Group, grave: Grave, offset: Int, near: Grave, room: Int) -> Bool {
+  claim if result { offset >= 0 }
+
+  if group.kind is :grave(own) {
+    return own == grave and own == near and offset == 0 and room > 0
+  }
+
+  any at, part in group.parts {
+    part.has(grave) and any before in 0..offset + 1 {
+      if part.has(near) {
+        can_go_before(group, at, before)
+          and can_pair(part, grave, offset - before, near, room - before)
+      } else {
+        leaves_room(group, at, before, near, room) and can_have_offset(part, grave, offset - before)
+      }
+    }
+  }
+}
+
+// That many graves can go before a part, while `near` is early enough in another.
+spec fn leaves_room(group: Group, at: Int, before: Int, near: Grave, room: Int) -> Bool {
+  require 0 <= at < group.parts.size
+
+  any held, holder in group.parts {
+    held != at and holder.has(near) and any lead in 0..room {
+      can_have_offset(holder, near, lead) and can_go_beside(group, at, before, held, room - lead)
+    }
+  }
+}
+
+// That many graves can go before one part, while fewer than `room` go before another.
+spec fn can_go_beside(group: Group, at: Int, before: Int, held: Int, room: Int) -> Bool {
+  require are_two_parts(group.parts, at, held)
+
+  parts = group.parts
+  if group.kind is :shuffled {
+    sizes = sizes_of(without_both(parts, at, held))
+    return (some_add_up_to(sizes, before) and before + parts[at].size < room)
+      or (some_add_up_to(sizes, before - parts[held].size) and 0 < room)
+  }
+
+  (before == size_of(parts[..at]) and size_of(parts[..held]) < room)
+    or (before == size_of(parts[at + 1..]) and size_of(parts[held + 1..]) < room)
+}
+
+spec fn are_two_parts(parts: [Group], at: Int, held: Int) -> Bool {
+  0 <= at < parts.size and 0 <= held < parts.size and at != held
+}
+
+spec fn without_both(parts: [Group], at: Int, held: Int) -> [Group] {
+  require are_two_parts(parts, at, held)
+
+  parts.without(held).without(if at < held { at } else { at - 1 })
+}
+
+proof fn taking_both_out(parts: [Group], at: Int, held: Int) {
+  require are_two_parts(parts, at, held)
+  claim identical(without_both(parts, at, held), without_both(parts, held, at))
+  claim is_permutation(without_both(parts, at, held) + [parts[at]], parts.without(held))
+}
+
+// Each pair that's worked out occurs in some order
+
+// A way to line up a group's parts, and the indexes in it of two of them.
+spec data Line { parts: List<Group>, at: Int, held: Int }
+
+spec fn line_beside(group: Group, at: Int, before: Int, held: Int, room: Int) -> Line {
+  require are_two_parts(group.parts, at, held)
+
+  (parts, last) = (group.parts, group.parts.size - 1)
+  if group.kind is :shuffled {
+    rest = without_both(parts, at, held)
+    if some_add_up_to(sizes_of(rest), before) and before + parts[at].size < room {
+      Split { early, late } = split(rest, before)
+      line = early + [parts[at]] + [parts[held]] + late
+      return Line { parts: line, at: early.size, held: early.size + 1 }
+    }
+
+    Split { early, late } = split(rest, before - parts[held].size)
+    return Line { parts: [parts[held]] + early + [parts[at]] + late, at: early.size + 1, held: 0 }
+  }
+
+  if before == size_of(parts[..at]) and size_of(parts[..held]) < room {
+    return Line { parts, at, held }
+  }
+
+  Line { parts: parts.reversed(), at: last - at, held: last - held }
+}
+
+// The line has the part at this index, after that many graves.
+spec fn is_lined_at(line: [Group], at: Int, part: Group, before: Int) -> Bool {
+  0 <= at < line.size and identical(line[at], part) and size_of(line[..at]) == before
+}
+
+proof fn lining_up_backward(parts: [Group], at: Int) {
+  require 0 <= at < parts.size
+  claim is_lined_at(parts.reversed(), parts.size - 1 - at, parts[at], size_of(parts[at + 1..]))
+
+  prove identical(parts.reversed()[..parts.size - 1 - at], parts[at + 1..].reversed())
+}
+
+proof fn going_beside(group: Group, at: Int, before: Int, held: Int, room: Int) {
+  require are_two_parts(group.parts, at, held), can_go_beside(group, at, before, held, room)
+
+  spec line = line_beside(group, at, before, held, room)
+  claim can_line_up(group, line.parts)
+  claim is_lined_at(line.parts, line.at, group.parts[at], before)
+  claim are_two_parts(line.parts, line.at, line.held)
+    and identical(line.parts[line.held], group.parts[held])
+    and size_of(line.parts[..line.held]) < room
+
+  parts = group.parts
+  if group.kind is :shuffled {
+    rest = without_both(parts, at, held)
+    is_first = some_add_up_to(sizes_of(rest), before) and before + parts[at].size < room
+    total = if is_first { before } else { before - parts[held].size }
+    splitting(rest, total)
+    early = split(rest, total).early
+    prove identical(line.parts[..line.at], if is_first { early } else { [parts[held]] + early })
+    taking_both_out(parts, at, held)
+    prove identical(parts, parts[..held] + [parts[held]] + parts[held + 1..])
+  } else {
+    lining_up_backward(parts, at)
+    lining_up_backward(parts, held)
+  }
+}
+
+// Lays out a line, with these layouts for two of its parts.
+spec fn laid_with(line: [Group], first: Int, a: [Grave], second: Int, b: [Grave]) -> [Grave] {
+  require 0 <= first < second < line.size
+
+  all_written(line[..first])
+    + a
+    + all_written(line[first + 1..second])
+    + b
+    + all_written(line[second + 1..])
+}
+
+spec fn has_from(graves: [Grave], start: Int, inner: [Grave]) -> Bool {
+  0 <= start <= graves.size - inner.size
+    and every at, grave in inner { graves[start + at] == grave }
+}
+
+proof fn laying_two(line: [Group], first: Int, a: [Grave], second: Int, b: [Grave]) {
+  require 0 <= first < second < line.size, lays_out(a, [line[first]]), lays_out(b, [line[second]])
+
+  spec graves = laid_with(line, first, a, second, b)
+  claim lays_out(graves, line)
+  claim has_from(graves, size_of(line[..first]), a), has_from(graves, size_of(line[..second]), b)
+
+  (early, between, late) = (line[..first], line[first + 1..second], line[second + 1..])
+  layouts.all_written_lays_out(early)
+  layouts.all_written_lays_out(between)
+  layouts.all_written_lays_out(late)
+  layouts.laid_out_by_halves(all_written(early), early, a, [line[first]])
+  prove identical(early + [line[first]], line[..first + 1])
+  layouts.laid_out_by_halves(
+    all_written(early) + a,
+    line[..first + 1],
+    all_written(between),
+    between,
+  )
+  prove identical(line[..first + 1] + between, line[..second])
+  head = all_written(early) + a + all_written(between)
+  layouts.laid_out_by_halves(head, line[..second], b, [line[second]])
+  prove identical(line[..second] + [line[second]], line[..second + 1])
+  layouts.laid_out_by_halves(head + b, line[..second + 1], all_written(late), late)
+  prove identical(line[..second + 1] + late, line)
+}
+
+spec fn is_pair_laid(
+  graves: [Grave],
+  group: Group,
+  grave: Grave,
+  offset: Int,
+  near: Grave,
+  room: Int,
+) -> Bool {
+  is_laid_at(graves, group, grave, offset) and any at, each in graves { each == near and at < room }
+}
+
+spec fn has_a_pair_layout(group: Group, grave: Grave, offset: Int, near: Grave, room: Int) -> Bool {
+  any graves: List<Grave> { is_pair_laid(graves, group, grave, offset, near, room) }
+}
+
+proof fn pair_in_one_part(
+  group: Group,
+  at: Int,
+  before: Int,
+  grave: Grave,
+  offset: Int,
+  near: Grave,
+  room: Int,
+) {
+  require group.size <= Size.max_items(), 0 <= at < group.parts.size
+  require can_go_before(group, at, before)
+  require has_a_pair_layout(group.parts[at], grave, offset - before, near, room - before)
+  claim has_a_pair_layout(group, grave, offset, near, room)
+
+  part = group.parts[at]
+  Split { early, late } = around(group, at, before)
+  going_around(group, at, before)
+  layouts.all_written_lays_out(early)
+  layouts.all_written_lays_out(late)
+  prove every inner: List<Grave> {
+    if is_pair_laid(inner, part, grave, offset - before, near, room - before) {
+      has_a_pair_layout(group, grave, offset, near, room)
+    }
+  } by {
+    layouts.laid_out_by_halves(all_written(early), early, inner, [part])
+    layouts.laid_out_by_halves(all_written(early) + inner, early + [part], all_written(late), late)
+    graves = all_written(early) + inner + all_written(late)
+    layouts.a_line_lays_out_its_group(graves, early + [part] + late, group)
+    prove has_from(graves, before, inner)
+    prove is_pair_laid(graves, group, grave, offset, near, room)
+  }
+}
+
+proof fn pair_in_two_parts(
+  group: Group,
+  at: Int,
+  before: Int,
+  held: Int,
+  grave: Grave,
+  offset: Int,
+  near: Grave,
+  lead: Int,
+  room: Int,
+) {
+  require group.size <= Size.max_items(), are_two_parts(group.parts, at, held)
+  require can_go_beside(group, at, before, held, room - lead)
+  require has_a_layout(group.parts[at], grave, offset - before)
+  require has_a_layout(group.parts[held], near, lead)
+  claim has_a_pair_layout(group, grave, offset, near, room)
+
+  line = line_beside(group, at, before, held, room - lead)
+  going_beside(group, at, before, held, room - lead)
+  prove every a: List<Grave> {
+    every b: List<Grave> {
+      if is_laid_at(a, group.parts[at], grave, offset - before)
+          and is_laid_at(b, group.parts[held], near, lead) {
+        has_a_pair_layout(group, grave, offset, near, room)
+      }
+    }
+  } by {
+    (first, early, second, late) = if line.at < line.held {
+      (line.at, a, line.held, b)
+    } else {
+      (line.held, b, line.at, a)
+    }
+
+    laying_two(line.parts, first, early, second, late)
+    graves = laid_with(line.parts, first, early, second, late)
+    layouts.a_line_lays_out_its_group(graves, line.parts, group)
+    prove graves[offset] == grave and graves[size_of(line.parts[..line.held]) + lead] == near
+    prove is_pair_laid(graves, group, grave, offset, near, room)
+  }
+}
+
+proof fn pairs_occur(group: Group, grave: Grave, offset: Int, near: Grave, room: Int) {
+  require group.size <= Size.max_items(), can_pair(group, grave, offset, near, room)
+  claim has_a_pair_layout(group, grave, offset, near, room)
+
+  if group.kind is :grave(_) {
+    layouts.written_lays_out(group)
+    prove is_pair_laid(written(group), group, grave, offset, near, room)
+    return
+  }
+
+  prove every at, part in group.parts {
+    every before in 0..offset + 1 {
+      if can_go_before(group, at, before)
+          and can_pair(part, grave, offset - before, near, room - before) {
+        has_a_pair_layout(group, grave, offset, near, room)
+      }
+    }
+  } by {
+    pairs_occur(part, grave, offset - before, near, room - before)
+    pair_in_one_part(group, at, before, grave, offset, near, room)
+  }
+
+  prove every at, part in group.parts {
+    every before in 0..offset + 1 {
+      if leaves_room(group, at, before, near, room)
+          and can_have_offset(part, grave, offset - before) {
+        has_a_pair_layout(group, grave, offset, near, room)
+      }
+    }
+  } by {
+    offsets_occur(part, grave, offset - before)
+    prove every held, holder in group.parts {
+      every lead in 0..room {
+        if held != at
+            and can_have_offset(holder, near, lead)
+            and can_go_beside(group, at, before, held, room - lead) {
+          has_a_pair_layout(group, grave, offset, near, room)
+        }
+      }
+    } by {
+      offsets_occur(holder, near, lead)
+      pair_in_two_parts(group, at, before, held, grave, offset, near, lead, room)
+    }
+  }
+}
