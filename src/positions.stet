@@ -5,7 +5,7 @@
 import ./cemetery { Grave }
 import ./groups { Group, size_of }
 import ./layouts { all_written, can_line_up, lays_out, written }
-import ./rules { Way, has_each_grave_once, is_ahead, is_in_the_middle }
+import ./rules { Way, has_each_grave_once, is_ahead, is_in_first_half, is_in_the_middle }
 
 part proofs/offsets, proofs/pairs, proofs/spans
 
@@ -16,12 +16,13 @@ pub spec fn include(spans: [Span], position: Int) -> Bool {
   any span in spans { span.first <= position <= span.last }
 }
 
-// The tree permits an order that has the grave at this position.
-pub spec fn can_be_at(position: Int, grave: Grave, tree: Group) -> Bool {
+// The tree permits an order that has the grave at this position, and any `from` in its first half.
+pub spec fn can_be_at(position: Int, grave: Grave, tree: Group, from: Grave?) -> Bool {
   any order: List<Grave> {
     has_each_grave_once(order, tree.size)
       and tree.permits(order)
       and order.get(position - 1) == grave
+      and if from is some(near) { is_in_first_half(near, order) }
   }
 }
 
@@ -52,7 +53,7 @@ pub fn can_be_in_the_middle(grave: Grave, tree: Group) -> Bool {
   starts = [Span { first: 1, last: 1 }]
   proof placing_the_tree(tree, starts)
   spans = positions_of(grave, tree, starts, proof_only(tree))
-  prove include(spans, middle) == can_be_at(middle, grave, tree)
+  prove include(spans, middle) == can_be_at(middle, grave, tree, none)
   spans.any(span => span.first <= middle <= span.last)
 }
 
@@ -60,7 +61,7 @@ pub fn can_be_in_the_middle(grave: Grave, tree: Group) -> Bool {
 fn positions_of(grave: Grave, group: Group, starts: [Span], tree: ProofOnly<Group>) -> List<Span> {
   proved require tree.covers(tree.size), is_placed(group, starts, tree), group.has(grave)
   claim every position: Int {
-    include(result, position) == can_be_at(position, grave, tree)
+    include(result, position) == can_be_at(position, grave, tree, none)
   }
 
   if group.kind is :grave(_) {
@@ -91,7 +92,7 @@ fn starts_of(group: Group, at: Size, starts: [Span]) -> List<Span> {
 // Every visit goes through here, so that a grave is only ever given its exact positions.
 fn tell(grave: Grave, spans: [Span], tree: ProofOnly<Group>, visit: fn(Grave, [Span])) {
   proved require every position: Int {
-    include(spans, position) == can_be_at(position, grave, tree)
+    include(spans, position) == can_be_at(position, grave, tree, none)
   }
 
   visit(grave, spans)

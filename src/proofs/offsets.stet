@@ -201,13 +201,29 @@ proof fn offsets_are_found(group: Group, grave: Grave, order: [Grave]) {
   claim can_have_offset(group, grave, count_ahead(written(group), grave, order))
 
   if group.parts.find_where(part => part.has(grave)) is some(at) {
-    (parts, part) = (group.parts, group.parts[at])
     offsets_are_found(group.parts[at], grave, order)
-    prove groups.are_apart(parts, order)
-    others_ahead(parts.without(at), part, grave, order)
-    if groups.are_in_line(parts, order, :forward) { in_line_ahead(parts, at, order, :forward) }
-    counting_around(parts, at, grave, order)
+    offset_by_parts(group, at, grave, order)
   }
+}
+
+// How many of the group's graves are ahead of one of its parts.
+spec fn size_before(group: Group, at: Int, order: [Grave]) -> Int {
+  require 0 <= at < group.parts.size
+
+  size_ahead(group.parts.without(at), group.parts[at], order)
+}
+
+proof fn offset_by_parts(group: Group, at: Int, grave: Grave, order: [Grave]) {
+  require 0 <= at < group.parts.size, group.parts[at].has(grave), group.permits(order)
+  claim can_go_before(group, at, size_before(group, at, order))
+  claim count_ahead(written(group), grave, order)
+    == size_before(group, at, order) + count_ahead(written(group.parts[at]), grave, order)
+
+  (parts, part) = (group.parts, group.parts[at])
+  prove groups.are_apart(parts, order)
+  others_ahead(parts.without(at), part, grave, order)
+  if groups.are_in_line(parts, order, :forward) { in_line_ahead(parts, at, order, :forward) }
+  counting_around(parts, at, grave, order)
 }
 
 proof fn counting_around(parts: [Group], at: Int, grave: Grave, order: [Grave]) {
@@ -245,7 +261,7 @@ proof fn just_once(order: [Grave], grave: Grave) {
 
 proof fn offsets_are_positions(tree: Group, grave: Grave, position: Int) {
   require tree.covers(tree.size)
-  claim can_have_offset(tree, grave, position - 1) == can_be_at(position, grave, tree)
+  claim can_have_offset(tree, grave, position - 1) == can_be_at(position, grave, tree, none)
 
   if can_have_offset(tree, grave, position - 1) { offsets_occur(tree, grave, position - 1) }
 

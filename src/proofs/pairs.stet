@@ -306,3 +306,112 @@ proof fn pairs_occur(group: Group, grave: Grave, offset: Int, near: Grave, room:
     }
   }
 }
+
+// Each pair that occurs in some order is worked out
+
+// Whatever is ahead of one part is ahead of a later one too.
+proof fn more_ahead_of_a_later(others: [Group], early: Group, late: Group, order: [Grave]) {
+  require early.precedes(late, order, :forward)
+  claim size_ahead(others, early, order) <= size_ahead(others, late, order)
+
+  layouts.has_a_grave(early)
+  prove every other in others {
+    if other.precedes(early, order, :forward) { other.precedes(late, order, :forward) }
+  }
+}
+
+proof fn ahead_without_both(group: Group, at: Int, held: Int, order: [Grave]) {
+  require are_two_parts(group.parts, at, held)
+
+  spec (part, holder) = (group.parts[at], group.parts[held])
+  claim size_before(group, at, order)
+    == size_ahead(without_both(group.parts, at, held), part, order)
+      + size_ahead([holder], part, order)
+
+  taking_both_out(group.parts, held, at)
+  size_ahead_by_halves(without_both(group.parts, at, held), [holder], part, order)
+}
+
+proof fn beside_is_found(
+  group: Group,
+  at: Int,
+  held: Int,
+  grave: Grave,
+  room: Int,
+  order: [Grave],
+) {
+  require are_two_parts(group.parts, at, held), group.parts[at].has(grave), group.permits(order)
+  require size_before(group, held, order) < room
+  claim can_go_beside(group, at, size_before(group, at, order), held, room)
+
+  (parts, part, holder) = (group.parts, group.parts[at], group.parts[held])
+  if group.kind is :shuffled {
+    rest = without_both(parts, at, held)
+    taking_both_out(parts, at, held)
+    others_ahead(rest, part, grave, order)
+    ahead_without_both(group, at, held, order)
+    ahead_without_both(group, held, at, order)
+    prove part.is_apart_from(holder, order)
+    if not holder.precedes(part, order, :forward) {
+      more_ahead_of_a_later(rest, part, holder, order)
+    }
+  } else {
+    way: Way = if groups.are_in_line(parts, order, :forward) { :forward } else { :backward }
+    in_line_ahead(parts, at, order, way)
+    in_line_ahead(parts, held, order, way)
+  }
+}
+
+proof fn pairs_are_found(group: Group, grave: Grave, near: Grave, room: Int, order: [Grave]) {
+  require group.has(grave), group.has(near), group.permits(order)
+  require count_ahead(written(group), near, order) < room
+  claim can_pair(group, grave, count_ahead(written(group), grave, order), near, room)
+
+  if group.parts.find_where(part => part.has(grave)) is some(at) {
+    (part, before) = (group.parts[at], size_before(group, at, order))
+    offset_by_parts(group, at, grave, order)
+    if part.has(near) {
+      offset_by_parts(group, at, near, order)
+      pairs_are_found(group.parts[at], grave, near, room - before, order)
+    } else if group.parts.find_where(holder => holder.has(near)) is some(held) {
+      lead = count_ahead(written(group.parts[held]), near, order)
+      offset_by_parts(group, held, near, order)
+      offsets_are_found(group.parts[held], near, order)
+      offsets_are_found(part, grave, order)
+      beside_is_found(group, at, held, grave, room - lead, order)
+      prove leaves_room(group, at, before, near, room)
+    }
+  }
+}
+
+proof fn pairs_are_positions(tree: Group, grave: Grave, position: Int, near: Grave) {
+  require tree.covers(tree.size)
+  claim can_pair(tree, grave, position - 1, near, tree.size / 2)
+    == can_be_at(position, grave, tree, near)
+
+  if can_pair(tree, grave, position - 1, near, tree.size / 2) {
+    pairs_occur(tree, grave, position - 1, near, tree.size / 2)
+    prove every graves: List<Grave> {
+      if is_pair_laid(graves, tree, grave, position - 1, near, tree.size / 2) {
+        can_be_at(position, grave, tree, near)
+      }
+    } by {
+      layouts.a_layout_is_an_order(graves, tree)
+    }
+  }
+
+  prove every order: List<Grave> {
+    every at in 0..tree.size / 2 {
+      if has_each_grave_once(order, tree.size)
+          and tree.permits(order)
+          and order.get(position - 1) == grave
+          and order[at] == near {
+        can_pair(tree, grave, position - 1, near, tree.size / 2)
+      }
+    }
+  } by {
+    offset_is_index(tree, order, position - 1)
+    offset_is_index(tree, order, at)
+    pairs_are_found(tree, grave, near, tree.size / 2, order)
+  }
+}

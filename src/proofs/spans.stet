@@ -40,7 +40,7 @@ proof fn placing_a_grave(group: Group, grave: Grave, starts: [Span], tree: Group
     is_placed(group, starts, tree),
     group.kind is :grave(own) and own == grave
   claim every position: Int {
-    include(starts, position) == can_be_at(position, grave, tree)
+    include(starts, position) == can_be_at(position, grave, tree, none)
   } by {
     offsets_are_positions(tree, grave, position)
   }
