@@ -7,7 +7,7 @@ import ./groups { Group, size_of }
 import ./layouts { all_written, can_line_up, lays_out, written }
 import ./rules { Way, has_each_grave_once, is_ahead, is_in_first_half, is_in_the_middle }
 
-part proofs/offsets, proofs/pairs, proofs/spans
+part proofs/holders, proofs/offsets, proofs/pairs, proofs/spans
 
 // The positions from `first` to `last`, counted from 1. Spans in a list rise, and don't touch.
 pub data Span { first: Int, last: Int } where 1 <= first <= last
@@ -30,14 +30,15 @@ pub spec fn can_be_at(position: Int, grave: Grave, tree: Group, from: Grave?) ->
 // or else just the one that has the grave `from` in the first half. That doesn't always leave one
 // half of a grave's mirrored positions, since it may cross the middle while `from` doesn't.
 pub fn each_grave(tree: Group, from: Grave?, visit: fn(Grave, [Span])) {
-  proved require tree.covers(tree.size)
+  proved require tree.covers(tree.size), if from is some(near) { near < tree.size }
 
   starts = [Span { first: 1, last: 1 }]
   if from is some(near) {
+    proof placing_the_tree_around(near, tree, starts)
     place_around(near, tree.size / 2, tree, starts, proof_only(tree), visit)
   } else {
     proof placing_the_tree(tree, starts)
-    place(tree, starts, proof_only(tree), visit)
+    place(tree, starts, proof_only(tree), proof_only(from), visit)
   }
 }
 
@@ -59,19 +60,15 @@ pub fn can_be_in_the_middle(grave: Grave, tree: Group) -> Bool {
 
 // Returns the positions of one of the group's graves, if the group can begin at `starts`.
 fn positions_of(grave: Grave, group: Group, starts: [Span], tree: ProofOnly<Group>) -> List<Span> {
-  proved require tree.covers(tree.size), is_placed(group, starts, tree), group.has(grave)
+  proved require is_placed(group, starts, tree, none), group.has(grave)
   claim every position: Int {
     include(result, position) == can_be_at(position, grave, tree, none)
   }
 
-  if group.kind is :grave(_) {
-    proof placing_a_grave(group, grave, starts, tree)
-    return copy starts
-  }
-
+  if group.kind is :grave(_) { return copy starts }
   at = group.part_with(grave)
   part_starts = starts_of(group, at, starts)
-  proof placing_a_part(part_starts, group, at, starts, tree)
+  proof placing_a_part(part_starts, group, at, starts, tree, none)
   positions_of(grave, group.parts[at], part_starts, tree)
 }
 
@@ -90,23 +87,32 @@ fn starts_of(group: Group, at: Size, starts: [Span]) -> List<Span> {
 }
 
 // Every visit goes through here, so that a grave is only ever given its exact positions.
-fn tell(grave: Grave, spans: [Span], tree: ProofOnly<Group>, visit: fn(Grave, [Span])) {
+fn tell(
+  grave: Grave,
+  spans: [Span],
+  tree: ProofOnly<Group>,
+  from: ProofOnly<Grave?>,
+  visit: fn(Grave, [Span]),
+) {
   proved require every position: Int {
-    include(spans, position) == can_be_at(position, grave, tree, none)
+    include(spans, position) == can_be_at(position, grave, tree, from)
   }
 
   visit(grave, spans)
 }
 
 // `starts` has the positions at which the group can begin.
-fn place(group: Group, starts: [Span], tree: ProofOnly<Group>, visit: fn(Grave, [Span])) {
-  proved require tree.covers(tree.size), is_placed(group, starts, tree)
+fn place(
+  group: Group,
+  starts: [Span],
+  tree: ProofOnly<Group>,
+  from: ProofOnly<Grave?>,
+  visit: fn(Grave, [Span]),
+) {
+  proved require is_placed(group, starts, tree, from)
 
   match group.kind {
-    :grave(grave) => {
-      proof placing_a_grave(group, grave, starts, tree)
-      tell(grave, starts, tree, visit)
-    }
+    :grave(grave) => tell(grave, starts, tree, from, visit)
     :reversible => {
       var before = 0
       for at, part in group.parts {
@@ -114,9 +120,9 @@ fn place(group: Group, starts: [Span], tree: ProofOnly<Group>, visit: fn(Grave, 
 
         after = group.size - before - part.size
         part_starts = shifted_either(starts, before, after)
-        proof placing_a_part(part_starts, group, at, starts, tree)
+        proof placing_a_part(part_starts, group, at, starts, tree, from)
 
-        place(part, part_starts, tree, visit)
+        place(part, part_starts, tree, from, visit)
         before += part.size
       }
     }
@@ -125,7 +131,7 @@ fn place(group: Group, starts: [Span], tree: ProofOnly<Group>, visit: fn(Grave, 
       part_counts = count_by_size(group.parts)
       parts: ProofOnly<List<Group>> = proof_only(group.parts)
       var starts_by_size = Map<Size, List<Span>>()
-      for part in group.parts {
+      for at, part in group.parts {
         invariant every size, spans in starts_by_size {
           are_starts_by_size(spans, size, group, starts)
         }
@@ -134,7 +140,8 @@ fn place(group: Group, starts: [Span], tree: ProofOnly<Group>, visit: fn(Grave, 
           part.size,
           () => after_any_others(starts, part.size, part_counts, parts),
         )
-        place(part, part_starts, tree, visit)
+        proof placing_a_part(part_starts, group, at, starts, tree, from)
+        place(part, part_starts, tree, from, visit)
       }
     }
   }
@@ -149,7 +156,10 @@ fn place_around(
   tree: ProofOnly<Group>,
   visit: fn(Grave, [Span]),
 ) {
-  if group.kind is :grave(_) { return tell(near, up_to(starts, last), tree, visit) }
+  proved require is_placed_around(near, last, group, starts, tree)
+
+  from: ProofOnly<Grave?> = proof_only(near)
+  if group.kind is :grave(_) { return tell(near, up_to(starts, last), tree, from, visit) }
 
   // All that matters to the other parts is how late the one with `near` can begin.
   held = group.part_with(near)
@@ -157,16 +167,26 @@ fn place_around(
   holder = Holder { at: held, before: graves_before(group, held), latest: last - lead }
   var starts_by_size = Map<Size, List<Span>>(), before = 0
   for at, part in group.parts {
+    invariant before == size_of(group.parts[..at])
+    invariant every size, spans in starts_by_size {
+      are_beside_by_size(spans, size, holder, group, starts)
+    }
+
     if at == held {
-      place_around(near, last, part, starts_of(group, at, starts), tree, visit)
+      part_starts = starts_of(group, at, starts)
+      proof placing_the_holder(part_starts, near, last, group, at, starts, tree)
+      place_around(near, last, part, part_starts, tree, visit)
     } else if group.kind is :shuffled {
       part_starts = starts_by_size.get_or_insert_by(
         part.size,
         () => shuffled_beside(holder, group, part.size, starts),
       )
-      place(part, part_starts, tree, visit)
+      proof placing_beside(part_starts, holder, near, last, group, at, starts, tree)
+      place(part, part_starts, tree, from, visit)
     } else {
-      place(part, in_line_beside(holder, group, at, before, starts), tree, visit)
+      part_starts = in_line_beside(holder, group, at, before, starts)
+      proof placing_beside(part_starts, holder, near, last, group, at, starts, tree)
+      place(part, part_starts, tree, from, visit)
     }
 
     before += part.size
@@ -182,15 +202,22 @@ data Holder {
 
 // Returns the fewest of the group's graves that can go before this one, or none if it lacks it.
 fn least_offset(grave: Grave, group: Group) -> Int? {
+  proved require has_an_order(group)
+  claim (result is not none) == group.has(grave)
+  claim if result is some(lead) { is_least_offset(lead, grave, group) }
+
   if group.kind is :grave(own) {
     return if own == grave { 0 } else { none }
   }
 
   for at, part in group.parts {
+    invariant every earlier in group.parts[..at] { not earlier.has(grave) }
+
     inside = least_offset(grave, part) else continue
-    if group.kind is :shuffled { return inside }
     before = graves_before(group, at)
-    return inside + min(before, group.size - before - part.size)
+    fewest = if group.kind is :shuffled { 0 } else { min(before, group.size - before - part.size) }
+    proof coming_first(group, at, fewest, grave, inside)
+    return fewest + inside
   }
 
   none
@@ -207,6 +234,11 @@ fn in_line_beside(
   before: Int,
   starts: [Span],
 ) -> List<Span> {
+  proved require group.kind is :reversible, are_two_parts(group.parts, at, holder.at)
+  proved require before == size_of(group.parts[..at]),
+    holder.before == size_of(group.parts[..holder.at])
+  claim are_starts_beside(result, holder, group, at, starts)
+
   after = group.size - before - group.parts[at].size
   after_holder = group.size - holder.before - group.parts[holder.at].size
   forward = up_to(starts, holder.latest - holder.before)
@@ -217,6 +249,10 @@ fn in_line_beside(
 // Returns where another part of a shuffled group can begin. If it's ahead of the holder, that does
 // best to come right after it. If it's behind, the holder does best to come first.
 fn shuffled_beside(holder: Holder, group: Group, size: Size, starts: [Span]) -> List<Span> {
+  proved require group.kind is :shuffled, holder.at < group.parts.size
+  proved require sizes_of(group.parts.without(holder.at)).has(size)
+  claim are_beside_by_size(result, size, holder, group, starts)
+
   holder_size = group.parts[holder.at].size
   var part_counts = count_by_size(group.parts)
   part_counts[holder_size] -= 1
@@ -225,7 +261,10 @@ fn shuffled_beside(holder: Holder, group: Group, size: Size, starts: [Span]) -> 
   ahead = after_any_others(starts, size, part_counts, others)
   past_holder = shifted_by(up_to(starts, holder.latest), holder_size)
   behind = after_any_others(past_holder, size, part_counts, others)
-  merged(up_to(ahead, holder.latest - size) + behind)
+  spec later = behind
+  spans = merged(up_to(ahead, holder.latest - size) + behind)
+  proof starts_beside_in_a_shuffle(spans, ahead, past_holder, later, size, holder, group, starts)
+  spans
 }
 
 fn count_by_size(parts: [Group]) -> Map<Size, Int> {
@@ -299,6 +338,10 @@ fn shifted_by(spans: [Span], shift: Int) -> List<Span> {
 }
 
 fn up_to(spans: [Span], last: Int) -> List<Span> {
+  claim every position: Int {
+    include(result, position) == (include(spans, position) and position <= last)
+  }
+
   spans.filter_map(span => if span.first <= last {
     Span { first: span.first, last: min(span.last, last) }
   } else {

@@ -76,6 +76,7 @@ pub fn ordering(site: Cemetery, order: [Grave], from: ProofOnly<Grave?>, print: 
 
 pub fn possible_positions(site: Cemetery, root: Group, from: Grave?, print: fn(Str)) {
   proved require root.is_tree_for(site.graves.size, site.styles)
+  proved require if from is some(near) { near < site.graves.size }
 
   names = site.graves.map(printed)
   widest = names.map(name => unicode.display_width(name)).max() else panic("there are graves")

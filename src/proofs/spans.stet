@@ -2,14 +2,18 @@
 part of positions
 
 // `starts` has the positions at which the group can begin in the tree.
-spec fn is_placed(group: Group, starts: [Span], tree: Group) -> Bool {
-  (any order: List<Grave> { group.permits(order) }) and every grave: Grave {
+spec fn is_placed(group: Group, starts: [Span], tree: Group, from: Grave?) -> Bool {
+  has_an_order(group) and every grave: Grave {
     every position: Int {
       if group.has(grave) {
-        can_have_offset(tree, grave, position - 1) == is_reached(position, grave, group, starts)
+        can_be_at(position, grave, tree, from) == is_reached(position, grave, group, starts)
       }
     }
   }
+}
+
+spec fn has_an_order(group: Group) -> Bool {
+  any order: List<Grave> { group.permits(order) }
 }
 
 spec fn is_reached(position: Int, grave: Grave, group: Group, starts: [Span]) -> Bool {
@@ -29,18 +33,14 @@ spec fn are_starts_of(part_starts: [Span], group: Group, at: Int, starts: [Span]
 
 proof fn placing_the_tree(tree: Group, starts: [Span]) {
   require tree.covers(tree.size), starts.size == 1, starts[0].first == 1, starts[0].last == 1
-  claim is_placed(tree, starts, tree)
+  claim is_placed(tree, starts, tree, none)
 
   layouts.written_lays_out(tree)
   layouts.a_layout_is_an_order(written(tree), tree)
-}
-
-proof fn placing_a_grave(group: Group, grave: Grave, starts: [Span], tree: Group) {
-  require tree.covers(tree.size),
-    is_placed(group, starts, tree),
-    group.kind is :grave(own) and own == grave
-  claim every position: Int {
-    include(starts, position) == can_be_at(position, grave, tree, none)
+  prove every grave: Grave {
+    every position: Int {
+      can_be_at(position, grave, tree, none) == is_reached(position, grave, tree, starts)
+    }
   } by {
     offsets_are_positions(tree, grave, position)
   }
@@ -48,9 +48,7 @@ proof fn placing_a_grave(group: Group, grave: Grave, starts: [Span], tree: Group
 
 // No two parts share a grave, so only the one that has it matters.
 proof fn offset_in_its_part(group: Group, at: Int, grave: Grave) {
-  require any order: List<Grave> { group.permits(order) },
-    0 <= at < group.parts.size,
-    group.parts[at].has(grave)
+  require has_an_order(group), 0 <= at < group.parts.size, group.parts[at].has(grave)
   claim every other, part in group.parts { other == at or not part.has(grave) }
 }
 
@@ -71,15 +69,22 @@ proof fn reaching_a_part(
   claim is_reached(position, grave, part, part_starts) == is_reached(position, grave, group, starts)
 }
 
-proof fn placing_a_part(part_starts: [Span], group: Group, at: Int, starts: [Span], tree: Group) {
-  require is_placed(group, starts, tree), are_starts_of(part_starts, group, at, starts)
-  claim is_placed(group.parts[at], part_starts, tree)
+proof fn placing_a_part(
+  part_starts: [Span],
+  group: Group,
+  at: Int,
+  starts: [Span],
+  tree: Group,
+  from: Grave?,
+) {
+  require is_placed(group, starts, tree, from), are_starts_of(part_starts, group, at, starts)
+  claim is_placed(group.parts[at], part_starts, tree, from)
 
   part = group.parts[at]
   prove every grave: Grave {
     every position: Int {
       if part.has(grave) {
-        can_have_offset(tree, grave, position - 1) == is_reached(position, grave, part, part_starts)
+        can_be_at(position, grave, tree, from) == is_reached(position, grave, part, part_starts)
       }
     }
   } by {

@@ -1,0 +1,271 @@
+// Why the spans hold just the positions that each grave can have when they're counted from one end.
+part of positions
+
+// The group has `near`, and `starts` has the positions at which it can begin in the tree, whichever
+// half that puts `near` in.
+spec fn is_placed_around(
+  near: Grave,
+  last: Int,
+  group: Group,
+  starts: [Span],
+  tree: Group,
+) -> Bool {
+  group.has(near) and has_an_order(group) and every grave: Grave {
+    every position: Int {
+      if group.has(grave) {
+        can_be_at(position, grave, tree, near)
+          == is_paired(position, grave, near, last, group, starts)
+      }
+    }
+  }
+}
+
+// The grave can be at this position, while the position of `near` is `last` at most.
+spec fn is_paired(
+  position: Int,
+  grave: Grave,
+  near: Grave,
+  last: Int,
+  group: Group,
+  starts: [Span],
+) -> Bool {
+  any start in 1..position + 1 {
+    include(starts, start) and can_pair(group, grave, position - start, near, last - start + 1)
+  }
+}
+
+proof fn placing_the_tree_around(near: Grave, tree: Group, starts: [Span]) {
+  require tree.covers(tree.size), near < tree.size
+  require starts.size == 1, starts[0].first == 1, starts[0].last == 1
+  claim is_placed_around(near, tree.size / 2, tree, starts, tree)
+
+  layouts.written_lays_out(tree)
+  layouts.a_layout_is_an_order(written(tree), tree)
+  prove every grave: Grave {
+    every position: Int {
+      can_be_at(position, grave, tree, near)
+        == is_paired(position, grave, near, tree.size / 2, tree, starts)
+    }
+  } by {
+    pairs_are_positions(tree, grave, position, near)
+  }
+}
+
+proof fn reaching_the_holder(
+  part_starts: [Span],
+  near: Grave,
+  last: Int,
+  group: Group,
+  at: Int,
+  starts: [Span],
+  grave: Grave,
+  position: Int,
+) {
+  require are_starts_of(part_starts, group, at, starts), position <= Int.max_value()
+  require has_an_order(group), group.parts[at].has(near), group.parts[at].has(grave)
+  claim is_paired(position, grave, near, last, group.parts[at], part_starts)
+    == is_paired(position, grave, near, last, group, starts)
+
+  offset_in_its_part(group, at, grave)
+}
+
+proof fn placing_the_holder(
+  part_starts: [Span],
+  near: Grave,
+  last: Int,
+  group: Group,
+  at: Int,
+  starts: [Span],
+  tree: Group,
+) {
+  require is_placed_around(near, last, group, starts, tree)
+  require are_starts_of(part_starts, group, at, starts), group.parts[at].has(near)
+  claim is_placed_around(near, last, group.parts[at], part_starts, tree)
+
+  part = group.parts[at]
+  prove every grave: Grave {
+    every position: Int {
+      if part.has(grave) {
+        can_be_at(position, grave, tree, near)
+          == is_paired(position, grave, near, last, part, part_starts)
+      }
+    }
+  } by {
+    reaching_the_holder(part_starts, near, last, group, at, starts, grave, position)
+  }
+}
+
+// The other parts
+
+spec fn is_least_offset(lead: Int, grave: Grave, group: Group) -> Bool {
+  can_have_offset(group, grave, lead)
+    and every offset in 0..lead { not can_have_offset(group, grave, offset) }
+}
+
+proof fn coming_first(group: Group, at: Int, fewest: Int, grave: Grave, inside: Int) {
+  require has_an_order(group), 0 <= at < group.parts.size, group.parts[at].has(grave)
+  require is_least_offset(inside, grave, group.parts[at])
+  require fewest
+    == if group.kind is :shuffled {
+      0
+    } else {
+      min(size_of(group.parts[..at]), size_of(group.parts[at + 1..]))
+    }
+
+  claim is_least_offset(fewest + inside, grave, group)
+
+  offset_in_its_part(group, at, grave)
+  zero_is_a_sum(sizes_of(group.parts.without(at)))
+  prove can_go_before(group, at, fewest)
+}
+
+proof fn zero_is_a_sum(sizes: [Size]) {
+  claim some_add_up_to(sizes, 0)
+
+  if sizes.size > 0 { zero_is_a_sum(sizes[..sizes.size - 1]) }
+}
+
+// If the group can begin at `starts`, then this part can begin at `part_starts` without making the
+// holder begin too late.
+spec fn are_starts_beside(
+  part_starts: [Span],
+  holder: Holder,
+  group: Group,
+  at: Int,
+  starts: [Span],
+) -> Bool {
+  are_two_parts(group.parts, at, holder.at) and every position: Int {
+    include(part_starts, position) == any start in 1..position + 1 {
+      include(starts, start)
+        and can_go_beside(group, at, position - start, holder.at, holder.latest - start + 1)
+    }
+  }
+}
+
+spec fn Holder.suits(self, near: Grave, last: Int, group: Group) -> Bool {
+  @at < group.parts.size
+    and group.parts[@at].has(near)
+    and is_least_offset(last - @latest, near, group.parts[@at])
+}
+
+// `near` does best to come as early as it can in its own part.
+proof fn room_for_the_holder(
+  holder: Holder,
+  near: Grave,
+  last: Int,
+  group: Group,
+  at: Int,
+  before: Int,
+  start: Int,
+) {
+  require has_an_order(group), holder.suits(near, last, group)
+  require are_two_parts(group.parts, at, holder.at)
+  claim leaves_room(group, at, before, near, last - start + 1)
+    == can_go_beside(group, at, before, holder.at, holder.latest - start + 1)
+
+  offset_in_its_part(group, holder.at, near)
+}
+
+proof fn reaching_beside(
+  part_starts: [Span],
+  holder: Holder,
+  near: Grave,
+  last: Int,
+  group: Group,
+  at: Int,
+  starts: [Span],
+  grave: Grave,
+  position: Int,
+) {
+  require are_starts_beside(part_starts, holder, group, at, starts), position <= Int.max_value()
+  require has_an_order(group), holder.suits(near, last, group), group.parts[at].has(grave)
+  claim is_reached(position, grave, group.parts[at], part_starts)
+    == is_paired(position, grave, near, last, group, starts)
+
+  offset_in_its_part(group, at, grave)
+  offset_in_its_part(group, holder.at, near)
+  prove every start in 1..position + 1 {
+    every before in 0..position {
+      leaves_room(group, at, before, near, last - start + 1)
+        == can_go_beside(group, at, before, holder.at, holder.latest - start + 1)
+    }
+  } by {
+    room_for_the_holder(holder, near, last, group, at, before, start)
+  }
+}
+
+proof fn placing_beside(
+  part_starts: [Span],
+  holder: Holder,
+  near: Grave,
+  last: Int,
+  group: Group,
+  at: Int,
+  starts: [Span],
+  tree: Group,
+) {
+  require is_placed_around(near, last, group, starts, tree), holder.suits(near, last, group)
+  require are_starts_beside(part_starts, holder, group, at, starts)
+  claim is_placed(group.parts[at], part_starts, tree, near)
+
+  part = group.parts[at]
+  prove every grave: Grave {
+    every position: Int {
+      if part.has(grave) {
+        can_be_at(position, grave, tree, near) == is_reached(position, grave, part, part_starts)
+      }
+    }
+  } by {
+    reaching_beside(part_starts, holder, near, last, group, at, starts, grave, position)
+  }
+}
+
+// These are the starts of each part that has this size, other than the holder.
+spec fn are_beside_by_size(
+  spans: [Span],
+  size: Size,
+  holder: Holder,
+  group: Group,
+  starts: [Span],
+) -> Bool {
+  every at, part in group.parts {
+    if at != holder.at and part.size == size { are_starts_beside(spans, holder, group, at, starts) }
+  }
+}
+
+proof fn starts_beside_in_a_shuffle(
+  spans: [Span],
+  ahead: [Span],
+  past_holder: [Span],
+  behind: [Span],
+  size: Size,
+  holder: Holder,
+  group: Group,
+  starts: [Span],
+) {
+  require group.kind is :shuffled, holder.at < group.parts.size
+
+  spec holder_size = group.parts[holder.at].size
+
+  require are_after_others(ahead, size, group.parts.without(holder.at), starts)
+  require are_after_others(behind, size, group.parts.without(holder.at), past_holder)
+  require every position: Int {
+    include(past_holder, position)
+      == (include(starts, position - holder_size) and position - holder_size <= holder.latest)
+  }
+
+  require every position: Int {
+    include(spans, position)
+      == ((include(ahead, position) and position + size <= holder.latest)
+        or include(behind, position))
+  }
+
+  claim are_beside_by_size(spans, size, holder, group, starts)
+
+  prove every at, part in group.parts {
+    if at != holder.at and part.size == size { are_starts_beside(spans, holder, group, at, starts) }
+  } by {
+    rest = without_both(group.parts, at, holder.at)
+    prove are_after_parts(ahead, rest, starts) and are_after_parts(behind, rest, past_holder)
+  }
+}
