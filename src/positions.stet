@@ -167,7 +167,6 @@ fn place_around(
   holder = Holder { at: held, before: graves_before(group, held), latest: last - lead }
   var starts_by_size = Map<Size, List<Span>>(), before = 0
   for at, part in group.parts {
-    invariant before == size_of(group.parts[..at])
     invariant every size, spans in starts_by_size {
       are_beside_by_size(spans, size, holder, group, starts)
     }
@@ -211,8 +210,6 @@ fn least_offset(grave: Grave, group: Group) -> Int? {
   }
 
   for at, part in group.parts {
-    invariant every earlier in group.parts[..at] { not earlier.has(grave) }
-
     inside = least_offset(grave, part) else continue
     before = graves_before(group, at)
     fewest = if group.kind is :shuffled { 0 } else { min(before, group.size - before - part.size) }

@@ -40,7 +40,6 @@ proof fn placing_the_tree_around(near: Grave, tree: Group, starts: [Span]) {
   claim is_placed_around(near, tree.size / 2, tree, starts, tree)
 
   layouts.written_lays_out(tree)
-  layouts.a_layout_is_an_order(written(tree), tree)
   prove every grave: Grave {
     every position: Int {
       can_be_at(position, grave, tree, near)
@@ -116,7 +115,6 @@ proof fn coming_first(group: Group, at: Int, fewest: Int, grave: Grave, inside: 
 
   offset_in_its_part(group, at, grave)
   zero_is_a_sum(sizes_of(group.parts.without(at)))
-  prove can_go_before(group, at, fewest)
 }
 
 proof fn zero_is_a_sum(sizes: [Size]) {
@@ -148,24 +146,6 @@ spec fn Holder.suits(self, near: Grave, last: Int, group: Group) -> Bool {
     and is_least_offset(last - @latest, near, group.parts[@at])
 }
 
-// `near` does best to come as early as it can in its own part.
-proof fn room_for_the_holder(
-  holder: Holder,
-  near: Grave,
-  last: Int,
-  group: Group,
-  at: Int,
-  before: Int,
-  start: Int,
-) {
-  require has_an_order(group), holder.suits(near, last, group)
-  require are_two_parts(group.parts, at, holder.at)
-  claim leaves_room(group, at, before, near, last - start + 1)
-    == can_go_beside(group, at, before, holder.at, holder.latest - start + 1)
-
-  offset_in_its_part(group, holder.at, near)
-}
-
 proof fn reaching_beside(
   part_starts: [Span],
   holder: Holder,
@@ -184,13 +164,13 @@ proof fn reaching_beside(
 
   offset_in_its_part(group, at, grave)
   offset_in_its_part(group, holder.at, near)
+
+  // `near` does best to come as early as it can in its own part.
   prove every start in 1..position + 1 {
     every before in 0..position {
       leaves_room(group, at, before, near, last - start + 1)
         == can_go_beside(group, at, before, holder.at, holder.latest - start + 1)
     }
-  } by {
-    room_for_the_holder(holder, near, last, group, at, before, start)
   }
 }
 
@@ -261,11 +241,4 @@ proof fn starts_beside_in_a_shuffle(
   }
 
   claim are_beside_by_size(spans, size, holder, group, starts)
-
-  prove every at, part in group.parts {
-    if at != holder.at and part.size == size { are_starts_beside(spans, holder, group, at, starts) }
-  } by {
-    rest = without_both(group.parts, at, holder.at)
-    prove are_after_parts(ahead, rest, starts) and are_after_parts(behind, rest, past_holder)
-  }
 }

@@ -99,8 +99,6 @@ spec fn is_lined_at(line: [Group], at: Int, part: Group, before: Int) -> Bool {
 proof fn lining_up_backward(parts: [Group], at: Int) {
   require 0 <= at < parts.size
   claim is_lined_at(parts.reversed(), parts.size - 1 - at, parts[at], size_of(parts[at + 1..]))
-
-  prove identical(parts.reversed()[..parts.size - 1 - at], parts[at + 1..].reversed())
 }
 
 proof fn going_beside(group: Group, at: Int, before: Int, held: Int, room: Int) {
@@ -154,22 +152,16 @@ proof fn laying_two(line: [Group], first: Int, a: [Grave], second: Int, b: [Grav
 
   (early, between, late) = (line[..first], line[first + 1..second], line[second + 1..])
   layouts.all_written_lays_out(early)
-  layouts.all_written_lays_out(between)
-  layouts.all_written_lays_out(late)
   layouts.laid_out_by_halves(all_written(early), early, a, [line[first]])
-  prove identical(early + [line[first]], line[..first + 1])
   layouts.laid_out_by_halves(
     all_written(early) + a,
     line[..first + 1],
     all_written(between),
     between,
   )
-  prove identical(line[..first + 1] + between, line[..second])
   head = all_written(early) + a + all_written(between)
   layouts.laid_out_by_halves(head, line[..second], b, [line[second]])
-  prove identical(line[..second] + [line[second]], line[..second + 1])
   layouts.laid_out_by_halves(head + b, line[..second + 1], all_written(late), late)
-  prove identical(line[..second + 1] + late, line)
 }
 
 spec fn is_pair_laid(
@@ -205,18 +197,14 @@ proof fn pair_in_one_part(
   Split { early, late } = around(group, at, before)
   going_around(group, at, before)
   layouts.all_written_lays_out(early)
-  layouts.all_written_lays_out(late)
   prove every inner: List<Grave> {
     if is_pair_laid(inner, part, grave, offset - before, near, room - before) {
       has_a_pair_layout(group, grave, offset, near, room)
     }
   } by {
     layouts.laid_out_by_halves(all_written(early), early, inner, [part])
-    layouts.laid_out_by_halves(all_written(early) + inner, early + [part], all_written(late), late)
     graves = all_written(early) + inner + all_written(late)
     layouts.a_line_lays_out_its_group(graves, early + [part] + late, group)
-    prove has_from(graves, before, inner)
-    prove is_pair_laid(graves, group, grave, offset, near, room)
   }
 }
 
@@ -256,8 +244,6 @@ proof fn pair_in_two_parts(
     laying_two(line.parts, first, early, second, late)
     graves = laid_with(line.parts, first, early, second, late)
     layouts.a_line_lays_out_its_group(graves, line.parts, group)
-    prove graves[offset] == grave and graves[size_of(line.parts[..line.held]) + lead] == near
-    prove is_pair_laid(graves, group, grave, offset, near, room)
   }
 }
 
@@ -267,7 +253,6 @@ proof fn pairs_occur(group: Group, grave: Grave, offset: Int, near: Grave, room:
 
   if group.kind is :grave(_) {
     layouts.written_lays_out(group)
-    prove is_pair_laid(written(group), group, grave, offset, near, room)
     return
   }
 
@@ -301,7 +286,6 @@ proof fn pairs_occur(group: Group, grave: Grave, offset: Int, near: Grave, room:
         }
       }
     } by {
-      offsets_occur(holder, near, lead)
       pair_in_two_parts(group, at, before, held, grave, offset, near, lead, room)
     }
   }
@@ -315,9 +299,6 @@ proof fn more_ahead_of_a_later(others: [Group], early: Group, late: Group, order
   claim size_ahead(others, early, order) <= size_ahead(others, late, order)
 
   layouts.has_a_grave(early)
-  prove every other in others {
-    if other.precedes(early, order, :forward) { other.precedes(late, order, :forward) }
-  }
 }
 
 proof fn ahead_without_both(group: Group, at: Int, held: Int, order: [Grave]) {
@@ -327,9 +308,6 @@ proof fn ahead_without_both(group: Group, at: Int, held: Int, order: [Grave]) {
   claim size_before(group, at, order)
     == size_ahead(without_both(group.parts, at, held), part, order)
       + size_ahead([holder], part, order)
-
-  taking_both_out(group.parts, held, at)
-  size_ahead_by_halves(without_both(group.parts, at, held), [holder], part, order)
 }
 
 proof fn beside_is_found(
@@ -357,6 +335,8 @@ proof fn beside_is_found(
     }
   } else {
     way: Way = if groups.are_in_line(parts, order, :forward) { :forward } else { :backward }
+
+    // The same direction fixes what's ahead of both parts.
     in_line_ahead(parts, at, order, way)
     in_line_ahead(parts, held, order, way)
   }
@@ -395,8 +375,6 @@ proof fn pairs_are_positions(tree: Group, grave: Grave, position: Int, near: Gra
       if is_pair_laid(graves, tree, grave, position - 1, near, tree.size / 2) {
         can_be_at(position, grave, tree, near)
       }
-    } by {
-      layouts.a_layout_is_an_order(graves, tree)
     }
   }
 
@@ -410,6 +388,7 @@ proof fn pairs_are_positions(tree: Group, grave: Grave, position: Int, near: Gra
       }
     }
   } by {
+    // Each grave's offset in the whole tree is its index in the order.
     offset_is_index(tree, order, position - 1)
     offset_is_index(tree, order, at)
     pairs_are_found(tree, grave, near, tree.size / 2, order)
