@@ -9,7 +9,7 @@ Build it with `stet build`, and copy tmp/main to a folder on your PATH as `grave
 | `graves tree TABLE` | the groups that may be shuffled or only reversed, and the count |
 | `graves count TABLE` | just the count, exactly, however large |
 | `graves order TABLE NUMBER` | one ordering, numbered from 1 to the count. Number 1 is the tree as it's printed |
-| `graves positions TABLE` | the positions that each grave can have, counted from either end |
+| `graves positions TABLE` | the positions that each grave can have, counted from either end, or [from one](#counting-from-one-end) |
 | `graves why TABLE STYLE` | whether that style fits with the kept ones, or else a conflict that shows why not |
 
 If there's no ordering, each of them prints a conflict instead, and exits with 1. A faulty table or command line exits with 2. Real tables nearly always conflict, so see [Setting styles aside](#setting-styles-aside).
@@ -83,6 +83,32 @@ One more find, a shield boss in G7, leaves no ordering:
 
 No style in a conflict is spare, but the table may hold other conflicts, and smaller ones. Mend one of the styles or set it aside, and run it again.
 
+## Counting from one end
+`order` and `positions` take `--from GRAVE`, which counts from the end that's nearer to that grave. Either end may still be the older. The name is matched as the table's names are, so case matters.
+
+`order` prints the same ordering for each number, turned round if the grave is in its second half. The positions of any styles that are set aside follow it. `positions` prints the positions that each grave has in those orderings, with the rows as in ordering 1:
+
+    $ graves positions examples/hillside.csv --from G15
+    Positions are counted from the end nearer to G15. Either end may be the older.
+
+    grave  positions
+    G15    1
+    G7     2
+    G18    3-4
+    G24    3-4
+    G3     5
+    G12    6-8
+    G30    6-8
+    G31    6, 8
+    G21    9
+
+Here each grave keeps one half of its mirrored positions. But **a grave that can lie on either side of the middle shows its positions on both,** as one with no finds often does. The named grave is always in the first half.
+
+It works with the options below, and doesn't change which styles are kept, or a conflict. These are refused, with exit code 2:
+- A grave that the table lacks, even if the styles conflict.
+- A grave that lies exactly in the middle of any ordering, such as G3 here, since neither end is then nearer.
+- `--from` with another command, or given twice.
+
 ## Setting styles aside
 Every command takes these options, which leave the table as it is.
 
@@ -137,7 +163,9 @@ The proofs start from the table and the options as they were read, and stop befo
 - There's a tree exactly when there's an ordering, so no conflict is missed or made up.
 - The tree permits every order that has each grave once and keeps each style's graves together, and no other.
 - Each number from 1 to the count gives a valid ordering, and any other number is refused. No two give the same ordering, or one and its reversal, and every ordering or its reversal has a number. So the count is exact.
-- The positions that are worked out for a grave are just those that it has in some ordering. That each grave gets one row is only tested.
+- The positions that are worked out for a grave are just those that it has in some ordering. With `--from`, they're just those that it has in an ordering that's read with the named grave in its first half. That each grave gets one row, and the order of the rows, are only tested.
+- `order --from` prints an ordering that has the named grave in its first half. Turning one round gives that ordering or its reversal, and nothing else.
+- The check on `--from`'s grave finds it in the middle exactly when some ordering has it there. That the command then refuses it, and no other grave of the table, is only tested.
 - A conflict's styles all come from those that were searched for one.
 - The styles that are set aside as `named` are just those that `--without` names. All the others are kept if there's no `--fit`, and a trusted style always is.
 - If the trusted styles have an ordering, `--fit` keeps or sets aside every style, and those that it keeps have an ordering. If they have none, it keeps only them, and sets nothing aside.
@@ -152,5 +180,6 @@ The proofs start from the table and the options as they were read, and stop befo
 - Reading the table. Drawn grids and lists have to read as the cemetery that they describe, even with invisible characters in their cells. Those with a doubt, a reserved name, a wrong separator or a second row of headings have to be refused at that line. Damaged ones have to be read as a separate, plain reader reads them, or be refused at the same line.
 - The command line, and the printed words, numbers and names, including that they never call an end older. Drawn tables of up to seven graves go through every command, and what's printed is read back and compared with a model that tries every order. Names that are full of commas, quotes and spaces have to be read back exactly, from columns that line up.
 - Finding the styles that the options name, handing the kept ones to each command in the table's order, and listing what was set aside. Drawn tables and options go through every command. A plain model chooses the styles, the answer has to be exactly that for a table of only those, and the list below it is read back.
+- Finding the grave that `--from` names, and handing it to each command. Drawn tables, options and graves go through `order` and `positions`, and the answers are compared with the model's orderings, turned round.
 - That ordering 1 is the tree as it's printed, and that the order of the styles doesn't change the tree.
 - Tables of up to 10,000 graves, which take under a second, or a few seconds if they have as many styles, and a conflict of 5,000 styles, which takes 10 to 15 seconds. `--fit` takes a few seconds on 10,000 graves and 5,000 styles with a tenth of the finds missing.
