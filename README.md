@@ -159,27 +159,27 @@ The answer is that for every grave and just the kept styles, and may still be a 
 ## How sure it is
 The proofs start from the table and the options as they were read, and stop before an answer is put into words. They cover the runs that finish, so it's only tested that the program doesn't crash. What they mean by an ordering is in src/rules.stet, and what a tree permits is at the top of src/groups.stet.
 
-**Proved, for every table.** An ordering here is one of the kept styles.
+**Proved, for every table.** Here an ordering has each grave once, and keeps each kept style's graves together.
 - There's a tree exactly when there's an ordering, so no conflict is missed or made up.
-- The tree permits every order that has each grave once and keeps each style's graves together, and no other.
-- Each number from 1 to the count gives a valid ordering, and any other number is refused. No two give the same ordering, or one and its reversal, and every ordering or its reversal has a number. So the count is exact.
-- The positions that are worked out for a grave are just those that it has in some ordering. With `--from`, they're just those that it has in an ordering that's read with the named grave in its first half. That each grave gets one row, and the order of the rows, are only tested.
-- `order --from` prints an ordering that has the named grave in its first half. Turning one round gives that ordering or its reversal, and nothing else.
-- The check on `--from`'s grave finds it in the middle exactly when some ordering has it there. That the command then refuses it, and no other grave of the table, is only tested.
-- A conflict's styles all come from those that were searched for one.
-- The styles that are set aside as `named` are just those that `--without` names. All the others are kept if there's no `--fit`, and a trusted style always is.
-- If the trusted styles have an ordering, `--fit` keeps or sets aside every style, and those that it keeps have an ordering. If they have none, it keeps only them, and sets nothing aside.
-- Each style that `--fit` sets aside conflicts with the kept ones. It does so even with just those that are trusted, or whose turn is no later than its own.
+- The tree permits every ordering, and no other order of the graves.
+- The count is exact. Each number from 1 to the count gives an ordering, and any other number is refused. Every ordering has just one number, which it shares with its reversal.
+- A grave's positions are just those that it has in some ordering. With `--from`, only the orderings that have the named grave in their first half count. That each grave gets one row, and the order of the rows, are only tested.
+- `order --from` gives an ordering that has the named grave in its first half. That it's the same ordering as without `--from`, or its reversal, is proved of the step that turns it round, but only tested for the whole command.
+- The program tells rightly whether `--from`'s grave is exactly in the middle of some ordering. That it then refuses that grave, and no other in the table, is only tested.
+- A conflict names only styles that were handed to the search for one. That those are the kept styles, with the one that `why` asks about, is only tested.
+- The styles that are set aside as `named` are just those that `--without` names. Without `--fit`, all the others are kept. With it, the trusted ones, which `--keep` names, always are.
+- If the trusted styles have an ordering, `--fit` either keeps or sets aside each style, and those that it keeps have an ordering. If the trusted styles conflict, it keeps only them, and sets nothing aside.
+- No style that `--fit` sets aside could be put back. It conflicts with kept styles that are trusted or whose turn came earlier, so it never gives way to a rarer style that you didn't trust.
 - `why` only says that a style fits if it has an ordering with the kept ones.
 
-**Checked on every run that has a conflict.** The program stops if one of these checks fails. It's proved that a conflict that passes has these properties, but only tested that conflicts always pass.
-- Its styles have no ordering at all, and have one when any one of them is removed.
-- Each of its three chains links two of the three graves, by styles that the third lacks.
+**Checked on every run that has a conflict.** The program stops if one of these checks fails. It's proved that the checks let no false conflict through, but only tested that they never stop the program.
+- The conflict's styles have no ordering, and have one when any one of them is removed.
+- The three lines that say what each grave lacks are true of those styles.
 
 **Only tested.**
 - Reading the table. Drawn grids and lists have to read as the cemetery that they describe, even with invisible characters in their cells. Those with a doubt, a reserved name, a wrong separator or a second row of headings have to be refused at that line. Damaged ones have to be read as a separate, plain reader reads them, or be refused at the same line.
 - The command line, and the printed words, numbers and names, including that they never call an end older. Drawn tables of up to seven graves go through every command, and what's printed is read back and compared with a model that tries every order. Names that are full of commas, quotes and spaces have to be read back exactly, from columns that line up.
-- Finding the styles that the options name, handing the kept ones to each command in the table's order, and listing what was set aside. Drawn tables and options go through every command. A plain model chooses the styles, the answer has to be exactly that for a table of only those, and the list below it is read back.
+- Finding the styles that the options or `why` name, handing the kept ones to each command in the table's order, and listing what was set aside, with its graves or positions. Drawn tables and options go through every command. A plain model chooses the styles, the answer has to be exactly that for a table of only those, and the list below it is read back.
 - Finding the grave that `--from` names, and handing it to each command. Drawn tables, options and graves go through `order` and `positions`, and the answers are compared with the model's orderings, turned round.
 - That ordering 1 is the tree as it's printed, and that the order of the styles doesn't change the tree.
 - Tables of up to 10,000 graves, which take under a second, or a few seconds if they have as many styles, and a conflict of 5,000 styles, which takes 10 to 15 seconds. `--fit` takes a few seconds on 10,000 graves and 5,000 styles with a tenth of the finds missing.
