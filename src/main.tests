@@ -1064,3 +1064,70 @@ test "so does one with awkward names" (seed: u64) with scenarios {
   site = drawn.awkwardly_named(edit rng, 6, model.styles_of("34 12 124 01 23 02 45"))
   with_tool(() => check_from(edit rng, drawn.grid(edit rng, site)))
 }
+
+test "a curly apostrophe or a typeset hyphen doesn't make a second style" with scenarios {
+  (typed, pasted) = each(("warrior's pin", "warrior’s pin"), ("pin-1", "pin\u{2011}1"))
+  with_tool(() => {
+    expect run_command("count -", input: "grave,styles\nA,bead\nB,bead,{typed}\nC,{pasted}\n")
+      == CommandResult { stdout: "1\n" }
+  })
+}
+
+test "such a name is printed as it first appears" with scenarios {
+  input = "grave,styles\nA,‘Kent’ urn\nB,'Kent' urn,warrior's pin\nC,warrior’s pin,pin\u{2011}1\n"
+    + "D,pin-1\n"
+  stdout = """
+    An ordering and its reversal count as one. Either end may be the older.
+
+    position  grave  styles
+           1  A      ‘Kent’ urn
+           2  B      ‘Kent’ urn, warrior's pin
+           3  C      warrior's pin, pin\u{2011}1
+           4  D      pin\u{2011}1
+
+    """
+  with_tool(() => {
+    expect run_command("order - 1", input: input) == CommandResult { stdout }
+  })
+}
+
+test "an option may name it either way" with scenarios {
+  input = "grave,style\nG-1,bead\nG-1,warrior’s pin\nG\u{2011}2,bead\nG-2,urn\nG-3,urn\nG-3,axe\n"
+    + "G-4,axe\nG-4,warrior’s pin\n"
+  stdout = """
+    Positions are counted from the end nearer to G-4. Either end may be the older.
+
+    grave  positions
+    G-4    1
+    G-3    2
+    G\u{2011}2    3
+    G-1    4
+
+    Set aside 1 of 4 styles.
+
+    style          reason  graves
+    warrior’s pin  named   G-1, G-4
+
+    """
+  with_tool(() => {
+    expect run_command("positions - --from G\u{2010}4 --without \"warrior's pin\"", input: input)
+      == CommandResult { stdout }
+  })
+}
+
+test "a grid can't have it both ways" with scenarios {
+  with_tool(() => {
+    check_refusal(
+      "grave,warrior's pin,warrior’s pin\nA,x,\nB,x,x\nC,,x\n",
+      "line 1: style warrior’s pin already has a column",
+    )
+    check_refusal("grave,bead\nG-1,x\nG\u{2010}1,\n", "line 3: grave G\u{2010}1 already has a row")
+  })
+}
+
+test "a grid's mark may be a typeset hyphen, and an en dash makes another name" with scenarios {
+  input = "grave,a) pin-1,a) pin\u{2013}1\nA,x,\u{2011}\nB,x,x\nC,\u{2010},x\n"
+  with_tool(() => {
+    expect run_command("count -", input: input) == CommandResult { stdout: "1\n" }
+  })
+}
