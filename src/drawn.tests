@@ -20,6 +20,10 @@ const grave_names: List<Text> = [
   "none",
   "No",
   "n/a",
+  "G-1",
+  "G\u{2013}1",
+  "3'-b",
+  "'4'",
 ]
 
 const style_names: List<Text> = [
@@ -39,6 +43,11 @@ const style_names: List<Text> = [
   "grand",
   "00",
   "10",
+  "warrior's pin",
+  "'Kent' urn",
+  "pin-1",
+  "pin\u{2013}1",
+  "-ware",
 ]
 
 // A list can't have these styles.
@@ -83,6 +92,29 @@ pub fn awkwardly_named(edit rng: random.Rng, grave_count: Size, styles: [Style])
     graves: List.filled_by(grave_count, _ => awkward_name(edit rng, edit looks)),
     styles: styles.map(style => Style { ..style, name: awkward_name(edit rng, edit looks) }),
   }
+}
+
+// Each text has characters that are equal in a name, beginning with the one on a keyboard.
+pub const equal_marks: List<Text> = ["'\u{2018}\u{2019}", "-\u{2010}\u{2011}"]
+
+// Swaps each apostrophe and hyphen for any of its equals.
+pub fn retyped(edit rng: random.Rng, text: Str) -> Text {
+  var changed = ""
+  for char in text.chars {
+    equals = (equal_marks.first_where(marks => marks.contains("{char}"))?.char_list()) else [char]
+    changed.push_char(equals[rng.below(equals.size)])
+  }
+
+  changed
+}
+
+pub fn plainly_typed(text: Str) -> Text {
+  var plain: Text = text
+  for marks in equal_marks {
+    for char in marks.chars { plain = plain.replace("{char}", marks[..1]) }
+  }
+
+  plain
 }
 
 // A table's text, and the cemetery that it describes.

@@ -2,6 +2,7 @@
 import random
 import shlex
 import server/scenarios { CommandResult, run_command }
+import ./cemetery { Style }
 import ./drawn { Table }
 import ./model { GraveCount }
 import ./printout
@@ -1129,5 +1130,43 @@ test "a grid's mark may be a typeset hyphen, and an en dash makes another name" 
   input = "grave,a) pin-1,a) pin\u{2013}1\nA,x,\u{2011}\nB,x,x\nC,\u{2010},x\n"
   with_tool(() => {
     expect run_command("count -", input: input) == CommandResult { stdout: "1\n" }
+  })
+}
+
+// Returns a line for each command, with drawn options. Only the names depend on the site's names.
+fn drawn_commands(seed: u64, site: Cemetery) -> List<Text> {
+  var rng = random.new(seed)
+  options = drawn_selection(edit rng, site).options
+  from = shlex.join(["--from", site.graves[rng.below(site.graves.size)]])
+  lines = commands
+    + from_commands.map(command => "{command} {from}")
+    + site.styles.map(style => shlex.join(["why", "-", style.name]))
+  lines.map(line => "{line} {options}")
+}
+
+test "swapping apostrophes or hyphens only changes how names print" (seed: u64) with scenarios {
+  var rng = random.new(seed)
+  grave_count = 1 + rng.below(6)
+  site = drawn.site(edit rng, grave_count)
+  table = drawn.table_for(edit rng, site)
+  input = drawn.retyped(edit rng, table.text)
+  swapped = Cemetery {
+    graves: table.site.graves.map(name => drawn.retyped(edit rng, name)),
+    styles: table.site.styles.map(style => Style {
+      ..style,
+      name: drawn.retyped(edit rng, style.name),
+    }),
+  }
+
+  swapped_commands = drawn_commands(seed, swapped)
+  with_tool(() => {
+    for at, command in drawn_commands(seed, table.site) {
+      outcome = run_command(swapped_commands[at], input: input)
+      expect run_command(command, input: table.text) == CommandResult {
+        ..outcome,
+        stdout: drawn.plainly_typed(outcome.stdout),
+        stderr: drawn.plainly_typed(outcome.stderr),
+      }
+    }
   })
 }

@@ -118,12 +118,17 @@ fn is_among(name: Str, words: [Text]) -> Bool {
   words.any(word => unicode.equals_no_case(seen(name), word))
 }
 
-// Leaves out the invisible characters, and makes each gap a single space.
+// Leaves out the invisible characters, makes each gap a single space, and has just one kind of
+// apostrophe and of hyphen.
 fn seen(cell: Str) -> Text {
   var text = ""
   for char in cell.chars {
     if unicode.is_default_ignorable(char) { continue }
-    if not char.is_space() {
+    if char is '\u{2018}' | '\u{2019}' {
+      text.add("'")
+    } else if char is '\u{2010}' | '\u{2011}' {
+      text.add("-")
+    } else if not char.is_space() {
       text.push_char(char)
     } else if not text.ends_with(" ") {
       text.add(" ")

@@ -231,6 +231,31 @@ test "what can't be seen doesn't change a table's meaning" (seed: u64, grave_cou
     == table.site.styles
 }
 
+test "a retyped table is read as the plain reader reads it" (seed: u64, grave_count: GraveCount) {
+  var rng = random.new(seed)
+  site = drawn.site(edit rng, grave_count)
+  table = drawn.table_for(edit rng, site)
+  text = drawn.retyped(edit rng, table.text)
+  expect outcome(text) is :read(_) and outcome(text) == plain_sheet.reading(text)
+}
+
+test "of all the dashes and quotation marks, just the apostrophes and the hyphens are equal" {
+  var marks = "'\"`-_\u{b4}\u{2bc}\u{2032}\u{2043}\u{2212}\u{fe63}\u{ff07}\u{ff0d}".char_list()
+  for code in 0x2010..0x2020 {
+    marks.push(Char.of(u32(code)) else panic("it's punctuation"))
+  }
+
+  for one in marks {
+    for other in marks {
+      are_equal = one == other
+        or drawn.equal_marks.any(equals => equals.contains("{one}") and equals.contains("{other}"))
+      rows = [one, other].map(mark => exported(["G{mark}1", "pin{mark}1"], ','))
+      site = parse("grave,styles\n" + rows.join(""))
+      expect site.graves.size == site.styles.size == if are_equal { 1 } else { 2 }
+    }
+  }
+}
+
 // Writes a word in any case, and with any disguise.
 fn respelled(edit rng: random.Rng, word: Str) -> Text {
   var letters = ""
