@@ -18,12 +18,13 @@
 12. A style is only set aside by `--without` or `--fit`, and never if `--keep` names it. Without those two options, an answer says nothing of setting aside.
 13. With `--from`, the named grave is always in the first half. One that's exactly in the middle of any ordering is refused.
 14. `--from` only chooses the end to count from. It doesn't change which styles are kept, which ordering a number gives, or a conflict.
+15. Swapping a name's apostrophe or hyphen for its equal changes only how that name is printed.
 
 ## Other rules
 - A conflict is "small" when no style in it is spare. It needn't be the smallest in the table: a ring of 40 styles is reported whole, even if three later styles conflict too.
 - Without `--from`, positions are counted from either end. So a grave that can be 2nd of 10 can also be 9th.
 - No words are reserved beyond those in README.md, and the user doesn't name the layout. A table that meets one of README.md's limits is read with no warning.
-- Names are trimmed, and case matters: `12a` and `12A` are two graves. Names that differ only by invisible characters, by the kind or number of spaces between words, or by how an accent is encoded are equal, and are printed as they first appear. A name can't hold a control character.
+- Names are trimmed, and can't hold a control character.
 - A reserved name is matched like any other, apart from its case, so `GRAND  Total` is refused. The first heading names no grave or style, and may be a reserved word.
 - A grave with no finds still counts. It may go anywhere that doesn't break a style's stretch.
 - A doubtful mark, such as `?` in a grid or `bead?` in a list, is refused, since either reading could change the answer.

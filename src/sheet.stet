@@ -70,11 +70,22 @@ fn next_row(edit reader: csv.Reader) -> Row? {
 fn is_unseen(char: Char) -> Bool { char.is_space() or unicode.is_default_ignorable(char) }
 
 // Returns what a person sees of a cell. Cells are compared by this, since text that's pasted from a
-// report often has soft hyphens, no-break spaces and the like.
+// report often has soft hyphens, no-break spaces, curly apostrophes and the like.
 fn look_of(cell: Str) -> Text {
   if cell.is_ascii() and not cell.contains("  ") { return cell }
-  visible = unicode.split_where(cell, unicode.is_default_ignorable).join("")
+  var visible = ""
+  for char in cell.chars {
+    if not unicode.is_default_ignorable(char) { visible.push_char(as_typed(char)) }
+  }
+
   unicode.nfc(unicode.words(visible).join(" "))
+}
+
+// Returns the keyboard's apostrophe or hyphen for a typeset one. Other dashes stay as they are.
+table as_typed(char: Char) -> Char {
+  '\u{2018}' or '\u{2019}' => '\''
+  '\u{2010}' or '\u{2011}' => '-'
+  else                     => char
 }
 
 pub data UnknownStyle { name: Text }
