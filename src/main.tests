@@ -1170,3 +1170,24 @@ test "swapping apostrophes or hyphens only changes how names print" (seed: u64) 
     }
   })
 }
+
+test "every command refuses a list's style that's split inside its brackets" with scenarios {
+  advice = "has an unmatched bracket, so a separator may have split the name"
+  with_tool(() => {
+    check_refusal(
+      "grave,styles\nA,bead (blue, glass)\nB,pin (red, glass)\nC,comb\n",
+      "line 2: \"bead (blue\" {advice}",
+    )
+    check_refusal(
+      "grave,styles\n1),comb (bone)\nA,bead (blue, glass)\nB,pin (red, glass)\nC,pin?\n",
+      "line 3: \"bead (blue\" {advice}",
+    )
+  })
+}
+
+test "a grave's brackets, matched ones and square ones are read" with scenarios {
+  input = "grave,styles\n1),bead (blue (dark))\n2),bead (blue (dark)),pin [red\n3),pin [red\n"
+  with_tool(() => {
+    expect run_command("count -", input: input) == CommandResult { stdout: "1\n" }
+  })
+}
