@@ -24,6 +24,7 @@ const grave_names: List<Text> = [
   "G\u{2013}1",
   "3'-b",
   "'4'",
+  "1)",
 ]
 
 const style_names: List<Text> = [
@@ -48,10 +49,12 @@ const style_names: List<Text> = [
   "pin-1",
   "pin\u{2013}1",
   "-ware",
+  "comb (bone)",
+  "pin [red",
 ]
 
 // A list can't have these styles.
-const grid_style_names: List<Text> = ["none", "no", "N/A", "0"]
+const grid_style_names: List<Text> = ["none", "no", "N/A", "0", "a) urn"]
 
 pub fn one_of(edit rng: random.Rng, choices: [Str]) -> Text { choices[rng.below(choices.size)] }
 

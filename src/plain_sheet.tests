@@ -55,6 +55,7 @@ fn Draft.add_list(edit self, headings: Row, rows: [Row]) {
       row.insist(not name.has(',') and not name.has(';') and not name.has('?'))
       row.insist(seen(name).chars.any(char => not dashes.contains("{char}")))
       row.insist(not is_among(name, no_finds))
+      row.insist(name.bytes.count(byte => byte == '(') == name.bytes.count(byte => byte == ')'))
       if not @has_style(name) { @styles.push(Style { name, graves: BitSet.new() }) }
       @mark(grave, name)
     }

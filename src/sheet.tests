@@ -169,6 +169,47 @@ test "a doubt or a dash is refused anywhere in a list" (seed: u64, grave_count: 
   expect outcome(text) == :refused(odd_grave + 2)
 }
 
+// Returns a name whose brackets match, and may nest. An "@" stands for a separator inside them.
+fn bracketed(edit rng: random.Rng) -> Text {
+  inside = if rng.below(3) == 0 { bracketed(edit rng) } else { "blue@ glass" }
+  drawn.one_of(edit rng, ["bead ", "pin (iron) ", ""])
+    + "("
+    + drawn.one_of(edit rng, ["", "red@", "(dark) "])
+    + inside
+    + drawn.one_of(edit rng, [")", ") urn", "@)"])
+}
+
+test "a list's style is refused if its brackets are split" (seed: u64, grave_count: GraveCount) {
+  var rng = random.new(seed)
+  site = drawn.site(edit rng, grave_count)
+  separator = each(",", ";", "\t")
+  odd_grave = rng.below(grave_count)
+  var text = "grave{separator}styles\n"
+  for grave in 0..grave_count {
+    var cells = site.styles_in(grave).filter(name => not name.has('"'))
+    if grave == odd_grave { cells.insert(rng.below(cells.size + 1), bracketed(edit rng)) }
+    text.add("G{grave}{separator}{cells.join(separator)}\n")
+  }
+
+  expect outcome(text.replace("@", " ")) is :read(_)
+  expect outcome(text.replace("@", separator)) == :refused(odd_grave + 2)
+}
+
+test "only a list's style needs as many round brackets of each kind" {
+  marks = ["", "(", ")", "[", "\}", "\u{ff08}"]
+  for first in marks {
+    for second in marks {
+      for third in marks {
+        name = "{first}a{second}b{third}"
+        balance = [first, second, third].sum(mark => Int(mark == "(") - Int(mark == ")"))
+        expect reading("grave,styles\n{name},bead") == "{name}: bead"
+        expect reading("grave,{name}\n{name},x") == "{name}: {name}"
+        expect (outcome("grave,styles\nA,{name}") is :read(_)) == (balance == 0)
+      }
+    }
+  }
+}
+
 // Draws a table whose styles are numbered, so that its headings could pass for a grid's counts.
 fn trench(edit rng: random.Rng, grave_count: Size, separator: csv.Separator) -> Text {
   site = drawn.site(edit rng, grave_count)
