@@ -23,7 +23,7 @@ TABLE is a UTF-8 file, or `-` for standard input, with cells separated by commas
 
 Names are equal if they differ only by invisible characters, by the kind or number of spaces between words, or by how an accent is encoded. `‘` and `’` equal `'`, and the hyphens U+2010 and U+2011 equal `-`, but other dashes don't. The same goes for a grid's marks, and for names on the command line. A name is printed as it first appears.
 
-A doubtful find, such as `?` or `bead?`, is refused, and so is a second row of headings. So are these reserved names, in any case. The whole name has to match, so `Total 2` and `no rim` are ordinary names.
+A doubtful find, such as `?` or `bead?`, is refused, and so is a second row of headings. So is a style in a list that has different numbers of `(` and `)`, since a separator may have split its name, as in `A,bead (blue, glass)`. So are these reserved names, in any case. The whole name has to match, so `Total 2` and `no rim` are ordinary names.
 - `total`, `totals`, `grand total` and `sum`, for any grave or style. Leave totals out, or else change the name.
 - `none`, `no`, `n/a` and `0`, for a style in a list. Leave the cell blank if nothing was found.
 
@@ -180,7 +180,7 @@ The proofs start from the table and the options as they were read, and stop befo
 - The three lines that say what each grave lacks are true of those styles.
 
 **Only tested.**
-- Reading the table. Drawn grids and lists have to read as the cemetery that they describe, even with invisible characters in their cells. Those with a doubt, a reserved name, a wrong separator or a second row of headings have to be refused at that line. Damaged ones have to be read as a separate, plain reader reads them, or be refused at the same line.
+- Reading the table. Drawn grids and lists have to read as the cemetery that they describe, even with invisible characters in their cells. Those with a doubt, a reserved name, split brackets, a wrong separator or a second row of headings have to be refused at that line. Damaged ones have to be read as a separate, plain reader reads them, or be refused at the same line.
 - The command line, and the printed words, numbers and names, including that they never call an end older. Drawn tables of up to seven graves go through every command, and what's printed is read back and compared with a model that tries every order. Names that are full of commas, quotes and spaces have to be read back exactly, from columns that line up.
 - Matching names. Drawn tables and options go through every command with their apostrophes and hyphens swapped for equal ones, and only the printing of those names may change.
 - Finding the styles that the options or `why` name, handing the kept ones to each command in the table's order, and listing what was set aside, with its graves or positions. Drawn tables and options go through every command. A plain model chooses the styles, the answer has to be exactly that for a table of only those, and the list below it is read back.

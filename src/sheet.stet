@@ -195,6 +195,10 @@ fn Row.listed_style(self, cell: Str) -> Name {
     fail @fault("\"{style.text}\" isn't a style, so leave the cell blank if nothing was found")
   }
 
+  if style.text.count("(") != style.text.count(")") {
+    fail @fault("\"{style.text}\" has an unmatched bracket, so a separator may have split the name")
+  }
+
   style
 }
 
