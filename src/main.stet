@@ -143,6 +143,11 @@ fn refuse(message: Str) -> u8 {
 }
 
 fn main() -> u8 {
+  // Exit code 0 or 1 means that every printed line was written.
+  claim if result is 0 | 1 { after Console.print returned _ { Stdout.flush returned :done } }
+  claim if result is 0 | 1 { after Console.line returned _ { Stdout.flush returned :done } }
+  claim never uses Stdout except [Console.print, Console.line, Stdout.flush]
+
   options = cli.read<Options>("graves", reject_repeats: true) catch e { return cli.report(e) }
   run(options) catch e {
     match e {
