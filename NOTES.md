@@ -19,6 +19,7 @@
 13. With `--from`, the named grave is always in the first half. One that's exactly in the middle of any ordering is refused.
 14. `--from` only chooses the end to count from. It doesn't change which styles are kept, which ordering a number gives, or a conflict.
 15. Swapping a name's apostrophe or hyphen for its equal changes only how that name is printed.
+16. Exit code 0 or 1 never hides an answer that was lost to a full disk or a closed output.
 
 ## Other rules
 - A conflict is "small" when no style in it is spare. It needn't be the smallest in the table: a ring of 40 styles is reported whole, even if three later styles conflict too.

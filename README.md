@@ -12,7 +12,7 @@ Build it with `stet build`, and copy tmp/main to a folder on your PATH as `grave
 | `graves positions TABLE` | the positions that each grave can have, counted from either end, or [from one](#counting-from-one-end) |
 | `graves why TABLE STYLE` | whether that style fits with the kept ones, or else a conflict that shows why not |
 
-If there's no ordering, each of them prints a conflict instead, and exits with 1. A faulty table or command line exits with 2. Real tables nearly always conflict, so see [Setting styles aside](#setting-styles-aside).
+If there's no ordering, each of them prints a conflict instead, and exits with 1. A faulty table or command line exits with 2. If any of an answer or a conflict can't be written, as on a full disk, the command says so and exits with 101. A reader that stops early, such as `head`, ends it quietly. Real tables nearly always conflict, so see [Setting styles aside](#setting-styles-aside).
 
 In an answer, a name that holds a comma or begins with a double quote is put in double quotes, and each double quote inside it is doubled. So `"bead, blue", pin` is two styles.
 
@@ -160,7 +160,7 @@ The answer is that for every grave and just the kept styles, and may still be a 
     silver pin fits with the kept styles.
 
 ## How sure it is
-The proofs start from the table and the options as they were read, and stop before an answer is put into words. They cover the runs that finish, so it's only tested that the program doesn't crash. What they mean by an ordering is in src/rules.stet, and what a tree permits is at the top of src/groups.stet.
+The proofs about answers start from the table and the options as they were read, and stop before an answer is put into words. They cover the runs that finish, so it's only tested that the program doesn't crash. What they mean by an ordering is in src/rules.stet, and what a tree permits is at the top of src/groups.stet.
 
 **Proved, for every table.** Here an ordering has each grave once, and keeps each kept style's graves together.
 - There's a tree exactly when there's an ordering, so no conflict is missed or made up.
@@ -174,6 +174,8 @@ The proofs start from the table and the options as they were read, and stop befo
 - If the trusted styles have an ordering, `--fit` either keeps or sets aside each style, and those that it keeps have an ordering. If the trusted styles conflict, it keeps only them, and sets nothing aside.
 - No style that `--fit` sets aside could be put back. It conflicts with kept styles that are trusted or whose turn came earlier, so it never gives way to a rarer style that you didn't trust.
 - `why` only says that a style fits if it has an ordering with the kept ones.
+
+**Proved of the exit code.** It's only 0 or 1 if, after the last printed line, Stet's runtime said that all of the output was written. It's only tested that the runtime notices a full disk or a closed output, and that the command then says so and exits with 101.
 
 **Checked on every run that has a conflict.** The program stops if one of these checks fails. It's proved that the checks let no false conflict through, but only tested that they never stop the program.
 - The conflict's styles have no ordering, and have one when any one of them is removed.

@@ -57,6 +57,7 @@ type Answer = conflict | ordering(List<Grave>) | other
 
 const exit_conflict: u8 = 1
 const exit_bad_input: u8 = 2
+const exit_lost_output: u8 = 101
 
 fn Command.table(self) -> cli.FileOrDash {
   match self {
@@ -142,12 +143,8 @@ fn refuse(message: Str) -> u8 {
   io.report(exit_bad_input, "graves: {system.unquoted_line(message)}")
 }
 
-fn main() -> u8 {
-  // Exit code 0 or 1 means that every printed line was written.
-  claim if result is 0 | 1 { after Console.print returned _ { Stdout.flush returned :done } }
-  claim if result is 0 | 1 { after Console.line returned _ { Stdout.flush returned :done } }
-  claim never uses Stdout except [Console.print, Console.line, Stdout.flush]
-
+// Returns the exit code.
+fn run_command_line() -> u8 {
   options = cli.read<Options>("graves", reject_repeats: true) catch e { return cli.report(e) }
   run(options) catch e {
     match e {
@@ -159,4 +156,23 @@ fn main() -> u8 {
       Refusal { message } => refuse(message)
     }
   }
+}
+
+fn main() -> u8 {
+  // Exit code 0 or 1 means that every printed line was written.
+  claim if result is 0 | 1 {
+    after Console.print returned _ { Stdout.flush returned :done }
+  }
+
+  claim if result is 0 | 1 {
+    after Console.line returned _ { Stdout.flush returned :done }
+  }
+
+  claim never uses Stdout except [Console.print, Console.line, Stdout.flush]
+
+  code = run_command_line()
+
+  // The runtime would only report lost output if the code were 0.
+  if Stdout.flush() is :done { return code }
+  io.report(exit_lost_output, "The program couldn't write its standard output.")
 }
