@@ -1191,3 +1191,11 @@ test "a grave's brackets, matched ones and square ones are read" with scenarios 
     expect run_command("count -", input: input) == CommandResult { stdout: "1\n" }
   })
 }
+
+test "an unclosed quote is refused at its own row, and not at the next quote" with scenarios {
+  message = "there's text after a cell's closing quote"
+  with_tool(() => {
+    check_refusal("grave,styles\nA,bead\nB,\"bead,pin\nC,pin\nD,\"pin\"\n", "line 3: {message}")
+    check_refusal("grave,styles\nA,bead\n\nB,\"bead,pin\nC,pin\nD,\"pin\"\n", "line 4: {message}")
+  })
+}
