@@ -4,7 +4,7 @@ import bitset { BitSet }
 import unicode
 import ./cemetery { Cemetery, Style }
 
-// A refusal has the first line at fault, if there is one.
+// A refusal has the line on which the first faulty row begins, if there is one.
 pub type Reading = read(Cemetery) | refused(Size?)
 
 pub fn reading(bytes: [u8]) -> Reading {
@@ -141,14 +141,14 @@ fn seen(cell: Str) -> Text {
 
 type Scan = at_start | in_plain_cell | in_quotes | after_quote
 
-// Returns the rows that aren't blank, as far as the first that isn't CSV, and the line of its
-// fault.
+// Returns the rows that aren't blank, as far as the first that isn't CSV, and the line on which
+// that one begins.
 fn rows_in(text: Str) -> (List<Row>, Size?) {
   filled = text.lines().filter(line => not seen(line).is_blank()).join("\n")
   outside_quotes = filled.split('"').list().chunks(2).list().flat_map(pair => pair[0].char_list())
   separator = outside_quotes.first_where(char => char is ',' | ';' | '\t') else ','
   var rows = List<Row>(), row = Row { line: 1, cells: [] }, cell = ""
-  var scan = Scan.at_start, line: Size = 1, opening_line: Size = 1
+  var scan = Scan.at_start, line: Size = 1
   for char in (text.replace("\r\n", "\n") + "\n").chars {
     if char == '\n' { line += 1 }
     if scan is :in_quotes {
@@ -160,15 +160,15 @@ fn rows_in(text: Str) -> (List<Row>, Size?) {
       if row.cells.any(other => other != "") { rows.push(row) }
       row = Row { line, cells: [] }
     } else if char == '"' and scan is not :in_plain_cell {
-      if scan is :after_quote { cell.push('"') } else { opening_line = line }
+      if scan is :after_quote { cell.push('"') }
       scan = :in_quotes
     } else if char is '"' | '\r' or scan is :after_quote {
-      return (rows, line)
+      return (rows, row.line)
     } else {
       cell.push_char(char)
       scan = :in_plain_cell
     }
   }
 
-  (rows, if scan is :in_quotes { opening_line } else { none })
+  (rows, if scan is :in_quotes { row.line } else { none })
 }

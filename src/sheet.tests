@@ -210,6 +210,35 @@ test "only a list's style needs as many round brackets of each kind" {
   }
 }
 
+// Writes a sound cell, which may run over several lines, since its ends are trimmed.
+fn spread(edit rng: random.Rng, cell: Str) -> Text {
+  drawn.one_of(edit rng, [cell, "\"{cell}\"", "\"{cell}\n\"", "\"{cell}\r\n\n\""])
+}
+
+test "the first faulty row is refused at the line where it begins" (seed: u64) {
+  var rng = random.new(seed)
+  (heading, find) = each(("styles", "pin"), ("pin", "x"))
+  slip = each("\"x", "\"x\"\"", "x\"", "\"x\"x", "\"x\n\"x", "x\rx", "x\u{1b}x", "total")
+  separator = drawn.one_of(edit rng, [",", ";", "\t"])
+  first_faulty = rng.below(4)
+  var text = drawn.one_of(edit rng, ["", "\u{feff}"]), line: Size = 0
+  for row in 0..4 {
+    for _ in 0..rng.below(3) {
+      // Without its space, the last of these would close a quote above it, and mend that row.
+      text.add(drawn.one_of(edit rng, ["\n", "\r\n", " \n", "{separator}\n", "\" \n\"\n"]))
+    }
+
+    if row == first_faulty { line = 1 + text.count("\n") }
+    is_faulty = row == first_faulty or (row > first_faulty and rng.below(4) == 0)
+    cells: List<Text> = if row == 0 { ["grave", heading] } else { ["G{row}", find] }
+    for cell in cells { text.add(spread(edit rng, cell) + separator) }
+    text.add(if is_faulty { slip } else { "" })
+    text.add(drawn.one_of(edit rng, ["\n", "\r\n"]))
+  }
+
+  expect outcome(text) == :refused(line)
+}
+
 // Draws a table whose styles are numbered, so that its headings could pass for a grid's counts.
 fn trench(edit rng: random.Rng, grave_count: Size, separator: csv.Separator) -> Text {
   site = drawn.site(edit rng, grave_count)
