@@ -20,6 +20,7 @@
 14. `--from` only chooses the end to count from. It doesn't change which styles are kept, which ordering a number gives, or a conflict.
 15. Swapping a name's apostrophe or hyphen for its equal changes only how that name is printed.
 16. Exit code 0 or 1 never hides an answer that was lost to a full disk or a closed output.
+17. The first faulty row is refused at the line where it begins, even if the fault is in its quotes. The one exception is a line that isn't UTF-8, which is reported before any other fault.
 
 ## Other rules
 - A conflict is "small" when no style in it is spare. It needn't be the smallest in the table: a ring of 40 styles is reported whole, even if three later styles conflict too.
@@ -29,7 +30,7 @@
 - A reserved name is matched like any other, apart from its case, so `GRAND  Total` is refused. The first heading names no grave or style, and may be a reserved word.
 - A grave with no finds still counts. It may go anywhere that doesn't break a style's stretch.
 - A doubtful mark, such as `?` in a grid or `bead?` in a list, is refused, since either reading could change the answer.
-- A refusal names the first line at fault, except that a line that isn't UTF-8 is reported before any other fault. A table with no graves has no line to name.
+- Blank lines count toward a refusal's line number. A table with no graves has no line to name.
 - The separator is the first comma, semicolon or tab that's outside quotes and isn't on a blank line. So a first heading such as `"Grave, no."` needs its quotes, even between semicolons.
 - A second row of headings, as two joined tables have, is refused. That's any row that begins with the first heading, in any case, or whose second cell is `style` or `styles`.
 - In a grid, every row has as many cells as the headings, and no grave or style appears twice. Blank rows, and blank columns with no heading, are skipped.

@@ -182,7 +182,7 @@ The proofs about answers start from the table and the options as they were read,
 - The three lines that say what each grave lacks are true of those styles.
 
 **Only tested.**
-- Reading the table. Drawn grids and lists have to read as the cemetery that they describe, even with invisible characters in their cells. Those with a doubt, a reserved name, split brackets, a wrong separator or a second row of headings have to be refused at that line. Damaged ones have to be read as a separate, plain reader reads them, or be refused at the same line.
+- Reading the table. Drawn grids and lists have to read as the cemetery that they describe, even with invisible characters in their cells. Those with a doubt, a reserved name, split brackets, a wrong separator or a second row of headings have to be refused at that line. Those with blank lines, cells of several lines and faulty quotes have to be refused where the first faulty row begins. Damaged ones have to be read as a separate, plain reader reads them, or be refused at the same line.
 - The command line, and the printed words, numbers and names, including that they never call an end older. Drawn tables of up to seven graves go through every command, and what's printed is read back and compared with a model that tries every order. Names that are full of commas, quotes and spaces have to be read back exactly, from columns that line up.
 - Matching names. Drawn tables and options go through every command with their apostrophes and hyphens swapped for equal ones, and only the printing of those names may change.
 - Finding the styles that the options or `why` name, handing the kept ones to each command in the table's order, and listing what was set aside, with its graves or positions. Drawn tables and options go through every command. A plain model chooses the styles, the answer has to be exactly that for a table of only those, and the list below it is read back.

@@ -58,7 +58,8 @@ fn separator_of(text: Str) -> csv.Separator {
 fn next_row(edit reader: csv.Reader) -> Row? {
   loop {
     has_row = reader.next() catch e {
-      fail BadTable { line: e.line, message: "{e.kind.message()}" }
+      // The row's own line is named, since an unclosed quote only shows up at the next quote.
+      fail BadTable { line: reader.line, message: "{e.kind.message()}" }
     }
 
     if not has_row { return none }
