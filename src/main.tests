@@ -1199,3 +1199,20 @@ test "an unclosed quote is refused at its own row, and not at the next quote" wi
     check_refusal("grave,styles\nA,bead\n\nB,\"bead,pin\nC,pin\nD,\"pin\"\n", "line 4: {message}")
   })
 }
+
+test "a grave that's named like a group is put in quotes" with scenarios {
+  input = "grave,styles\n[may be shuffled],a\n[1023],a,b\n[may only be reversed],b\n"
+  stdout = """
+    3 graves, 2 styles, 1 ordering
+    An ordering and its reversal count as one. Either end may be the older.
+
+    [may only be reversed]
+    ├── "[may be shuffled]"
+    ├── [1023]
+    └── "[may only be reversed]"
+
+    """
+  with_tool(() => {
+    expect run_command("tree -", input: input) == CommandResult { stdout }
+  })
+}
