@@ -79,11 +79,22 @@ pub fn site(edit rng: random.Rng, grave_count: Size) -> Cemetery {
 // The marks and words that an answer puts between names, and some letters of each width.
 const name_pieces: List<Text> = ["\"", ",", ", ", " and ", " to ", ": ", "  ", ";", "a", "\u{58a8}"]
 
+// The labels that a tree has in place of names, and some near misses.
+const label_pieces: List<Text> = [
+  "[may be shuffled]",
+  "[may only be reversed]",
+  "[May be shuffled]",
+  "[may be reversed]",
+  "may be shuffled",
+]
+
 // Returns a name that's made of those pieces, and adds how it looks to `looks`, where it's new.
 fn awkward_name(edit rng: random.Rng, edit looks: Set<Text>) -> Text {
   loop {
-    name =
-      List.filled_by(1 + rng.below(4), _ => copy name_pieces[rng.below(name_pieces.size)]).join("")
+    var pieces = List.filled_by(rng.below(4), _ => copy name_pieces[rng.below(name_pieces.size)])
+    choices = if rng.below(2) == 0 { label_pieces[..] } else { name_pieces[..] }
+    pieces.insert(rng.below(pieces.size + 1), choices[rng.below(choices.size)])
+    name = pieces.join("")
     if not name.is_blank() and looks.add(name.words().list().join(" ")) { return name.trim() }
   }
 }

@@ -751,7 +751,7 @@ fn check_selection(edit rng: random.Rng, table: Table) {
     } else if model.orderings(wider.graves.size, wider.styles).is_empty() {
       run_command("count -", input: drawn.exact(edit rng, wider))
     } else {
-      is_quoted = style.name.has(',') or style.name.starts_with("\"")
+      is_quoted = printout.needs_quotes(style.name)
       name = if is_quoted { "\"" + style.name.replace("\"", "\"\"") + "\"" } else { style.name }
       CommandResult { stdout: "{name} fits with the kept styles.\n" }
     }

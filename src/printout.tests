@@ -192,10 +192,13 @@ fn names_in(text: Str) -> List<Text> {
   names
 }
 
+pub fn needs_quotes(name: Str) -> Bool { name.has(',') or name.starts_with("\"") or is_group(name) }
+
 // Returns the name that a text begins with, and what follows it.
 fn first_name(text: Str) -> (Text, Str) {
   var rest = text.strip_prefix("\"") else {
     end = text.find_or_end(',')
+    expect not is_group(text[..end])
     return (text[..end], text[end..])
   }
 
@@ -204,7 +207,7 @@ fn first_name(text: Str) -> (Text, Str) {
     (piece, some(after)) = rest.cut('"') else panic("a quote isn't closed")
     name.add(piece)
     rest = after.strip_prefix("\"") else {
-      expect name.has(',') or name.starts_with("\"")  // No other name is put in quotes.
+      expect needs_quotes(name)  // No other name is put in quotes.
       return (name, after)
     }
 
