@@ -12,7 +12,7 @@
 6. Nothing that's printed says which end is older.
 7. A table that can't be understood is refused, with the line at fault. It's never guessed at.
 8. A table with one of the names that README.md reserves is refused at its first faulty line. No other name is taken for one of those.
-9. Each name in an answer can be read back exactly, and told from the names beside it.
+9. Each name in an answer can be read back exactly, and told from the names beside it and from a group's label.
 10. No style that `--fit` sets aside could be put back: each conflicts with the kept styles, and those have an ordering.
 11. Every style is either kept or listed as set aside, and the answer is exactly that for the same graves with only the kept styles. The one exception is when the trusted styles conflict. The answer is then that for those alone, and the styles that `--fit` never tried aren't listed or mentioned.
 12. A style is only set aside by `--without` or `--fit`, and never if `--keep` names it. Without those two options, an answer says nothing of setting aside.
@@ -38,6 +38,7 @@
 - In a list, a row of one cell that holds a comma or a semicolon, such as `A;bead`, is refused, since it may have the wrong separator. For a grave with such a name and no finds, put the separator after it: `pit;2,`.
 - In a list, a row of one cell that holds no separator, such as `A bead`, is a grave with no finds.
 - A name such as `B and C` or `1 to 3` isn't quoted, even in a conflict's sentences. Each of the three graves there also begins a line of its own, which shows where its name ends.
+- A name that only looks like a group's label, such as one with a no-break space or a soft hyphen inside it, isn't quoted.
 - The tree and the orderings' numbers depend on the order of the graves in the table, and not on the order of the styles. Without `--from`, which way round they're printed comes from that order too, and means nothing.
 - An ordering's number is only limited by how long a command line can be, which on Linux is about 131,000 digits.
 - A style or a grave on the command line is written as it is, without the quotes that an answer may put around it. An answer prints it as the table has it. Whatever follows `--without` or `--keep` is taken for a style, and whatever follows `--from` for a grave, even if it begins with a dash.

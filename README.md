@@ -14,7 +14,7 @@ Build it with `stet build`, and copy tmp/main to a folder on your PATH as `grave
 
 If there's no ordering, each of them prints a conflict instead, and exits with 1. A faulty table or command line exits with 2. If any of an answer or a conflict can't be written, as on a full disk, the command says so and exits with 101. A reader that stops early, such as `head`, ends it quietly. Real tables nearly always conflict, so see [Setting styles aside](#setting-styles-aside).
 
-In an answer, a name that holds a comma or begins with a double quote is put in double quotes, and each double quote inside it is doubled. So `"bead, blue", pin` is two styles.
+In an answer, a name that holds a comma or begins with a double quote is put in double quotes, and each double quote inside it is doubled. So `"bead, blue", pin` is two styles. A name that's exactly `[may be shuffled]` or `[may only be reversed]` is put in double quotes too, so that it isn't taken for a group.
 
 ## The table
 TABLE is a UTF-8 file, or `-` for standard input, with cells separated by commas, semicolons or tabs. Its first row has the headings, and every other row begins with a grave's name. It can be:
@@ -183,7 +183,7 @@ The proofs about answers start from the table and the options as they were read,
 
 **Only tested.**
 - Reading the table. Drawn grids and lists have to read as the cemetery that they describe, even with invisible characters in their cells. Those with a doubt, a reserved name, split brackets, a wrong separator or a second row of headings have to be refused at that line. Those with blank lines, cells of several lines and faulty quotes have to be refused where the first faulty row begins. Damaged ones have to be read as a separate, plain reader reads them, or be refused at the same line.
-- The command line, and the printed words, numbers and names, including that they never call an end older. Drawn tables of up to seven graves go through every command, and what's printed is read back and compared with a model that tries every order. Names that are full of commas, quotes and spaces have to be read back exactly, from columns that line up.
+- The command line, and the printed words, numbers and names, including that they never call an end older. Drawn tables of up to seven graves go through every command, and what's printed is read back and compared with a model that tries every order. Names that are full of commas, quotes, spaces and a tree's labels have to be read back exactly, from columns that line up.
 - Matching names. Drawn tables and options go through every command with their apostrophes and hyphens swapped for equal ones, and only the printing of those names may change.
 - Finding the styles that the options or `why` name, handing the kept ones to each command in the table's order, and listing what was set aside, with its graves or positions. Drawn tables and options go through every command. A plain model chooses the styles, the answer has to be exactly that for a table of only those, and the list below it is read back.
 - Finding the grave that `--from` names, and handing it to each command. Drawn tables, options and graves go through `order` and `positions`, and the answers are compared with the model's orderings, turned round.

@@ -11,10 +11,14 @@ import ./rules
 import ./selection { Entry }
 
 const direction_note = "An ordering and its reversal count as one. Either end may be the older."
+const shuffled_label = "[may be shuffled]"
+const reversible_label = "[may only be reversed]"
 
-// Every name in an answer goes through this, so that it can be told from the names beside it.
+// Every name in an answer goes through this, so that it can be told from the names beside it, and
+// from a group.
 fn printed(name: Str) -> Text {
-  if not name.has(',') and not name.starts_with("\"") { return name }
+  is_label = name == shuffled_label or name == reversible_label
+  if not is_label and not name.has(',') and not name.starts_with("\"") { return name }
   "\"" + name.replace("\"", "\"\"") + "\""
 }
 
@@ -47,8 +51,8 @@ pub fn tree(site: Cemetery, root: Group, print: fn(Str)) {
 fn label(site: Cemetery, group: Group) -> Text {
   match group.kind {
     :grave(grave) => grave_name(site, grave)
-    :shuffled => "[may be shuffled]"
-    :reversible => "[may only be reversed]"
+    :shuffled => shuffled_label
+    :reversible => reversible_label
   }
 }
 
