@@ -1,13 +1,13 @@
 # Notes
 
 ## Open questions about the spec
-- The ticket on `--from` asks that each grave show just one half of its mirrored positions. That breaks rule 4 when a grave can cross the middle while the named one stays in the first half, or when ordering 1 has it in the middle and it can only move nearer. If the orderings are A B C D E and A C B D E, the ticket gives C `3-4` from A, though it's 2nd or 3rd and never 4th. And a grave with no finds may be first or last, from either end. The ticket doesn't name rule 4, so the program keeps it, and prints the positions that each grave really has in the orderings as `order --from` prints them. Wherever the ticket's half is true, that's the same answer. Is that what's wanted, or should such a table be refused?
+None.
 
 ## Rules that must always hold
 1. Every ordering has each grave once, and keeps each kept style's graves together.
 2. The tree permits every such ordering, and no other.
 3. The count is exact, with an ordering and its reversal counted as one. Each number from 1 to the count gives a different ordering.
-4. A grave's positions are just those that it has in some ordering. With `--from`, each ordering is read from the end nearer to the named grave.
+4. A grave's positions are just those that it has in some ordering. With `--from`, each ordering is read from the end nearer to the named grave. A grave that can lie on either side of the middle then shows its true positions on both, and such a table isn't refused.
 5. A reported conflict really has no ordering, and has one when any one of its styles is removed. It's the conflict that becomes solvable, since the whole table may hold another.
 6. Nothing that's printed says which end is older.
 7. A table that can't be understood is refused, with the line at fault. It's never guessed at.

@@ -32,6 +32,10 @@ No other words are reserved, and the layout is told from the headings alone. So 
 - Totals under another name, such as `All`, count as a grave or a style.
 - The first row is always the headings, and graves are always rows.
 - In a list, a count is taken for a style, so `A,bead,3` has the styles `bead` and `3`.
+- In a list, `NA` and `#N/A` are styles, so export blanks as blanks.
+- In a list, a separator outside round brackets still splits a name, so `A,bead, blue` has the styles `bead` and `blue`.
+- In a list, a line such as `Source: Smith 1998` is a grave.
+- In a grid, a column of ages or depths is a style, and a second row of numbered headings can pass for a grave.
 - Numbered types under any heading but `style` or `styles` are counts of one style. Under `grave,type`, the rows `A,1` and `B,2` both have the style `type`.
 
 ## Examples
@@ -121,7 +125,7 @@ Every command takes these options, which leave the table as it is.
 | `--fit` | takes the remaining styles in turn, keeps each one that has an ordering with all that are kept so far, and sets the others aside |
 | `--keep STYLE` | names a style that you trust, which `--fit` starts with as kept |
 
-`--fit` takes first the styles that are in the most graves. In a tie, it takes the one whose first grave is earlier in the table, then compares their second graves, and so on. No style that it sets aside could be put back. But **it needn't set aside the fewest styles, or the faulty ones,** since one stray find of a common style can push out several sound styles. Here the stray shield boss pushes out two:
+`--fit` takes first the styles that are in the most graves. In a tie, it takes the one whose first grave is earlier in the table, then compares their second graves, and so on. So sorting the rows can change what `--fit` keeps. No style that it sets aside could be put back. But **it needn't set aside the fewest styles, or the faulty ones,** since one stray find of a common style can push out several sound styles. Here the stray shield boss pushes out two:
 
     $ graves count examples/disturbed.csv --fit
     16
