@@ -3,85 +3,28 @@ import random
 import shlex
 import server/scenarios { CommandResult, run_command }
 import ./cemetery { Style }
+import ./commands/samples { disturbed, hillside, hillside_list, ring, triangle }
 import ./drawn { Table }
 import ./model { GraveCount }
 import ./printout
 
-const hillside: [u8] = embed "../examples/hillside.csv"
-const disturbed: [u8] = embed "../examples/disturbed.csv"
-const commands: List<Text> = ["tree -", "count -", "order - 1", "positions -"]
+// Every command but `why`, which needs a style, and then those that take `--from`.
+pub const commands: List<Text> = ["tree -", "count -", "order - 1", "positions -"]
+pub const from_commands: List<Text> = ["order - 1", "positions -"]
 
-fn with_tool(scene: fn()) {
+pub fn with_tool(scene: fn()) {
   scenarios.run(main, autostart: false, () => {
     scenarios.write_file("hillside.csv", hillside)
     scene()
   })
 }
 
-test "count reads a table from a file or from standard input" with scenarios {
-  with_tool(() => {
-    expect run_command("count hillside.csv") == CommandResult { stdout: "8\n" }
-    expect run_command("count -", input: "grave,bead\nA,x\n") == CommandResult { stdout: "1\n" }
-  })
-}
-
-test "tree prints the groups and the count" with scenarios {
-  stdout = """
-    9 graves, 6 styles, 8 orderings
-    An ordering and its reversal count as one. Either end may be the older.
-
-    [may only be reversed]
-    ├── G15
-    ├── G7
-    ├── [may be shuffled]
-    │   ├── G18
-    │   └── G24
-    ├── G3
-    ├── [may be shuffled]
-    │   ├── [may be shuffled]
-    │   │   ├── G12
-    │   │   └── G30
-    │   └── G31
-    └── G21
-
-    """
-  with_tool(() => {
-    expect run_command("tree hillside.csv") == CommandResult { stdout }
-  })
-}
-
-test "a lone grave is a tree by itself" with scenarios {
-  stdout = """
-    1 grave, 1 style, 1 ordering
-    An ordering and its reversal count as one. Either end may be the older.
-
-    A
-
-    """
-  with_tool(() => {
-    expect run_command("tree -", input: "grave,bead\nA,x\n") == CommandResult { stdout }
-  })
-}
-
-test "order prints an ordering, with each grave's styles" with scenarios {
-  stdout = """
-    An ordering and its reversal count as one. Either end may be the older.
-
-    position  grave  styles
-           1  G15    saucer brooch
-           2  G7     saucer brooch, amber bead
-           3  G24    amber bead, spearhead
-           4  G18    amber bead, spearhead
-           5  G3     spearhead, shield boss
-           6  G31    shield boss, claw beaker
-           7  G12    shield boss, claw beaker, silver pin
-           8  G30    shield boss, claw beaker, silver pin
-           9  G21    claw beaker
-
-    """
-  with_tool(() => {
-    expect run_command("order hillside.csv 4") == CommandResult { stdout }
-  })
+// Expects each of `commands` to refuse the table with this message.
+pub fn check_refusal(input: Str, message: Str) {
+  for command in commands {
+    expect run_command(command, input: input)
+      == CommandResult { exit_code: 2, stderr: "graves: {message}\n" }
+  }
 }
 
 test "a number that has no ordering exits with 2" with scenarios {
@@ -96,49 +39,6 @@ test "a number that has no ordering exits with 2" with scenarios {
     for number in ["", "-1", "1.5", "first"] {
       outcome = run_command("order hillside.csv {number}")
       expect outcome.exit_code == 2 and outcome.stdout == ""
-    }
-  })
-}
-
-test "positions counts from either end" with scenarios {
-  stdout = """
-    Positions are counted from either end, since either may be the older.
-
-    grave  positions
-    G15    1, 9
-    G7     2, 8
-    G18    3-4, 6-7
-    G24    3-4, 6-7
-    G3     5
-    G12    2-4, 6-8
-    G30    2-4, 6-8
-    G31    2, 4, 6, 8
-    G21    1, 9
-
-    """
-  with_tool(() => {
-    expect run_command("positions hillside.csv") == CommandResult { stdout }
-  })
-}
-
-test "every command reports a conflict, and exits with 1" with scenarios {
-  stdout = """
-    No ordering keeps these 3 styles together. Without any one of them, the others fit.
-
-    style        graves
-    spearhead    G3, G18, G24
-    shield boss  G3, G7, G12, G30, G31
-    amber bead   G7, G18, G24
-
-    One of G3, G7 and G18 has to lie between the other two, but none can:
-      G3 lacks what links G7 to G18: amber bead
-      G7 lacks what links G3 to G18: spearhead
-      G18 lacks what links G3 to G7: shield boss
-
-    """
-  with_tool(() => {
-    for command in commands {
-      expect run_command(command, input: disturbed) == CommandResult { exit_code: 1, stdout }
     }
   })
 }
@@ -196,24 +96,6 @@ test "a conflict quotes names in its table and in its sentences" with scenarios 
   })
 }
 
-test "the help doesn't say which end is older" with scenarios {
-  with_tool(() => {
-    help = run_command("--help").stdout.words().list().join(" ")
-    expect help.contains("neither end is known to be the older") and help.count("old") == 1
-  })
-}
-
-test "the help shows why, and each command's help shows the options" with scenarios {
-  with_tool(() => {
-    expect run_command("--help").stdout.contains("why TABLE STYLE")
-    for command in ["", "tree", "count", "order", "positions", "why"] {
-      help = run_command("{command} --help").stdout
-      options = ["--without STYLE", "--fit", "--keep STYLE", "--from GRAVE"]
-      expect options.all(option => help.contains(option))
-    }
-  })
-}
-
 test "a missing or faulty table exits with 2" with scenarios {
   with_tool(() => {
     expect run_command("count x")
@@ -223,13 +105,6 @@ test "a missing or faulty table exits with 2" with scenarios {
     expect run_command("count -", input: "grave,bead\n,x")
       == CommandResult { exit_code: 2, stderr: "graves: line 2: a grave has no name\n" }
   })
-}
-
-fn check_refusal(input: Str, message: Str) {
-  for command in commands {
-    expect run_command(command, input: input)
-      == CommandResult { exit_code: 2, stderr: "graves: {message}\n" }
-  }
 }
 
 test "every command refuses a row or a column of totals" with scenarios {
@@ -362,16 +237,6 @@ test "--fit sets aside what conflicts with the commoner styles" with scenarios {
       == CommandResult { stdout }
   })
 }
-
-// Each of the first three styles is in two of the same three graves.
-const triangle = """
-  grave,"bead, blue",urn,pin,axe
-  A,,x,x,
-  "Pit 3, north",x,,x,
-  C,x,x,,
-  D,,,,x
-
-  """
 
 test "--fit breaks a tie by the graves, and not by the columns" with scenarios {
   stdout = """
@@ -773,35 +638,6 @@ test "so do they with awkward names, and several conflicts" (seed: u64) with sce
   with_tool(() => check_selection(edit rng, drawn.grid(edit rng, site)))
 }
 
-// The hillside as a list, which has its styles in another order than the grid does.
-const hillside_list = """
-  grave,styles
-  G3,spearhead,shield boss
-  G7,saucer brooch,amber bead
-  G12,shield boss,claw beaker,silver pin
-  G15,saucer brooch
-  G18,amber bead,spearhead
-  G21,claw beaker
-  G24,amber bead,spearhead
-  G30,shield boss,claw beaker,silver pin
-  G31,shield boss,claw beaker
-
-  """
-
-// Its ends are joined by the comb.
-const ring = """
-  grave,styles
-  A,urn,comb
-  B,urn,pin
-  C,pin,axe
-  D,axe,bead
-  "Pit 3, north",bead
-  F,bead,comb
-
-  """
-
-const from_commands: List<Text> = ["order - 1", "positions -"]
-
 test "--from turns an ordering round if the grave is in its second half" with scenarios {
   stdout = """
     An ordering and its reversal count as one. Either end may be the older.
@@ -948,7 +784,7 @@ test "--from leaves a conflict as it is" with scenarios {
 test "--from refuses a grave that's in the middle of any ordering" with scenarios {
   // In the second table, B is only in the middle of ordering 2.
   (input, name) = each(
-    (hillside_list, "G3"),
+    (hillside_list.utf8_lossy(), "G3"),
     ("grave,styles\nA,a\nB,a,b\nC,a,b\nD,b,c\nE,c\n", "B"),
     ("grave,styles\nA,\n", "A"),
   )
