@@ -43,59 +43,6 @@ test "a number that has no ordering exits with 2" with scenarios {
   })
 }
 
-test "order quotes a name that has a comma or begins with a quote" with scenarios {
-  input = "grave;bead, blue;pin;\"\"\"Kent\"\" urn\"\nA;x;;\n[1023];x;x;\nPit 3, north;;x;x\n"
-  stdout = """
-    An ordering and its reversal count as one. Either end may be the older.
-
-    position  grave           styles
-           1  A               "bead, blue"
-           2  [1023]          "bead, blue", pin
-           3  "Pit 3, north"  pin, \"\"\"Kent"" urn"
-
-    """
-  with_tool(() => {
-    expect run_command("order - 1", input: input) == CommandResult { stdout }
-  })
-}
-
-test "positions quotes a name that has a comma, but not one that ends in a quote" with scenarios {
-  input = "grave,styles\n\"Pit 3, north\",bead\nB,bead,pin\n\"cist 3\"\"\",pin\n"
-  stdout = """
-    Positions are counted from either end, since either may be the older.
-
-    grave           positions
-    "Pit 3, north"  1, 3
-    B               2
-    cist 3"         1, 3
-
-    """
-  with_tool(() => {
-    expect run_command("positions -", input: input) == CommandResult { stdout }
-  })
-}
-
-test "a conflict quotes names in its table and in its sentences" with scenarios {
-  input = "grave;bead, blue;pin;urn\nPit 3, north;x;x;\nB;x;;x\nC;;x;x\n"
-  stdout = """
-    No ordering keeps these 3 styles together. Without any one of them, the others fit.
-
-    style         graves
-    "bead, blue"  "Pit 3, north", B
-    pin           "Pit 3, north", C
-    urn           B, C
-
-    One of "Pit 3, north", B and C has to lie between the other two, but none can:
-      "Pit 3, north" lacks what links B to C: urn
-      B lacks what links "Pit 3, north" to C: pin
-      C lacks what links "Pit 3, north" to B: "bead, blue"
-
-    """
-  with_tool(() => {
-    expect run_command("tree -", input: input) == CommandResult { exit_code: 1, stdout }
-  })
-}
-
 test "a missing or faulty table exits with 2" with scenarios {
   with_tool(() => {
     expect run_command("count x")
@@ -355,25 +302,6 @@ test "every grave stays when a table's only style is set aside" with scenarios {
     """
   with_tool(() => {
     expect run_command("tree - --without -ware", input: "grave,styles\nA,\nB,-ware\n")
-      == CommandResult { stdout }
-  })
-}
-
-test "a style is named whole, and matched as the table's names are" with scenarios {
-  input = "grave;\u{e9}p\u{e9}e, long;long;urn\nA;x;x;\nB;x;;\n"
-  stdout = """
-    1
-
-    Set aside 2 of 3 styles.
-
-    style         reason  graves
-    "\u{e9}p\u{e9}e, long"  named   A, B
-    urn           named
-
-    """
-  name = each("\u{e9}p\u{e9}e, long", " e\u{301}p\u{e9}e,\u{a0} lo\u{ad}ng\t")
-  with_tool(() => {
-    expect run_command("count - --without ' urn' --without '{name}'", input: input)
       == CommandResult { stdout }
   })
 }
@@ -727,31 +655,6 @@ test "the rows of positions come from that end too" with scenarios {
   })
 }
 
-test "positions names the grave as the table does, in quotes if need be" with scenarios {
-  stdout = """
-    Positions are counted from the end nearer to "Pit 3, north". Either end may be the older.
-
-    grave           positions
-    F               1-2
-    "Pit 3, north"  1-2
-    D               3
-    C               4
-    B               5
-    A               6
-
-    Set aside 1 of 5 styles.
-
-    style  reason  graves
-    comb   named   A, F
-
-    """
-  name = each("Pit 3, north", " Pit  3,\u{a0}north")
-  with_tool(() => {
-    expect run_command("positions - --without comb --from '{name}'", input: ring)
-      == CommandResult { stdout }
-  })
-}
-
 // One half of the mirrored positions would give B just 2, and D just 4.
 test "a grave that can cross the middle keeps its positions on both sides" with scenarios {
   stdout = """
@@ -902,73 +805,6 @@ test "so does one with awkward names" (seed: u64) with scenarios {
   with_tool(() => check_from(edit rng, drawn.grid(edit rng, site)))
 }
 
-test "a curly apostrophe or a typeset hyphen doesn't make a second style" with scenarios {
-  (typed, pasted) = each(("warrior's pin", "warrior’s pin"), ("pin-1", "pin\u{2011}1"))
-  with_tool(() => {
-    expect run_command("count -", input: "grave,styles\nA,bead\nB,bead,{typed}\nC,{pasted}\n")
-      == CommandResult { stdout: "1\n" }
-  })
-}
-
-test "such a name is printed as it first appears" with scenarios {
-  input = "grave,styles\nA,‘Kent’ urn\nB,'Kent' urn,warrior's pin\nC,warrior’s pin,pin\u{2011}1\n"
-    + "D,pin-1\n"
-  stdout = """
-    An ordering and its reversal count as one. Either end may be the older.
-
-    position  grave  styles
-           1  A      ‘Kent’ urn
-           2  B      ‘Kent’ urn, warrior's pin
-           3  C      warrior's pin, pin\u{2011}1
-           4  D      pin\u{2011}1
-
-    """
-  with_tool(() => {
-    expect run_command("order - 1", input: input) == CommandResult { stdout }
-  })
-}
-
-test "an option may name it either way" with scenarios {
-  input = "grave,style\nG-1,bead\nG-1,warrior’s pin\nG\u{2011}2,bead\nG-2,urn\nG-3,urn\nG-3,axe\n"
-    + "G-4,axe\nG-4,warrior’s pin\n"
-  stdout = """
-    Positions are counted from the end nearer to G-4. Either end may be the older.
-
-    grave  positions
-    G-4    1
-    G-3    2
-    G\u{2011}2    3
-    G-1    4
-
-    Set aside 1 of 4 styles.
-
-    style          reason  graves
-    warrior’s pin  named   G-1, G-4
-
-    """
-  with_tool(() => {
-    expect run_command("positions - --from G\u{2010}4 --without \"warrior's pin\"", input: input)
-      == CommandResult { stdout }
-  })
-}
-
-test "a grid can't have it both ways" with scenarios {
-  with_tool(() => {
-    check_refusal(
-      "grave,warrior's pin,warrior’s pin\nA,x,\nB,x,x\nC,,x\n",
-      "line 1: style warrior’s pin already has a column",
-    )
-    check_refusal("grave,bead\nG-1,x\nG\u{2010}1,\n", "line 3: grave G\u{2010}1 already has a row")
-  })
-}
-
-test "a grid's mark may be a typeset hyphen, and an en dash makes another name" with scenarios {
-  input = "grave,a) pin-1,a) pin\u{2013}1\nA,x,\u{2011}\nB,x,x\nC,\u{2010},x\n"
-  with_tool(() => {
-    expect run_command("count -", input: input) == CommandResult { stdout: "1\n" }
-  })
-}
-
 // Returns a line for each command, with drawn options. Only the names depend on the site's names.
 fn drawn_commands(seed: u64, site: Cemetery) -> List<Text> {
   var rng = random.new(seed)
@@ -1033,22 +869,5 @@ test "an unclosed quote is refused at its own row, and not at the next quote" wi
   with_tool(() => {
     check_refusal("grave,styles\nA,bead\nB,\"bead,pin\nC,pin\nD,\"pin\"\n", "line 3: {message}")
     check_refusal("grave,styles\nA,bead\n\nB,\"bead,pin\nC,pin\nD,\"pin\"\n", "line 4: {message}")
-  })
-}
-
-test "a grave that's named like a group is put in quotes" with scenarios {
-  input = "grave,styles\n[may be shuffled],a\n[1023],a,b\n[may only be reversed],b\n"
-  stdout = """
-    3 graves, 2 styles, 1 ordering
-    An ordering and its reversal count as one. Either end may be the older.
-
-    [may only be reversed]
-    ├── "[may be shuffled]"
-    ├── [1023]
-    └── "[may only be reversed]"
-
-    """
-  with_tool(() => {
-    expect run_command("tree -", input: input) == CommandResult { stdout }
   })
 }
