@@ -110,6 +110,25 @@ test "with --from, a grave that can cross the middle has positions on both sides
   })
 }
 
+test "with --from, a group that's shuffled with the grave's own may go before it" with scenarios {
+  input = "grave,styles\nA,bead\nB,bead,pin\nC,pin\nD,urn\nE,urn\nF,\n"
+  stdout = """
+    Positions are counted from the end nearer to A. Either end may be the older.
+
+    grave  positions
+    A      1-3
+    B      2-4
+    C      1, 3-5
+    D      1-2, 4-6
+    E      1-2, 4-6
+    F      1, 4, 6
+
+    """
+  with_tool(() => {
+    expect run_command("positions - --from A", input: input) == CommandResult { stdout }
+  })
+}
+
 test "--from leaves a conflict as it is" with scenarios {
   options = each("", "--without 'silver pin'") + each(" --from G15", " --from G3")
   with_tool(() => {

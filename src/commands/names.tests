@@ -118,6 +118,30 @@ test "positions names --from's grave as the table does, in quotes if need be" wi
   })
 }
 
+test "options may spell names with other spaces and accents, and columns line up" with scenarios {
+  input =
+    "grave,styles\n古墳群 1,bead,silver pin\nB,bead,axe\nC,axe,urn\nT\u{e9} 4,urn,silver pin\n"
+  stdout = """
+    Positions are counted from the end nearer to T\u{e9} 4. Either end may be the older.
+
+    grave     positions
+    T\u{e9} 4      1
+    C         2
+    B         3
+    古墳群 1  4
+
+    Set aside 1 of 4 styles.
+
+    style       reason  graves
+    silver pin  named   古墳群 1, T\u{e9} 4
+
+    """
+  options = "--without 'sil\u{ad}ver\u{a0}pin' --from 'Te\u{301}  4'"
+  with_tool(() => {
+    expect run_command("positions - {options}", input: input) == CommandResult { stdout }
+  })
+}
+
 // Quoting names
 
 test "order quotes a name that has a comma or begins with a quote" with scenarios {

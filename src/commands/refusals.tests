@@ -1,7 +1,7 @@
 // What's refused with exit code 2, and some near misses that aren't.
 import server/scenarios { CommandResult, run_command }
 import ../main { check_refusal, commands, from_commands, with_tool }
-import ./samples { disturbed, hillside, hillside_list }
+import ./samples { disturbed, hillside, hillside_list, small_conflict }
 
 // Faulty tables
 
@@ -73,7 +73,7 @@ test "every command refuses a list's style that's split inside its brackets" wit
   })
 }
 
-test "a list may have a grave's stray bracket, matched ones and square ones" with scenarios {
+test "a grave's unmatched bracket, and a style's matched or square ones, are read" with scenarios {
   input = "grave,styles\n1),bead (blue (dark))\n2),bead (blue (dark)),pin [red\n3),pin [red\n"
   with_tool(() => {
     expect run_command("count -", input: input) == CommandResult { stdout: "1\n" }
@@ -107,6 +107,8 @@ test "a faulty table or number is still refused, whatever is set aside" with sce
 
     expect run_command("order - 49 --without 'shield boss'", input: disturbed)
       == CommandResult { exit_code: 2, stderr: "graves: the orderings are numbered from 1 to 48\n" }
+    expect run_command("order - 3 --fit", input: "grave,styles\nA,bead\nB,bead\nC,\n")
+      == CommandResult { exit_code: 2, stderr: "graves: the orderings are numbered from 1 to 2\n" }
   })
 }
 
@@ -141,6 +143,8 @@ test "why refuses a style that the table lacks, even if the kept ones conflict" 
   with_tool(() => {
     expect run_command("why - Spearhead {each("", "--fit")}", input: disturbed)
       == CommandResult { exit_code: 2, stderr: "graves: the table has no style \"Spearhead\"\n" }
+    expect run_command("why - comb", input: small_conflict)
+      == CommandResult { exit_code: 2, stderr: "graves: the table has no style \"comb\"\n" }
   })
 }
 
@@ -187,5 +191,42 @@ test "--from refuses a grave that's in the middle of any ordering" with scenario
       expect run_command("{command} --from {name}", input: input)
         == CommandResult { exit_code: 2, stderr }
     }
+  })
+}
+
+// The order of the refusals
+
+test "a faulty table is refused before a name on the command line" with scenarios {
+  input = "grave,styles\nA,pin\nB,bead? (blue, glass)\n"
+  message = "\"bead? (blue\" is doubtful, so either name the style or leave it out"
+  with_tool(() => {
+    expect run_command("order - 1 --from Z", input: input)
+      == CommandResult { exit_code: 2, stderr: "graves: line 3: {message}\n" }
+  })
+}
+
+test "of several faults in a command line, the same one is always refused" with scenarios {
+  both = "--without 'silver pin' --fit --keep 'silver pin'"
+  given_twice = "\"silver pin\" is given to both --without and --keep"
+  (command, message) = each(
+    ("order missing.csv 9 --keep k", "--keep needs --fit (see --help)"),
+    ("order - 9 {both} --keep k --without w --from Z", "the table has no grave \"Z\""),
+    ("order - 9 {both} --keep k --without w --without v", "the table has no style \"w\""),
+    ("why - y {both} --keep k", "the table has no style \"k\""),
+    ("why - y {both}", given_twice),
+    ("order - 9 --from G3 {both}", given_twice),
+    ("order - 9 --from G3", "\"G3\" can lie exactly in the middle, so neither end is nearer"),
+    ("order - 9 --from G7", "the orderings are numbered from 1 to 8"),
+  )
+  with_tool(() => {
+    expect run_command(command, input: hillside)
+      == CommandResult { exit_code: 2, stderr: "graves: {message}\n" }
+  })
+}
+
+test "a conflict is printed before an ordering's number is checked" with scenarios {
+  with_tool(() => {
+    outcome = run_command("order - 0", input: disturbed)
+    expect outcome.exit_code == 1 and outcome == run_command("tree -", input: disturbed)
   })
 }

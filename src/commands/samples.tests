@@ -18,6 +18,9 @@ pub const triangle = """
 
   """
 
+// The first three styles conflict, and the urn has no part in that.
+pub const small_conflict = "grave,styles\nA,bead,pin\nB,pin,axe\nC,bead,axe\nD,urn\n"
+
 // A line of graves whose ends are joined by the comb.
 pub const ring = """
   grave,styles

@@ -1,7 +1,7 @@
 // Setting styles aside with --without, --fit and --keep, and asking why.
 import server/scenarios { CommandResult, run_command }
 import ../main { commands, with_tool }
-import ./samples { disturbed, triangle }
+import ./samples { disturbed, small_conflict, triangle }
 
 // --without
 
@@ -47,6 +47,28 @@ test "below an ordering, a style that's set aside has its positions" with scenar
   with_tool(() => {
     expect run_command("order - 1 --without 'shield boss'", input: disturbed)
       == CommandResult { stdout }
+  })
+}
+
+test "a style that's set aside and was never found has no positions" with scenarios {
+  input = "\u{feff}grave\tbead\t\tpin\turn\r\nA\tYes\t\t0\t-\r\n\t\t\t\t\r\nB\t2\t\tX\tno\r\n"
+    + "C\t\t\t1\t\r\n"
+  stdout = """
+    An ordering and its reversal count as one. Either end may be the older.
+
+    position  grave  styles
+           1  A      bead
+           2  B      bead, pin
+           3  C      pin
+
+    Set aside 1 of 3 styles.
+
+    style  reason  positions
+    urn    named
+
+    """
+  with_tool(() => {
+    expect run_command("order - 1 --without urn", input: input) == CommandResult { stdout }
   })
 }
 
@@ -151,6 +173,10 @@ test "--fit says so if it sets nothing aside" with scenarios {
       == CommandResult { stdout: "8\n\nSet aside 0 of 6 styles.\n" }
     expect run_command("count - --fit", input: "grave,styles\nA,\n")
       == CommandResult { stdout: "1\n\nSet aside 0 of 0 styles.\n" }
+
+    no_finds = List.filled_by(22, at => "G{at + 1},\n").join("")
+    expect run_command("count - --fit", input: "grave,styles\n{no_finds}")
+      == CommandResult { stdout: "562000363888803840000\n\nSet aside 0 of 0 styles.\n" }
   })
 }
 
@@ -265,5 +291,25 @@ test "why answers as the other commands do if the kept styles conflict" with sce
   with_tool(() => {
     outcome = run_command("why - a {options}", input: input)
     expect outcome.exit_code == 1 and outcome == run_command("tree - {options}", input: input)
+  })
+}
+
+test "why prints the kept styles' conflict, even if its style has no part in it" with scenarios {
+  stdout = """
+    No ordering keeps these 3 styles together. Without any one of them, the others fit.
+
+    style  graves
+    bead   A, C
+    pin    A, B
+    axe    B, C
+
+    One of A, B and C has to lie between the other two, but none can:
+      A lacks what links B to C: axe
+      B lacks what links A to C: bead
+      C lacks what links A to B: pin
+
+    """
+  with_tool(() => {
+    expect run_command("why - urn", input: small_conflict) == CommandResult { exit_code: 1, stdout }
   })
 }
