@@ -144,6 +144,10 @@ pub fn grid(edit rng: random.Rng, take site: Cemetery) -> Table {
     if rng.below(4) == 0 { site.styles[rng.below(site.styles.size)].name = name }
   }
 
+  Table { text: grid_text(edit rng, site), site }
+}
+
+fn grid_text(edit rng: random.Rng, site: Cemetery) -> Text {
   headings: List<Text> = [one_of(edit rng, ["grave", "", "no., site", "Total"])]
   var rows: List<List<Text>> = [headings + site.styles.map(style => copy style.name)]
   for grave, name in site.graves {
@@ -166,7 +170,7 @@ pub fn grid(edit rng: random.Rng, take site: Cemetery) -> Table {
     for edit row in rows { row.insert(column, "") }
   }
 
-  Table { text: written(edit rng, rows), site }
+  written(edit rng, rows)
 }
 
 // A list can't name a style that wasn't found, and has the others in the order that it names them.
@@ -201,17 +205,7 @@ pub fn list(edit rng: random.Rng, site: Cemetery) -> Table {
 
 // Returns a table that reads as exactly this cemetery, even if it has no styles.
 pub fn exact(edit rng: random.Rng, site: Cemetery) -> Text {
-  if site.styles.is_empty() { return list(edit rng, site).text }
-  var rows: List<List<Text>> = [["grave"]]
-  for name in site.graves { rows.push([name]) }
-  for style in site.styles {
-    rows[0].push(style.name)
-    for grave in 0..site.graves.size {
-      rows[grave + 1].push(if style.graves.has(grave) { "x" } else { "" })
-    }
-  }
-
-  written(edit rng, rows)
+  if site.styles.is_empty() { list(edit rng, site).text } else { grid_text(edit rng, site) }
 }
 
 fn written(edit rng: random.Rng, rows: [List<Text>]) -> Text {

@@ -1,6 +1,11 @@
 import random
 import ./model { GraveCount, styles_of }
 
+// Returns the tree for styles that are known not to conflict.
+pub fn tree_of(grave_count: Size, styles: [Style]) -> Group {
+  build(grave_count, styles) else panic("the styles are solvable")
+}
+
 // Shows a shuffled group in parentheses, and a reversible one in square brackets.
 fn Group.shape(self) -> Text {
   inside = @parts.map(part => part.shape()).join(" ")
@@ -70,7 +75,7 @@ fn Group.is_narrow(self) -> Bool {
 fn narrow_tree(edit rng: random.Rng, grave_count: Size) -> Group {
   loop {
     styles = model.solvable_styles(edit rng, grave_count, 12)
-    tree = build(grave_count, styles) else panic("the styles are solvable")
+    tree = tree_of(grave_count, styles)
     if tree.is_narrow() { return tree }
   }
 }
@@ -94,7 +99,7 @@ test "a style is added correctly to a deep tree" (seed: u64) {
 test "the order of the styles doesn't change the tree" (seed: u64) {
   var rng = random.new(seed)
   var styles = model.solvable_styles(edit rng, 40, rng.below(30))
-  tree = build(40, styles) else panic("the styles are solvable")
+  tree = tree_of(40, styles)
   rng.shuffle(edit styles)
   expect build(40, styles).map(other => other.shape()) == tree.shape()
 }

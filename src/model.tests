@@ -64,16 +64,6 @@ fn goes_before(a: Style, b: Style) -> Bool {
   false
 }
 
-// Returns the positions that each grave has in these orders, counted from either end.
-pub fn seen_in(orders: [List<Grave>], grave_count: Size) -> List<List<Int>> {
-  var seen = List.filled(grave_count, Set<Int>())
-  for order in orders {
-    for at, grave in order { seen[grave].extend([at + 1, grave_count - at]) }
-  }
-
-  seen.map(positions => positions.keys().sorted())
-}
-
 // Returns the positions that each grave has in these orders, counted from their starts.
 pub fn seen_forward_in(orders: [List<Grave>], grave_count: Size) -> List<List<Int>> {
   var seen = List.filled(grave_count, Set<Int>())
@@ -82,6 +72,11 @@ pub fn seen_forward_in(orders: [List<Grave>], grave_count: Size) -> List<List<In
   }
 
   seen.map(positions => positions.keys().sorted())
+}
+
+// Returns the positions that each grave has in these orders, counted from either end.
+pub fn seen_in(orders: [List<Grave>], grave_count: Size) -> List<List<Int>> {
+  seen_forward_in(orders + orders.map(order => order.reversed()), grave_count)
 }
 
 // Returns each order from the end that's nearer to the grave, or none if one has no nearer end.

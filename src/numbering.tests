@@ -1,9 +1,6 @@
 import random
+import ./groups { tree_of }
 import ./model { GraveCount, styles_of }
-
-fn tree_of(grave_count: Size, styles: [Style]) -> Group {
-  groups.build(grave_count, styles) else panic("the styles are solvable")
-}
 
 fn count_of(grave_count: Size, styles: Str) -> Text {
   count(tree_of(grave_count, styles_of(styles))).decimal()

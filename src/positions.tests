@@ -1,12 +1,13 @@
 import big { Nat }
 import random
 import ./cemetery { Style }
+import ./groups { tree_of }
 import ./model { GraveCount, seen_in }
 import ./numbering
 
 // Returns each grave's positions one by one, from either end or from the one nearer to a grave.
 fn listed(grave_count: Size, styles: [Style], from: Grave? = none) -> List<List<Int>> {
-  tree = groups.build(grave_count, styles) else panic("the styles are solvable")
+  tree = tree_of(grave_count, styles)
   var by_grave = List.filled(grave_count, List<Int>())
   each_grave(tree, from, (grave, spans) => by_grave[grave].extend(one_by_one(spans)))
   by_grave
@@ -41,7 +42,7 @@ test "in a larger tree, the positions are those of the numbered orderings" (seed
   var rng = random.new(seed)
   loop {
     styles = model.solvable_styles(edit rng, 16, 16)
-    tree = groups.build(16, styles) else panic("the styles are solvable")
+    tree = tree_of(16, styles)
     if numbering.count(tree).to_u64() is some(count) and count <= 2000 {
       orders = List.filled_by(Size(count), at => {
         numbering.ordering(tree, Nat.from_u64(u64(at + 1))) else panic("it's in range")
@@ -74,7 +75,7 @@ test "a lone grave can follow any number of threes and fives" {
 test "a grave can be in the middle if the model has it there" (seed: u64, grave_count: GraveCount) {
   var rng = random.new(seed)
   styles = model.solvable_styles(edit rng, grave_count, rng.below(8))
-  tree = groups.build(grave_count, styles) else panic("the styles are solvable")
+  tree = tree_of(grave_count, styles)
   orderings = model.orderings(grave_count, styles)
   for grave in 0..grave_count {
     expect can_be_in_the_middle(grave, tree) == (model.read_from(grave, orderings) is none)
