@@ -1,7 +1,8 @@
-// Draws tables, and writes them out in any of the ways that README.md allows.
+// Draws tables and options, and writes the tables out in any of the ways that README.md allows.
 import random
 import ./cemetery { Cemetery, Grave, Style }
 import ./model
+import ./selection { Wishes }
 
 const grave_names: List<Text> = [
   "G1",
@@ -74,6 +75,15 @@ pub fn site(edit rng: random.Rng, grave_count: Size) -> Cemetery {
   var styles = model.solvable_styles(edit rng, grave_count, 1 + rng.below(7))
   for _ in 0..rng.below(4) { styles.push(model.stray_style(edit rng, grave_count)) }
   named(edit rng, grave_count, styles)
+}
+
+// Returns the options for a run with `--fit`, which set some styles aside and trust some others.
+pub fn wishes(edit rng: random.Rng, style_count: Size) -> Wishes {
+  all = model.indexes(style_count)
+  without = Set.of(all.filter(_ => rng.below(5) == 0))
+  odds = 1 + rng.below(8)
+  trusted = Set.of(all.filter(at => not without.has(at) and rng.below(odds) == 0))
+  Wishes { without, trusted, fit: true }
 }
 
 // The marks and words that an answer puts between names, and some letters of each width.

@@ -2,6 +2,7 @@
 import bitset { BitSet }
 import random
 import ./cemetery { Grave, Style }
+import ./selection { Status, Wishes }
 
 // As many graves as the model can handle quickly.
 pub type GraveCount = Int where 1 <= it <= 7
@@ -32,9 +33,31 @@ pub fn orderings(grave_count: Size, styles: [Style]) -> List<List<Grave>> {
   valid_orders(grave_count, styles).filter(order => order <= order.reversed())
 }
 
+// Returns what the options make of each style.
+pub fn statuses(grave_count: Size, styles: [Style], wishes: Wishes) -> List<Status> {
+  all = indexes(styles.size)
+  remaining = all.filter(at => not wishes.without.has(at))
+  trusted = remaining.filter(at => not wishes.fit or wishes.trusted.has(at))
+  kept = fitted(grave_count, styles, trusted, remaining.filter(at => not trusted.has(at)))
+  has_ordering = not valid_orders(grave_count, kept.map(at => copy styles[at])).is_empty()
+  others: Status = if has_ordering { :conflict } else { :untried }
+  all.map(at => if kept.has(at) {
+    Status.kept
+  } else if remaining.has(at) {
+    others
+  } else {
+    :named
+  })
+}
+
+// Returns the indexes of the styles that are kept.
+pub fn kept_in(chosen: [Status]) -> List<Size> {
+  indexes(chosen.size).filter(at => chosen[at] is :kept)
+}
+
 // Returns the indexes of the styles that `--fit` ends with. It keeps no more if the trusted ones
 // conflict.
-pub fn fitted(
+fn fitted(
   grave_count: Size,
   styles: [Style],
   trusted: [Size],
@@ -51,7 +74,7 @@ pub fn fitted(
     }
   }
 
-  kept.sorted()
+  kept
 }
 
 fn goes_before(a: Style, b: Style) -> Bool {

@@ -1,4 +1,5 @@
 import random
+import ./drawn
 import ./model { GraveCount }
 
 fn site_with(grave_count: Size, styles: [Style]) -> Cemetery {
@@ -35,22 +36,11 @@ fn noisy_styles(edit rng: random.Rng, grave_count: Size) -> List<Style> {
 test "fitting keeps the styles that the model does" (seed: u64, grave_count: GraveCount) {
   var rng = random.new(seed)
   styles = noisy_styles(edit rng, grave_count)
-  all = model.indexes(styles.size)
-  without = Set.of(all.filter(_ => rng.below(6) == 0))
-  odds = 1 + rng.below(8)
-  trusted = all.filter(at => not without.has(at) and rng.below(odds) == 0)
-  untried = all.filter(at => not without.has(at) and not trusted.has(at))
-  entries =
-    choose(site_with(grave_count, styles), Wishes { without, trusted: Set.of(trusted), fit: true })
-  expected = model.fitted(grave_count, styles, trusted, untried)
-  expect kept(entries) == expected.map(at => copy styles[at])
-
-  has_ordering = not model.valid_orders(grave_count, kept(entries)).is_empty()
-  others: Status = if has_ordering { :conflict } else { :untried }
-  for at in all {
-    expect entries[at].status
-      == if without.has(at) { :named } else if expected.has(at) { :kept } else { others }
-  }
+  wishes = drawn.wishes(edit rng, styles.size)
+  entries = choose(site_with(grave_count, styles), wishes)
+  expected = model.statuses(grave_count, styles, wishes)
+  expect entries.map(entry => entry.status) == expected
+  expect kept(entries) == model.kept_in(expected).map(at => copy styles[at])
 }
 
 test "among many graves, no style that's set aside could be put back" (seed: u64) {

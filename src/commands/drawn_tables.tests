@@ -7,6 +7,7 @@ import ../drawn { Table }
 import ../main { commands, from_commands, with_tool }
 import ../model { GraveCount }
 import ../printout
+import ../selection { Wishes }
 
 // Returns what a command prints, which has to succeed.
 fn answer(command: Str, table: Table) -> Text {
@@ -96,30 +97,23 @@ test "awkward names are read back exactly from every answer" (seed: u64) with sc
 data Selection { options: Text, kept: List<Size>, aside: List<(Size, Text)> }
 
 fn drawn_selection(edit rng: random.Rng, site: Cemetery) -> Selection {
-  all = model.indexes(site.styles.size)
-  without = all.filter(_ => rng.below(5) == 0)
-  fit = without.is_empty() or rng.below(3) > 0
-  odds = 1 + rng.below(8)
-  trusted = all.filter(at => not without.has(at) and (not fit or rng.below(odds) == 0))
-  untried = all.filter(at => not without.has(at) and not trusted.has(at))
-  kept = model.fitted(site.graves.size, site.styles, trusted, untried)
-  has_ordering = not model.orderings(site.graves.size, only(kept, site).styles).is_empty()
-
-  var aside = List<(Size, Text)>(), options = List<Text>()
-  for at, style in site.styles {
-    if without.has(at) {
-      aside.push((at, "named"))
-      options.push(shlex.join(["--without", style.name]))
-    } else if fit and trusted.has(at) {
-      options.push(shlex.join(["--keep", style.name]))
-    } else if has_ordering and not kept.has(at) {
-      aside.push((at, "conflict"))
-    }
+  var wishes = drawn.wishes(edit rng, site.styles.size)
+  if not wishes.without.is_empty() and rng.below(3) == 0 {
+    wishes = Wishes { without: wishes.without, fit: false }
   }
 
-  if fit { options.push("--fit") }
+  statuses = model.statuses(site.graves.size, site.styles, wishes)
+  var aside = List<(Size, Text)>(), options = List<Text>()
+  for at, style in site.styles {
+    if wishes.without.has(at) { options.push(shlex.join(["--without", style.name])) }
+    if wishes.trusted.has(at) { options.push(shlex.join(["--keep", style.name])) }
+    if statuses[at] is :named { aside.push((at, "named")) }
+    if statuses[at] is :conflict { aside.push((at, "conflict")) }
+  }
+
+  if wishes.fit { options.push("--fit") }
   rng.shuffle(edit options)
-  Selection { options: options.join(" "), kept, aside }
+  Selection { options: options.join(" "), kept: model.kept_in(statuses), aside }
 }
 
 fn only(indexes: [Size], site: Cemetery) -> Cemetery {
