@@ -7,6 +7,7 @@ import ./cemetery { Cemetery, Grave }
 import ./conflict
 import ./ends
 import ./groups
+import ./names
 import ./numbering
 import ./positions
 import ./report
@@ -68,8 +69,8 @@ fn Command.table(self) -> cli.FileOrDash {
 fn print(line: Str) { Console.print(line) }
 
 fn Options.wishes(self, site: Cemetery) -> Wishes {
-  without = Set.of(sheet.find_styles(site, @without.map(name => name.text())))
-  trusted = Set.of(sheet.find_styles(site, @keep.map(name => name.text())))
+  without = Set.of(names.find_styles(site, @without.map(name => name.text())))
+  trusted = Set.of(names.find_styles(site, @keep.map(name => name.text())))
   if trusted.intersection(without).keys().first() is some(at) {
     fail Refusal { message: "\"{site.styles[at].name}\" is given to both --without and --keep" }
   }
@@ -80,7 +81,7 @@ fn Options.wishes(self, site: Cemetery) -> Wishes {
 // Returns the exit code.
 fn run(options: Options) -> u8 {
   site = sheet.parse(io.reader_or_stdin(options.command.table().path()).read_all())
-  from = if options.from is some(name) { sheet.find_grave(site, name.text()) } else { none }
+  from = if options.from is some(name) { names.find_grave(site, name.text()) } else { none }
   entries = selection.choose(site, options.wishes(site))
   printed = print_answer(options.command, site, entries, from)
   if options.fit or not options.without.is_empty() {
@@ -94,7 +95,7 @@ fn print_answer(command: Command, whole: Cemetery, entries: [Entry], from: Grave
   proved require if from is some(grave) { grave < whole.graves.size }
 
   // This comes first, so that an unknown style is refused even if the kept ones conflict.
-  asked = if command is :why(_, name) { sheet.find_styles(whole, [name.text()])[0] } else { none }
+  asked = if command is :why(_, name) { names.find_styles(whole, [name.text()])[0] } else { none }
   site = Cemetery { graves: whole.graves, styles: selection.kept(entries) }
   var tree = groups.build(site.graves.size, site.styles) else return print_conflict(site)
   if from is some(grave) and positions.can_be_in_the_middle(grave, tree) {
@@ -151,8 +152,8 @@ fn run_command_line() -> u8 {
       io.Error(reason) => refuse("{reason}")
       sheet.BadTable { line: some(line), message } => refuse("line {line}: {message}")
       sheet.BadTable { line: none, message } => refuse(message)
-      sheet.UnknownStyle { name } => refuse("the table has no style \"{name}\"")
-      sheet.UnknownGrave { name } => refuse("the table has no grave \"{name}\"")
+      names.UnknownStyle { name } => refuse("the table has no style \"{name}\"")
+      names.UnknownGrave { name } => refuse("the table has no grave \"{name}\"")
       Refusal { message } => refuse(message)
     }
   }

@@ -3,6 +3,7 @@ import bitset { BitSet }
 import csv
 import unicode
 import ./cemetery { Cemetery, Grave, Style }
+import ./names { Name, look_of }
 
 // What's wrong with a table. A line is missing if the fault is in the table as a whole.
 pub data BadTable { line: Size?, message: Text }
@@ -39,7 +40,7 @@ pub fn parse(bytes: [u8]) -> Cemetery {
 fn separator_of(text: Str) -> csv.Separator {
   var is_quoted = false
   for line in text.split('\n') {
-    if line.chars.all(is_unseen) { continue }  // A tab on a blank line separates nothing.
+    if line.chars.all(names.is_unseen) { continue }  // A tab on a blank line separates nothing.
     for byte in line.bytes {
       match byte {
         '"' => is_quoted = not is_quoted
@@ -63,79 +64,24 @@ fn next_row(edit reader: csv.Reader) -> Row? {
     }
 
     if not has_row { return none }
-    cells: List<Text> = reader.row.map(cell => copy unicode.trim_where(cell, is_unseen))
+    cells: List<Text> = reader.row.map(cell => copy names.trimmed(cell))
     if cells.any(cell => not cell.is_empty()) { return Row { line: reader.line, cells } }
   }
 }
 
-fn is_unseen(char: Char) -> Bool { char.is_space() or unicode.is_default_ignorable(char) }
-
-// Returns what a person sees of a cell. Cells are compared by this, since text that's pasted from a
-// report often has soft hyphens, no-break spaces, curly apostrophes and the like.
-fn look_of(cell: Str) -> Text {
-  if cell.is_ascii() and not cell.contains("  ") { return cell }
-  var visible = ""
-  for char in cell.chars {
-    if not unicode.is_default_ignorable(char) { visible.push_char(as_typed(char)) }
-  }
-
-  unicode.nfc(unicode.words(visible).join(" "))
-}
-
-// Returns the keyboard's apostrophe or hyphen for a typeset one. Other dashes stay as they are.
-table as_typed(char: Char) -> Char {
-  '\u{2018}' or '\u{2019}' => '\''
-  '\u{2010}' or '\u{2011}' => '-'
-  else                     => char
-}
-
-pub data UnknownStyle { name: Text }
-
-// Returns the index of each named style. The names are matched as the table's cells are.
-pub fn find_styles(site: Cemetery, names: [Text]) -> List<Size> {
-  var by_look = Map<Text, Size>()
-  for at, style in site.styles { by_look[look_of(style.name)] = at }
-  names.map(name => {
-    look = look_of_name(name) else fail UnknownStyle { name }
-    by_look.get(look) else fail UnknownStyle { name }
-  })
-}
-
-pub data UnknownGrave { name: Text }
-
-pub fn find_grave(site: Cemetery, name: Str) -> Grave {
-  look = look_of_name(name) else fail UnknownGrave { name }
-  site.graves.find_where(grave => look_of(grave) == look) else fail UnknownGrave { name }
-}
-
-// Returns the look of a name from the command line, or none if no table could have that name.
-fn look_of_name(name: Str) -> Text? {
-  cell = unicode.trim_where(name, is_unseen)
-  if cell.chars.any(char => char.is_unsafe_to_print()) { none } else { look_of(cell) }
-}
-
-// `text` keeps the invisible characters inside it, which some scripts need to join their letters.
-data Name { text: Text, look: Text }
-
 fn Row.name(self, cell: Str, noun: Str) -> Name {
   if cell.is_empty() { fail @fault("a {noun} has no name") }
-  if cell.chars.any(char => char.is_unsafe_to_print()) {
+  if names.has_control_character(cell) {
     fail @fault("a {noun}'s name has a line break or another control character")
   }
 
-  name = Name { text: unicode.nfc(cell), look: look_of(cell) }
+  name = Name(cell)
   if name.means_total() {
     fail @fault("\"{name.text}\" looks like a total, so leave totals out, or else change the name")
   }
 
   name
 }
-
-fn Name.is_any_of(self, words: [Str]) -> Bool {
-  words.any(word => unicode.equals_no_case(@look, word))
-}
-
-fn Name.means_total(self) -> Bool { @is_any_of(["total", "totals", "grand total", "sum"]) }
 
 // Refuses a second row of headings, which joined tables have, and which would pass for a grave.
 fn Row.grave_name(self, headings: Row) -> Name {
@@ -168,7 +114,7 @@ fn Survey.read_list(edit self, headings: Row, edit reader: csv.Reader) {
 
   while next_row(edit reader) is some(row) {
     name = row.grave_name(headings)
-    if row.cells.size == 1 and may_be_several(name.text) {
+    if row.cells.size == 1 and name.may_be_several() {
       fail row.fault(
         "\"{name.text}\" is one cell, so use the headings' separator after the grave's name"
       )
@@ -184,11 +130,11 @@ fn Survey.read_list(edit self, headings: Row, edit reader: csv.Reader) {
 // Any text at all in a list would make a new style, so this refuses what may mean something else.
 fn Row.listed_style(self, cell: Str) -> Name {
   style = @name(cell, "style")
-  if may_be_several(style.text) {
+  if style.may_be_several() {
     fail @fault("\"{style.text}\" may be several styles, so give each its own cell")
   }
 
-  if style.look.has('?') {
+  if style.is_doubtful() {
     fail @fault("\"{style.text}\" is doubtful, so either name the style or leave it out")
   }
 
@@ -196,21 +142,12 @@ fn Row.listed_style(self, cell: Str) -> Name {
     fail @fault("\"{style.text}\" isn't a style, so leave the cell blank if nothing was found")
   }
 
-  if style.text.count("(") != style.text.count(")") {
+  if style.has_unmatched_bracket() {
     fail @fault("\"{style.text}\" has an unmatched bracket, so a separator may have split the name")
   }
 
   style
 }
-
-fn Name.means_no_finds(self) -> Bool {
-  @look.chars.all(is_dash) or @is_any_of(["none", "no", "n/a", "0"])
-}
-
-fn is_dash(char: Char) -> Bool { char is '-' | '\u{2010}'..='\u{2015}' | '\u{2212}' }
-
-// A name can't hold the third separator, a tab, at all.
-fn may_be_several(name: Str) -> Bool { name.has(',') or name.has(';') }
 
 // Reads a table that has a row for each grave and a column for each style.
 fn Survey.read_grid(edit self, headings: Row, edit reader: csv.Reader) {
@@ -248,7 +185,7 @@ fn Survey.add_columns(edit self, headings: Row) -> List<Name?> {
       fail headings.fault("style {name.text} already has a column")
     }
 
-    @styles[name.look] = name.without_finds()
+    @styles[name.look] = without_finds(name)
     columns.push(name)
   }
 
@@ -278,7 +215,7 @@ fn Survey.add_grave(edit self, name: Name) -> Grave {
 }
 
 fn Survey.add_find(edit self, grave: Grave, style: Name) {
-  @styles.get_or_insert_by(style.look, () => style.without_finds()).graves.add(grave)
+  @styles.get_or_insert_by(style.look, () => without_finds(style)).graves.add(grave)
 }
 
-fn Name.without_finds(self) -> Style { Style { name: @text, graves: BitSet.new() } }
+fn without_finds(name: Name) -> Style { Style { name: name.text, graves: BitSet.new() } }
