@@ -152,8 +152,7 @@ fn run_command_line() -> u8 {
       io.Error(reason) => refuse("{reason}")
       sheet.BadTable { line: some(line), message } => refuse("line {line}: {message}")
       sheet.BadTable { line: none, message } => refuse(message)
-      names.UnknownStyle { name } => refuse("the table has no style \"{name}\"")
-      names.UnknownGrave { name } => refuse("the table has no grave \"{name}\"")
+      names.UnknownName { noun, name } => refuse("the table has no {noun} \"{name}\"")
       Refusal { message } => refuse(message)
     }
   }

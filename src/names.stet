@@ -68,27 +68,43 @@ fn is_dash(char: Char) -> Bool { char is '-' | '\u{2012}'..='\u{2015}' | '\u{221
 
 // Finding the names that are on the command line
 
-pub data UnknownStyle { name: Text }
+pub data UnknownName { noun: Text, name: Text }
 
-// Returns the index of each named style. The names are matched as the table's cells are.
-pub fn find_styles(site: Cemetery, names: [Text]) -> List<Size> {
-  var by_look = Map<Text, Size>()
-  for at, style in site.styles { by_look[look_of(style.name)] = at }
-  names.map(name => {
-    look = look_of_name(name) else fail UnknownStyle { name }
-    by_look.get(look) else fail UnknownStyle { name }
+pub fn find_grave(site: Cemetery, name: Str) -> Grave { find([name], site.graves, "grave")[0] }
+
+pub fn find_styles(site: Cemetery, wanted: [Text]) -> List<Size> {
+  find(wanted, site.styles.map(style => style.name), "style")
+}
+
+// Returns the index in `known` of each wanted name, or fails with the first that isn't there. There
+// may be thousands of each, so it goes through `known` just once, and only as far as it has to.
+fn find(wanted: [Text], known: [Text], noun: Str) -> List<Size> {
+  claim if succeeds {
+    every at in result { at < known.size }
+  }
+
+  looks = wanted.map(look_of_wanted)
+  var places = Map<Str, Size?>()
+  for look in looks {
+    if look is some(text) { places[text] = none }
+  }
+
+  var missing = places.size
+  for at, name in known {
+    if missing == 0 { break }
+    edit place = places.get(look_of(name)) else continue
+    place = at
+    missing -= 1  // No two of a table's graves, or of its styles, have the same look.
+  }
+
+  List.filled_by(wanted.size, at => {
+    look = looks[at] else fail UnknownName { noun, name: wanted[at] }
+    places[look] else fail UnknownName { noun, name: wanted[at] }
   })
 }
 
-pub data UnknownGrave { name: Text }
-
-pub fn find_grave(site: Cemetery, name: Str) -> Grave {
-  look = look_of_name(name) else fail UnknownGrave { name }
-  site.graves.find_where(grave => look_of(grave) == look) else fail UnknownGrave { name }
-}
-
 // Returns the look of a name from the command line, or none if no table could have that name.
-fn look_of_name(name: Str) -> Text? {
+fn look_of_wanted(name: Str) -> Text? {
   cell = trimmed(name)
   if has_control_character(cell) { none } else { look_of(cell) }
 }
