@@ -14,7 +14,8 @@ pub fn Name.new(cell: Str) -> Name { Name { text: unicode.nfc(cell), look: look_
 
 pub fn is_unseen(char: Char) -> Bool { char.is_space() or unicode.is_default_ignorable(char) }
 
-pub fn trimmed(cell: Str) -> Str { unicode.trim_where(cell, is_unseen) }
+// This is inline for speed, since it runs on every cell.
+pub inline fn trimmed(cell: Str) -> Str { unicode.trim_where(cell, is_unseen) }
 
 // No name may have one.
 pub fn has_control_character(cell: Str) -> Bool {
