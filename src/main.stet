@@ -5,7 +5,7 @@ import io
 import system
 import ./cemetery { Cemetery, Grave }
 import ./conflict
-import ./ends
+import ./ends { End }
 import ./groups
 import ./names
 import ./numbering
@@ -81,9 +81,14 @@ fn Options.wishes(self, site: Cemetery) -> Wishes {
 // Returns the exit code.
 fn run(options: Options) -> u8 {
   site = sheet.parse(io.reader_or_stdin(options.command.table().path()).read_all())
-  from = if options.from is some(name) { names.find_grave(site, name.text()) } else { none }
+  end: End = if options.from is some(name) {
+    :nearer_to(names.find_grave(site, name.text()))
+  } else {
+    :either
+  }
+
   entries = selection.choose(site, options.wishes(site))
-  printed = print_answer(options.command, site, entries, from)
+  printed = print_answer(options.command, site, entries, end)
   if options.fit or not options.without.is_empty() {
     report.set_aside(site, entries, if printed is :ordering(order) { order } else { none }, print)
   }
@@ -91,16 +96,16 @@ fn run(options: Options) -> u8 {
   if printed is :conflict { exit_conflict } else { 0 }
 }
 
-fn print_answer(command: Command, whole: Cemetery, entries: [Entry], from: Grave?) -> Answer {
-  proved require if from is some(grave) { grave < whole.graves.size }
+fn print_answer(command: Command, whole: Cemetery, entries: [Entry], end: End) -> Answer {
+  proved require end.is_among(whole.graves.size)
 
   // This comes first, so that an unknown style is refused even if the kept ones conflict.
   asked = if command is :why(_, name) { names.find_styles(whole, [name.text()])[0] } else { none }
   site = Cemetery { graves: whole.graves, styles: selection.kept(entries) }
   var tree = groups.build(site.graves.size, site.styles) else return print_conflict(site)
-  if from is some(grave) and positions.can_be_in_the_middle(grave, tree) {
+  if end is :nearer_to(anchor) and positions.can_be_in_the_middle(anchor, tree) {
     fail Refusal {
-      message: "\"{site.graves[grave]}\" can lie exactly in the middle, so neither end is nearer",
+      message: "\"{site.graves[anchor]}\" can lie exactly in the middle, so neither end is nearer",
     }
   }
 
@@ -114,13 +119,13 @@ fn print_answer(command: Command, whole: Cemetery, entries: [Entry], from: Grave
       }
 
       proof rules.a_reversal_is_an_ordering(order, site.graves.size, site.styles)
-      if from is some(grave) { order = ends.read_from(grave, order) }
-      report.ordering(site, order, proof_only(from), print)
+      order = ends.read_from(end, order)
+      report.ordering(site, order, proof_only(end), print)
       return :ordering(order)
     }
     :positions(_) => {
-      if from is some(grave) { tree = ends.written_from(grave, tree) }
-      report.possible_positions(site, tree, from, print)
+      tree = ends.written_from(end, tree)
+      report.possible_positions(site, tree, end, print)
     }
     :why(_, _) => {
       at = asked else panic("the style was looked up")

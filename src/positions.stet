@@ -3,6 +3,7 @@
 // A part starts where its group does, plus the sizes of the parts that go before it. A group's own
 // layout doesn't depend on where it starts, so every such sum occurs.
 import ./cemetery { Grave }
+import ./ends { End }
 import ./groups { Group, size_of }
 import ./layouts { all_written, can_line_up, lays_out, written }
 import ./rules { Way, has_each_grave_once, is_ahead, is_in_first_half, is_in_the_middle }
@@ -16,29 +17,29 @@ pub spec fn include(spans: [Span], position: Int) -> Bool {
   any span in spans { span.first <= position <= span.last }
 }
 
-// The tree permits an order that has the grave at this position, and any `from` in its first half.
-pub spec fn can_be_at(position: Int, grave: Grave, tree: Group, from: Grave?) -> Bool {
+// The tree permits an order that has the grave at this position, and any anchor in its first half.
+pub spec fn can_be_at(position: Int, grave: Grave, tree: Group, end: End) -> Bool {
   any order: List<Grave> {
     has_each_grave_once(order, tree.size)
       and tree.permits(order)
       and order.get(position - 1) == grave
-      and if from is some(near) { is_in_first_half(near, order) }
+      and if end is :nearer_to(anchor) { is_in_first_half(anchor, order) }
   }
 }
 
 // Visits the graves as they're written in the tree. Both directions of each ordering are counted,
-// or else just the one that has the grave `from` in the first half. That doesn't always leave one
-// half of a grave's mirrored positions, since it may cross the middle while `from` doesn't.
-pub fn each_grave(tree: Group, from: Grave?, visit: fn(Grave, [Span])) {
-  proved require tree.covers(tree.size), if from is some(near) { near < tree.size }
+// or else just the one that has the anchor in the first half. That doesn't always leave one
+// half of a grave's mirrored positions, since it may cross the middle while the anchor doesn't.
+pub fn each_grave(tree: Group, end: End, visit: fn(Grave, [Span])) {
+  proved require tree.covers(tree.size), end.is_among(tree.size)
 
   starts = [Span { first: 1, last: 1 }]
-  if from is some(near) {
-    proof placing_the_tree_around(near, tree, starts)
-    place_around(near, tree.size / 2, tree, starts, proof_only(tree), visit)
+  if end is :nearer_to(anchor) {
+    proof placing_the_tree_around(anchor, tree, starts)
+    place_around(anchor, tree.size / 2, tree, starts, proof_only(tree), visit)
   } else {
     proof placing_the_tree(tree, starts)
-    place(tree, starts, proof_only(tree), proof_only(from), visit)
+    place(tree, starts, proof_only(tree), proof_only(end), visit)
   }
 }
 
@@ -54,21 +55,21 @@ pub fn can_be_in_the_middle(grave: Grave, tree: Group) -> Bool {
   starts = [Span { first: 1, last: 1 }]
   proof placing_the_tree(tree, starts)
   spans = positions_of(grave, tree, starts, proof_only(tree))
-  prove include(spans, middle) == can_be_at(middle, grave, tree, none)
+  prove include(spans, middle) == can_be_at(middle, grave, tree, :either)
   spans.any(span => span.first <= middle <= span.last)
 }
 
 // Returns the positions of one of the group's graves, if the group can begin at `starts`.
 fn positions_of(grave: Grave, group: Group, starts: [Span], tree: ProofOnly<Group>) -> List<Span> {
-  proved require is_placed(group, starts, tree, none), group.has(grave)
+  proved require is_placed(group, starts, tree, :either), group.has(grave)
   claim every position: Int {
-    include(result, position) == can_be_at(position, grave, tree, none)
+    include(result, position) == can_be_at(position, grave, tree, :either)
   }
 
   if group.kind is :grave(_) { return copy starts }
   at = group.part_with(grave)
   part_starts = starts_of(group, at, starts)
-  proof placing_a_part(part_starts, group, at, starts, tree, none)
+  proof placing_a_part(part_starts, group, at, starts, tree, :either)
   positions_of(grave, group.parts[at], part_starts, tree)
 }
 
@@ -91,11 +92,11 @@ fn tell(
   grave: Grave,
   spans: [Span],
   tree: ProofOnly<Group>,
-  from: ProofOnly<Grave?>,
+  end: ProofOnly<End>,
   visit: fn(Grave, [Span]),
 ) {
   proved require every position: Int {
-    include(spans, position) == can_be_at(position, grave, tree, from)
+    include(spans, position) == can_be_at(position, grave, tree, end)
   }
 
   visit(grave, spans)
@@ -106,13 +107,13 @@ fn place(
   group: Group,
   starts: [Span],
   tree: ProofOnly<Group>,
-  from: ProofOnly<Grave?>,
+  end: ProofOnly<End>,
   visit: fn(Grave, [Span]),
 ) {
-  proved require is_placed(group, starts, tree, from)
+  proved require is_placed(group, starts, tree, end)
 
   match group.kind {
-    :grave(grave) => tell(grave, starts, tree, from, visit)
+    :grave(grave) => tell(grave, starts, tree, end, visit)
     :reversible => {
       var before = 0
       for at, part in group.parts {
@@ -120,9 +121,9 @@ fn place(
 
         after = group.size - before - part.size
         part_starts = shifted_either(starts, before, after)
-        proof placing_a_part(part_starts, group, at, starts, tree, from)
+        proof placing_a_part(part_starts, group, at, starts, tree, end)
 
-        place(part, part_starts, tree, from, visit)
+        place(part, part_starts, tree, end, visit)
         before += part.size
       }
     }
@@ -140,30 +141,30 @@ fn place(
           part.size,
           () => after_any_others(starts, part.size, part_counts, parts),
         )
-        proof placing_a_part(part_starts, group, at, starts, tree, from)
-        place(part, part_starts, tree, from, visit)
+        proof placing_a_part(part_starts, group, at, starts, tree, end)
+        place(part, part_starts, tree, end, visit)
       }
     }
   }
 }
 
-// Does the same for a group that has the grave `near`, whose position can be `last` at most.
+// Does the same for a group that has the anchor, whose position can be `last` at most.
 fn place_around(
-  near: Grave,
+  anchor: Grave,
   last: Int,
   group: Group,
   starts: [Span],
   tree: ProofOnly<Group>,
   visit: fn(Grave, [Span]),
 ) {
-  proved require is_placed_around(near, last, group, starts, tree)
+  proved require is_placed_around(anchor, last, group, starts, tree)
 
-  from: ProofOnly<Grave?> = proof_only(near)
-  if group.kind is :grave(_) { return tell(near, up_to(starts, last), tree, from, visit) }
+  end: ProofOnly<End> = proof_only(End.nearer_to(anchor))
+  if group.kind is :grave(_) { return tell(anchor, up_to(starts, last), tree, end, visit) }
 
-  // All that matters to the other parts is how late the one with `near` can begin.
-  held = group.part_with(near)
-  lead = least_offset(near, group.parts[held]) else panic("that part has the grave")
+  // All that matters to the other parts is how late the one with the anchor can begin.
+  held = group.part_with(anchor)
+  lead = least_offset(anchor, group.parts[held]) else panic("that part has the grave")
   holder = Holder { at: held, before: graves_before(group, held), latest: last - lead }
   var starts_by_size = Map<Size, List<Span>>(), before = 0
   for at, part in group.parts {
@@ -173,26 +174,26 @@ fn place_around(
 
     if at == held {
       part_starts = starts_of(group, at, starts)
-      proof placing_the_holder(part_starts, near, last, group, at, starts, tree)
-      place_around(near, last, part, part_starts, tree, visit)
+      proof placing_the_holder(part_starts, anchor, last, group, at, starts, tree)
+      place_around(anchor, last, part, part_starts, tree, visit)
     } else if group.kind is :shuffled {
       part_starts = starts_by_size.get_or_insert_by(
         part.size,
         () => shuffled_beside(holder, group, part.size, starts),
       )
-      proof placing_beside(part_starts, holder, near, last, group, at, starts, tree)
-      place(part, part_starts, tree, from, visit)
+      proof placing_beside(part_starts, holder, anchor, last, group, at, starts, tree)
+      place(part, part_starts, tree, end, visit)
     } else {
       part_starts = in_line_beside(holder, group, at, before, starts)
-      proof placing_beside(part_starts, holder, near, last, group, at, starts, tree)
-      place(part, part_starts, tree, from, visit)
+      proof placing_beside(part_starts, holder, anchor, last, group, at, starts, tree)
+      place(part, part_starts, tree, end, visit)
     }
 
     before += part.size
   }
 }
 
-// The part of a group that has the named grave.
+// The part of a group that has the anchor.
 data Holder {
   at: Size,
   before: Int,  // how many of the group's graves are written before it

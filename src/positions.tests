@@ -6,10 +6,10 @@ import ./model { GraveCount, seen_in }
 import ./numbering
 
 // Returns each grave's positions one by one, from either end or from the one nearer to a grave.
-fn listed(grave_count: Size, styles: [Style], from: Grave? = none) -> List<List<Int>> {
+fn listed(grave_count: Size, styles: [Style], end: End = :either) -> List<List<Int>> {
   tree = tree_of(grave_count, styles)
   var by_grave = List.filled(grave_count, List<Int>())
-  each_grave(tree, from, (grave, spans) => by_grave[grave].extend(one_by_one(spans)))
+  each_grave(tree, end, (grave, spans) => by_grave[grave].extend(one_by_one(spans)))
   by_grave
 }
 
@@ -20,9 +20,10 @@ fn one_by_one(spans: [Span]) -> List<Int> {
 
 // Counts from each grave in turn, and compares its positions with those in the turned orderings.
 fn check_from_each(grave_count: Size, styles: [Style], orderings: [List<Grave>]) {
-  for near in 0..grave_count {
-    orders = model.read_from(near, orderings) else continue
-    expect listed(grave_count, styles, near) == model.seen_forward_in(orders, grave_count)
+  for anchor in 0..grave_count {
+    orders = model.read_from(anchor, orderings) else continue
+    expect listed(grave_count, styles, :nearer_to(anchor))
+      == model.seen_forward_in(orders, grave_count)
   }
 }
 
@@ -83,10 +84,10 @@ test "a grave can be in the middle if the model has it there" (seed: u64, grave_
 }
 
 // Grave 2 is in the middle of ordering 1, and can only come nearer.
-expect listed(5, model.styles_of("012 123 34"), 0) == [[1], [2, 3], [2, 3], [4], [5]]
+expect listed(5, model.styles_of("012 123 34"), :nearer_to(0)) == [[1], [2, 3], [2, 3], [4], [5]]
 
 // With nothing to go on, only the named grave keeps to one half.
-expect listed(4, [], 2) == [[1, 2, 3, 4], [1, 2, 3, 4], [1, 2], [1, 2, 3, 4]]
+expect listed(4, [], :nearer_to(2)) == [[1, 2, 3, 4], [1, 2, 3, 4], [1, 2], [1, 2, 3, 4]]
 
 test "the positions from one end are the model's" (seed: u64, grave_count: GraveCount) {
   var rng = random.new(seed)

@@ -65,12 +65,12 @@ pub fn positions(text: Str, site: Cemetery) -> List<List<Int>> {
 }
 
 // Returns the same for an answer that counts from a grave, having checked the order of its rows.
-pub fn positions_from(near: Grave, text: Str, site: Cemetery, order: [Grave]) -> List<List<Int>> {
+pub fn positions_from(anchor: Grave, text: Str, site: Cemetery, order: [Grave]) -> List<List<Int>> {
   lines = text.lines()
   name = lines[0].strip_prefix("Positions are counted from the end nearer to ")
       ?.strip_suffix(". Either end may be the older.")
     else panic("the answer begins {lines[0]}")
-  expect grave_named(name, site) == near
+  expect grave_named(name, site) == anchor
   rows = table_rows(lines[2..], ["grave", "positions"])
   expect rows.map(row => grave_named(row[0], site)) == order
   positions_below(lines, site)

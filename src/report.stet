@@ -4,6 +4,7 @@ import big { Nat }
 import unicode
 import ./cemetery { Cemetery, Grave, Style }
 import ./conflict { Conflict }
+import ./ends { End }
 import ./groups { Group }
 import ./numbering
 import ./positions { Span }
@@ -64,9 +65,9 @@ fn branches(site: Cemetery, group: Group, margin: Str, print: fn(Str)) {
   }
 }
 
-pub fn ordering(site: Cemetery, order: [Grave], from: ProofOnly<Grave?>, print: fn(Str)) {
+pub fn ordering(site: Cemetery, order: [Grave], end: ProofOnly<End>, print: fn(Str)) {
   proved require rules.is_ordering(order, site.graves.size, site.styles)
-  proved require if from is some(grave) { rules.is_in_first_half(grave, order) }
+  proved require if end is :nearer_to(anchor) { rules.is_in_first_half(anchor, order) }
 
   var rows: List<List<Text>> = [["position", "grave", "styles"]]
   for at, grave in order {
@@ -78,23 +79,23 @@ pub fn ordering(site: Cemetery, order: [Grave], from: ProofOnly<Grave?>, print: 
   print_table(rows, [:right], print)
 }
 
-pub fn possible_positions(site: Cemetery, root: Group, from: Grave?, print: fn(Str)) {
+pub fn possible_positions(site: Cemetery, root: Group, end: End, print: fn(Str)) {
   proved require root.is_tree_for(site.graves.size, site.styles)
-  proved require if from is some(near) { near < site.graves.size }
+  proved require end.is_among(site.graves.size)
 
   names = site.graves.map(printed)
   widest = names.map(name => unicode.display_width(name)).max() else panic("there are graves")
   width = max(widest, "grave".size)
   print(
-    if from is some(near) {
-      "Positions are counted from the end nearer to {names[near]}. Either end may be the older."
+    if end is :nearer_to(anchor) {
+      "Positions are counted from the end nearer to {names[anchor]}. Either end may be the older."
     } else {
       "Positions are counted from either end, since either may be the older."
     }
   )
   print("")
   print("{unicode.pad_end("grave", width)}  positions")
-  positions.each_grave(root, from, (grave, spans) => {
+  positions.each_grave(root, end, (grave, spans) => {
     print("{unicode.pad_end(names[grave], width)}  {spans.map(span_text).join(", ")}")
   })
 }

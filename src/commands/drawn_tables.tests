@@ -187,15 +187,15 @@ fn check_from(edit rng: random.Rng, table: Table) {
   site = only(chosen.kept, table.site)
   kept = Table { text: drawn.exact(edit rng, site), site }
   orderings = model.orderings(site.graves.size, site.styles)
-  near = rng.below(site.graves.size)
-  from = shlex.join(["--from", site.graves[near]])
+  anchor = rng.below(site.graves.size)
+  from = shlex.join(["--from", site.graves[anchor]])
   numbered = "order - {1 + rng.below(max(orderings.size, 1))}"
 
-  orders = model.read_from(near, orderings) else {
+  orders = model.read_from(anchor, orderings) else {
     for command in [numbered, "positions -"] {
       outcome = run_command("{command} {from} {chosen.options}", input: table.text)
       expect outcome.exit_code == 2 and outcome.stdout == ""
-      expect outcome.stderr.contains("\"{site.graves[near]}\" can lie exactly in the middle")
+      expect outcome.stderr.contains("\"{site.graves[anchor]}\" can lie exactly in the middle")
     }
 
     return
@@ -217,12 +217,12 @@ fn check_from(edit rng: random.Rng, table: Table) {
 
   stdout = answer("{numbered} {from}", kept)
   order = printout.ordering(stdout, site)
-  expect model.read_from(near, [printout.ordering(answer(numbered, kept), site)]) == [order]
+  expect model.read_from(anchor, [printout.ordering(answer(numbered, kept), site)]) == [order]
   check_selected("{numbered} {from}", table, chosen, CommandResult { stdout }, order)
 
   rows = answer("positions - {from}", kept)
   first = printout.ordering(answer("order - 1 {from}", kept), site)
-  found = printout.positions_from(near, rows, site, first)
+  found = printout.positions_from(anchor, rows, site, first)
   expect found == model.seen_forward_in(orders, site.graves.size)
   check_halves(found, printout.positions(answer("positions -", kept), site), first)
   check_selected("positions - {from}", table, chosen, CommandResult { stdout: rows }, none)

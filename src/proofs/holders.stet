@@ -1,58 +1,58 @@
 // Why the spans hold just the positions that each grave can have when they're counted from one end.
 part of positions
 
-// The group has `near`, and `starts` has the positions at which it can begin in the tree, whichever
-// half that puts `near` in.
+// The group has the anchor, and `starts` has the positions at which it can begin in the tree,
+// whichever half that puts the anchor in.
 spec fn is_placed_around(
-  near: Grave,
+  anchor: Grave,
   last: Int,
   group: Group,
   starts: [Span],
   tree: Group,
 ) -> Bool {
-  group.has(near) and has_an_order(group) and every grave: Grave {
+  group.has(anchor) and has_an_order(group) and every grave: Grave {
     every position: Int {
       if group.has(grave) {
-        can_be_at(position, grave, tree, near)
-          == is_paired(position, grave, near, last, group, starts)
+        can_be_at(position, grave, tree, :nearer_to(anchor))
+          == is_paired(position, grave, anchor, last, group, starts)
       }
     }
   }
 }
 
-// The grave can be at this position, while the position of `near` is `last` at most.
+// The grave can be at this position, while the position of the anchor is `last` at most.
 spec fn is_paired(
   position: Int,
   grave: Grave,
-  near: Grave,
+  anchor: Grave,
   last: Int,
   group: Group,
   starts: [Span],
 ) -> Bool {
   any start in 1..position + 1 {
-    include(starts, start) and can_pair(group, grave, position - start, near, last - start + 1)
+    include(starts, start) and can_pair(group, grave, position - start, anchor, last - start + 1)
   }
 }
 
-proof fn placing_the_tree_around(near: Grave, tree: Group, starts: [Span]) {
-  require tree.covers(tree.size), near < tree.size
+proof fn placing_the_tree_around(anchor: Grave, tree: Group, starts: [Span]) {
+  require tree.covers(tree.size), anchor < tree.size
   require starts.size == 1, starts[0].first == 1, starts[0].last == 1
-  claim is_placed_around(near, tree.size / 2, tree, starts, tree)
+  claim is_placed_around(anchor, tree.size / 2, tree, starts, tree)
 
   layouts.written_lays_out(tree)
   prove every grave: Grave {
     every position: Int {
-      can_be_at(position, grave, tree, near)
-        == is_paired(position, grave, near, tree.size / 2, tree, starts)
+      can_be_at(position, grave, tree, :nearer_to(anchor))
+        == is_paired(position, grave, anchor, tree.size / 2, tree, starts)
     }
   } by {
-    pairs_are_positions(tree, grave, position, near)
+    pairs_are_positions(tree, grave, position, anchor)
   }
 }
 
 proof fn reaching_the_holder(
   part_starts: [Span],
-  near: Grave,
+  anchor: Grave,
   last: Int,
   group: Group,
   at: Int,
@@ -61,36 +61,36 @@ proof fn reaching_the_holder(
   position: Int,
 ) {
   require are_starts_of(part_starts, group, at, starts), position <= Int.max_value()
-  require has_an_order(group), group.parts[at].has(near), group.parts[at].has(grave)
-  claim is_paired(position, grave, near, last, group.parts[at], part_starts)
-    == is_paired(position, grave, near, last, group, starts)
+  require has_an_order(group), group.parts[at].has(anchor), group.parts[at].has(grave)
+  claim is_paired(position, grave, anchor, last, group.parts[at], part_starts)
+    == is_paired(position, grave, anchor, last, group, starts)
 
   offset_in_its_part(group, at, grave)
 }
 
 proof fn placing_the_holder(
   part_starts: [Span],
-  near: Grave,
+  anchor: Grave,
   last: Int,
   group: Group,
   at: Int,
   starts: [Span],
   tree: Group,
 ) {
-  require is_placed_around(near, last, group, starts, tree)
-  require are_starts_of(part_starts, group, at, starts), group.parts[at].has(near)
-  claim is_placed_around(near, last, group.parts[at], part_starts, tree)
+  require is_placed_around(anchor, last, group, starts, tree)
+  require are_starts_of(part_starts, group, at, starts), group.parts[at].has(anchor)
+  claim is_placed_around(anchor, last, group.parts[at], part_starts, tree)
 
   part = group.parts[at]
   prove every grave: Grave {
     every position: Int {
       if part.has(grave) {
-        can_be_at(position, grave, tree, near)
-          == is_paired(position, grave, near, last, part, part_starts)
+        can_be_at(position, grave, tree, :nearer_to(anchor))
+          == is_paired(position, grave, anchor, last, part, part_starts)
       }
     }
   } by {
-    reaching_the_holder(part_starts, near, last, group, at, starts, grave, position)
+    reaching_the_holder(part_starts, anchor, last, group, at, starts, grave, position)
   }
 }
 
@@ -140,16 +140,16 @@ spec fn are_starts_beside(
   }
 }
 
-spec fn Holder.suits(self, near: Grave, last: Int, group: Group) -> Bool {
+spec fn Holder.suits(self, anchor: Grave, last: Int, group: Group) -> Bool {
   @at < group.parts.size
-    and group.parts[@at].has(near)
-    and is_least_offset(last - @latest, near, group.parts[@at])
+    and group.parts[@at].has(anchor)
+    and is_least_offset(last - @latest, anchor, group.parts[@at])
 }
 
 proof fn reaching_beside(
   part_starts: [Span],
   holder: Holder,
-  near: Grave,
+  anchor: Grave,
   last: Int,
   group: Group,
   at: Int,
@@ -158,17 +158,17 @@ proof fn reaching_beside(
   position: Int,
 ) {
   require are_starts_beside(part_starts, holder, group, at, starts), position <= Int.max_value()
-  require has_an_order(group), holder.suits(near, last, group), group.parts[at].has(grave)
+  require has_an_order(group), holder.suits(anchor, last, group), group.parts[at].has(grave)
   claim is_reached(position, grave, group.parts[at], part_starts)
-    == is_paired(position, grave, near, last, group, starts)
+    == is_paired(position, grave, anchor, last, group, starts)
 
   offset_in_its_part(group, at, grave)
-  offset_in_its_part(group, holder.at, near)
+  offset_in_its_part(group, holder.at, anchor)
 
-  // `near` does best to come as early as it can in its own part.
+  // The anchor does best to come as early as it can in its own part.
   prove every start in 1..position + 1 {
     every before in 0..position {
-      leaves_room(group, at, before, near, last - start + 1)
+      leaves_room(group, at, before, anchor, last - start + 1)
         == can_go_beside(group, at, before, holder.at, holder.latest - start + 1)
     }
   }
@@ -177,26 +177,27 @@ proof fn reaching_beside(
 proof fn placing_beside(
   part_starts: [Span],
   holder: Holder,
-  near: Grave,
+  anchor: Grave,
   last: Int,
   group: Group,
   at: Int,
   starts: [Span],
   tree: Group,
 ) {
-  require is_placed_around(near, last, group, starts, tree), holder.suits(near, last, group)
+  require is_placed_around(anchor, last, group, starts, tree), holder.suits(anchor, last, group)
   require are_starts_beside(part_starts, holder, group, at, starts)
-  claim is_placed(group.parts[at], part_starts, tree, near)
+  claim is_placed(group.parts[at], part_starts, tree, :nearer_to(anchor))
 
   part = group.parts[at]
   prove every grave: Grave {
     every position: Int {
       if part.has(grave) {
-        can_be_at(position, grave, tree, near) == is_reached(position, grave, part, part_starts)
+        can_be_at(position, grave, tree, :nearer_to(anchor))
+          == is_reached(position, grave, part, part_starts)
       }
     }
   } by {
-    reaching_beside(part_starts, holder, near, last, group, at, starts, grave, position)
+    reaching_beside(part_starts, holder, anchor, last, group, at, starts, grave, position)
   }
 }
 

@@ -261,7 +261,7 @@ proof fn just_once(order: [Grave], grave: Grave) {
 
 proof fn offsets_are_positions(tree: Group, grave: Grave, position: Int) {
   require tree.covers(tree.size)
-  claim can_have_offset(tree, grave, position - 1) == can_be_at(position, grave, tree, none)
+  claim can_have_offset(tree, grave, position - 1) == can_be_at(position, grave, tree, :either)
 
   if can_have_offset(tree, grave, position - 1) { offsets_occur(tree, grave, position - 1) }
 

@@ -1,33 +1,34 @@
-// Why a grave's offsets can still be worked out a group at a time when another grave, `near`, has
-// to come early. `room` is how many places at the start of the group `near` may take.
+// Why a grave's offsets can still be worked out a group at a time when the anchor has
+// to come early. `room` is how many places at the start of the group the anchor may take.
 part of positions
 
-spec fn can_pair(group: Group, grave: Grave, offset: Int, near: Grave, room: Int) -> Bool {
+spec fn can_pair(group: Group, grave: Grave, offset: Int, anchor: Grave, room: Int) -> Bool {
   claim if result { offset >= 0 }
 
   if group.kind is :grave(own) {
-    return own == grave and own == near and offset == 0 and room > 0
+    return own == grave and own == anchor and offset == 0 and room > 0
   }
 
   any at, part in group.parts {
     part.has(grave) and any before in 0..offset + 1 {
-      if part.has(near) {
+      if part.has(anchor) {
         can_go_before(group, at, before)
-          and can_pair(part, grave, offset - before, near, room - before)
+          and can_pair(part, grave, offset - before, anchor, room - before)
       } else {
-        leaves_room(group, at, before, near, room) and can_have_offset(part, grave, offset - before)
+        leaves_room(group, at, before, anchor, room)
+          and can_have_offset(part, grave, offset - before)
       }
     }
   }
 }
 
-// That many graves can go before a part, while `near` is early enough in another.
-spec fn leaves_room(group: Group, at: Int, before: Int, near: Grave, room: Int) -> Bool {
+// That many graves can go before a part, while the anchor is early enough in another.
+spec fn leaves_room(group: Group, at: Int, before: Int, anchor: Grave, room: Int) -> Bool {
   require 0 <= at < group.parts.size
 
   any held, holder in group.parts {
-    held != at and holder.has(near) and any lead in 0..room {
-      can_have_offset(holder, near, lead) and can_go_beside(group, at, before, held, room - lead)
+    held != at and holder.has(anchor) and any lead in 0..room {
+      can_have_offset(holder, anchor, lead) and can_go_beside(group, at, before, held, room - lead)
     }
   }
 }
@@ -169,14 +170,21 @@ spec fn is_pair_laid(
   group: Group,
   grave: Grave,
   offset: Int,
-  near: Grave,
+  anchor: Grave,
   room: Int,
 ) -> Bool {
-  is_laid_at(graves, group, grave, offset) and any at, each in graves { each == near and at < room }
+  is_laid_at(graves, group, grave, offset)
+    and any at, each in graves { each == anchor and at < room }
 }
 
-spec fn has_a_pair_layout(group: Group, grave: Grave, offset: Int, near: Grave, room: Int) -> Bool {
-  any graves: List<Grave> { is_pair_laid(graves, group, grave, offset, near, room) }
+spec fn has_a_pair_layout(
+  group: Group,
+  grave: Grave,
+  offset: Int,
+  anchor: Grave,
+  room: Int,
+) -> Bool {
+  any graves: List<Grave> { is_pair_laid(graves, group, grave, offset, anchor, room) }
 }
 
 proof fn pair_in_one_part(
@@ -185,21 +193,21 @@ proof fn pair_in_one_part(
   before: Int,
   grave: Grave,
   offset: Int,
-  near: Grave,
+  anchor: Grave,
   room: Int,
 ) {
   require group.size <= Size.max_items(), 0 <= at < group.parts.size
   require can_go_before(group, at, before)
-  require has_a_pair_layout(group.parts[at], grave, offset - before, near, room - before)
-  claim has_a_pair_layout(group, grave, offset, near, room)
+  require has_a_pair_layout(group.parts[at], grave, offset - before, anchor, room - before)
+  claim has_a_pair_layout(group, grave, offset, anchor, room)
 
   part = group.parts[at]
   Split { early, late } = around(group, at, before)
   going_around(group, at, before)
   layouts.all_written_lays_out(early)
   prove every inner: List<Grave> {
-    if is_pair_laid(inner, part, grave, offset - before, near, room - before) {
-      has_a_pair_layout(group, grave, offset, near, room)
+    if is_pair_laid(inner, part, grave, offset - before, anchor, room - before) {
+      has_a_pair_layout(group, grave, offset, anchor, room)
     }
   } by {
     layouts.laid_out_by_halves(all_written(early), early, inner, [part])
@@ -215,23 +223,23 @@ proof fn pair_in_two_parts(
   held: Int,
   grave: Grave,
   offset: Int,
-  near: Grave,
+  anchor: Grave,
   lead: Int,
   room: Int,
 ) {
   require group.size <= Size.max_items(), are_two_parts(group.parts, at, held)
   require can_go_beside(group, at, before, held, room - lead)
   require has_a_layout(group.parts[at], grave, offset - before)
-  require has_a_layout(group.parts[held], near, lead)
-  claim has_a_pair_layout(group, grave, offset, near, room)
+  require has_a_layout(group.parts[held], anchor, lead)
+  claim has_a_pair_layout(group, grave, offset, anchor, room)
 
   line = line_beside(group, at, before, held, room - lead)
   going_beside(group, at, before, held, room - lead)
   prove every a: List<Grave> {
     every b: List<Grave> {
       if is_laid_at(a, group.parts[at], grave, offset - before)
-          and is_laid_at(b, group.parts[held], near, lead) {
-        has_a_pair_layout(group, grave, offset, near, room)
+          and is_laid_at(b, group.parts[held], anchor, lead) {
+        has_a_pair_layout(group, grave, offset, anchor, room)
       }
     }
   } by {
@@ -247,9 +255,9 @@ proof fn pair_in_two_parts(
   }
 }
 
-proof fn pairs_occur(group: Group, grave: Grave, offset: Int, near: Grave, room: Int) {
-  require group.size <= Size.max_items(), can_pair(group, grave, offset, near, room)
-  claim has_a_pair_layout(group, grave, offset, near, room)
+proof fn pairs_occur(group: Group, grave: Grave, offset: Int, anchor: Grave, room: Int) {
+  require group.size <= Size.max_items(), can_pair(group, grave, offset, anchor, room)
+  claim has_a_pair_layout(group, grave, offset, anchor, room)
 
   if group.kind is :grave(_) {
     layouts.written_lays_out(group)
@@ -259,20 +267,20 @@ proof fn pairs_occur(group: Group, grave: Grave, offset: Int, near: Grave, room:
   prove every at, part in group.parts {
     every before in 0..offset + 1 {
       if can_go_before(group, at, before)
-          and can_pair(part, grave, offset - before, near, room - before) {
-        has_a_pair_layout(group, grave, offset, near, room)
+          and can_pair(part, grave, offset - before, anchor, room - before) {
+        has_a_pair_layout(group, grave, offset, anchor, room)
       }
     }
   } by {
-    pairs_occur(part, grave, offset - before, near, room - before)
-    pair_in_one_part(group, at, before, grave, offset, near, room)
+    pairs_occur(part, grave, offset - before, anchor, room - before)
+    pair_in_one_part(group, at, before, grave, offset, anchor, room)
   }
 
   prove every at, part in group.parts {
     every before in 0..offset + 1 {
-      if leaves_room(group, at, before, near, room)
+      if leaves_room(group, at, before, anchor, room)
           and can_have_offset(part, grave, offset - before) {
-        has_a_pair_layout(group, grave, offset, near, room)
+        has_a_pair_layout(group, grave, offset, anchor, room)
       }
     }
   } by {
@@ -280,13 +288,13 @@ proof fn pairs_occur(group: Group, grave: Grave, offset: Int, near: Grave, room:
     prove every held, holder in group.parts {
       every lead in 0..room {
         if held != at
-            and can_have_offset(holder, near, lead)
+            and can_have_offset(holder, anchor, lead)
             and can_go_beside(group, at, before, held, room - lead) {
-          has_a_pair_layout(group, grave, offset, near, room)
+          has_a_pair_layout(group, grave, offset, anchor, room)
         }
       }
     } by {
-      pair_in_two_parts(group, at, before, held, grave, offset, near, lead, room)
+      pair_in_two_parts(group, at, before, held, grave, offset, anchor, lead, room)
     }
   }
 }
@@ -342,38 +350,38 @@ proof fn beside_is_found(
   }
 }
 
-proof fn pairs_are_found(group: Group, grave: Grave, near: Grave, room: Int, order: [Grave]) {
-  require group.has(grave), group.has(near), group.permits(order)
-  require count_ahead(written(group), near, order) < room
-  claim can_pair(group, grave, count_ahead(written(group), grave, order), near, room)
+proof fn pairs_are_found(group: Group, grave: Grave, anchor: Grave, room: Int, order: [Grave]) {
+  require group.has(grave), group.has(anchor), group.permits(order)
+  require count_ahead(written(group), anchor, order) < room
+  claim can_pair(group, grave, count_ahead(written(group), grave, order), anchor, room)
 
   if group.parts.find_where(part => part.has(grave)) is some(at) {
     (part, before) = (group.parts[at], size_before(group, at, order))
     offset_by_parts(group, at, grave, order)
-    if part.has(near) {
-      offset_by_parts(group, at, near, order)
-      pairs_are_found(group.parts[at], grave, near, room - before, order)
-    } else if group.parts.find_where(holder => holder.has(near)) is some(held) {
-      lead = count_ahead(written(group.parts[held]), near, order)
-      offset_by_parts(group, held, near, order)
-      offsets_are_found(group.parts[held], near, order)
+    if part.has(anchor) {
+      offset_by_parts(group, at, anchor, order)
+      pairs_are_found(group.parts[at], grave, anchor, room - before, order)
+    } else if group.parts.find_where(holder => holder.has(anchor)) is some(held) {
+      lead = count_ahead(written(group.parts[held]), anchor, order)
+      offset_by_parts(group, held, anchor, order)
+      offsets_are_found(group.parts[held], anchor, order)
       offsets_are_found(part, grave, order)
       beside_is_found(group, at, held, grave, room - lead, order)
-      prove leaves_room(group, at, before, near, room)
+      prove leaves_room(group, at, before, anchor, room)
     }
   }
 }
 
-proof fn pairs_are_positions(tree: Group, grave: Grave, position: Int, near: Grave) {
+proof fn pairs_are_positions(tree: Group, grave: Grave, position: Int, anchor: Grave) {
   require tree.covers(tree.size)
-  claim can_pair(tree, grave, position - 1, near, tree.size / 2)
-    == can_be_at(position, grave, tree, near)
+  claim can_pair(tree, grave, position - 1, anchor, tree.size / 2)
+    == can_be_at(position, grave, tree, :nearer_to(anchor))
 
-  if can_pair(tree, grave, position - 1, near, tree.size / 2) {
-    pairs_occur(tree, grave, position - 1, near, tree.size / 2)
+  if can_pair(tree, grave, position - 1, anchor, tree.size / 2) {
+    pairs_occur(tree, grave, position - 1, anchor, tree.size / 2)
     prove every graves: List<Grave> {
-      if is_pair_laid(graves, tree, grave, position - 1, near, tree.size / 2) {
-        can_be_at(position, grave, tree, near)
+      if is_pair_laid(graves, tree, grave, position - 1, anchor, tree.size / 2) {
+        can_be_at(position, grave, tree, :nearer_to(anchor))
       }
     }
   }
@@ -383,14 +391,14 @@ proof fn pairs_are_positions(tree: Group, grave: Grave, position: Int, near: Gra
       if has_each_grave_once(order, tree.size)
           and tree.permits(order)
           and order.get(position - 1) == grave
-          and order[at] == near {
-        can_pair(tree, grave, position - 1, near, tree.size / 2)
+          and order[at] == anchor {
+        can_pair(tree, grave, position - 1, anchor, tree.size / 2)
       }
     }
   } by {
     // Each grave's offset in the whole tree is its index in the order.
     offset_is_index(tree, order, position - 1)
     offset_is_index(tree, order, at)
-    pairs_are_found(tree, grave, near, tree.size / 2, order)
+    pairs_are_found(tree, grave, anchor, tree.size / 2, order)
   }
 }

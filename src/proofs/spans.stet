@@ -2,11 +2,11 @@
 part of positions
 
 // `starts` has the positions at which the group can begin in the tree.
-spec fn is_placed(group: Group, starts: [Span], tree: Group, from: Grave?) -> Bool {
+spec fn is_placed(group: Group, starts: [Span], tree: Group, end: End) -> Bool {
   has_an_order(group) and every grave: Grave {
     every position: Int {
       if group.has(grave) {
-        can_be_at(position, grave, tree, from) == is_reached(position, grave, group, starts)
+        can_be_at(position, grave, tree, end) == is_reached(position, grave, group, starts)
       }
     }
   }
@@ -33,13 +33,13 @@ spec fn are_starts_of(part_starts: [Span], group: Group, at: Int, starts: [Span]
 
 proof fn placing_the_tree(tree: Group, starts: [Span]) {
   require tree.covers(tree.size), starts.size == 1, starts[0].first == 1, starts[0].last == 1
-  claim is_placed(tree, starts, tree, none)
+  claim is_placed(tree, starts, tree, :either)
 
   layouts.written_lays_out(tree)
   layouts.a_layout_is_an_order(written(tree), tree)
   prove every grave: Grave {
     every position: Int {
-      can_be_at(position, grave, tree, none) == is_reached(position, grave, tree, starts)
+      can_be_at(position, grave, tree, :either) == is_reached(position, grave, tree, starts)
     }
   } by {
     offsets_are_positions(tree, grave, position)
@@ -75,16 +75,16 @@ proof fn placing_a_part(
   at: Int,
   starts: [Span],
   tree: Group,
-  from: Grave?,
+  end: End,
 ) {
-  require is_placed(group, starts, tree, from), are_starts_of(part_starts, group, at, starts)
-  claim is_placed(group.parts[at], part_starts, tree, from)
+  require is_placed(group, starts, tree, end), are_starts_of(part_starts, group, at, starts)
+  claim is_placed(group.parts[at], part_starts, tree, end)
 
   part = group.parts[at]
   prove every grave: Grave {
     every position: Int {
       if part.has(grave) {
-        can_be_at(position, grave, tree, from) == is_reached(position, grave, part, part_starts)
+        can_be_at(position, grave, tree, end) == is_reached(position, grave, part, part_starts)
       }
     }
   } by {
