@@ -6,7 +6,7 @@ import system
 import ./cemetery { Cemetery, Grave }
 import ./conflict
 import ./ends { End }
-import ./groups
+import ./groups { Group }
 import ./names
 import ./numbering
 import ./positions
@@ -50,6 +50,9 @@ Command is cli.Cli
 type Number = Text
   where not it.is_empty() and it.bytes.all(byte => byte.is_digit()), "expected only digits"
 
+// A command whose grave or style has been found in the table.
+type Question = tree | count | order(Number, End) | positions(End) | why(style: Size)
+
 // Why the command line can't be carried out on this table.
 data Refusal { message: Text }
 
@@ -68,27 +71,15 @@ fn Command.table(self) -> cli.FileOrDash {
 
 fn print(line: Str) { Console.print(line) }
 
-fn Options.wishes(self, site: Cemetery) -> Wishes {
-  without = Set.of(names.find_styles(site, @without.map(name => name.text())))
-  trusted = Set.of(names.find_styles(site, @keep.map(name => name.text())))
-  if trusted.intersection(without).keys().first() is some(at) {
-    fail Refusal { message: "\"{site.styles[at].name}\" is given to both --without and --keep" }
-  }
-
-  Wishes { without, trusted, fit: @fit }
-}
-
-// Returns the exit code.
+// Returns the exit code. It refuses the first fault that it comes to, so keep the steps in order:
+// 1. `sheet.parse` refuses a faulty table.
+// 2. `look_up` refuses a name. That needs no tree, so it's refused even if the styles conflict.
+// 3. Unless they conflict, `print_answer` refuses an anchor in the middle, and then a number.
 fn run(options: Options) -> u8 {
   site = sheet.parse(io.reader_or_stdin(options.command.table().path()).read_all())
-  end: End = if options.from is some(name) {
-    :nearer_to(names.find_grave(site, name.text()))
-  } else {
-    :either
-  }
-
-  entries = selection.choose(site, options.wishes(site))
-  printed = print_answer(options.command, site, entries, end)
+  (question, wishes) = options.look_up(site)
+  entries = selection.choose(site, wishes)
+  printed = print_answer(question, site, entries)
   if options.fit or not options.without.is_empty() {
     report.set_aside(site, entries, if printed is :ordering(order) { order } else { none }, print)
   }
@@ -96,45 +87,86 @@ fn run(options: Options) -> u8 {
   if printed is :conflict { exit_conflict } else { 0 }
 }
 
-fn print_answer(command: Command, whole: Cemetery, entries: [Entry], end: End) -> Answer {
-  proved require end.is_among(whole.graves.size)
+// Finds each of the command line's names in the table.
+fn Options.look_up(self, site: Cemetery) -> (Question, Wishes) {
+  end: End = if @from is some(name) {
+    :nearer_to(names.find_grave(site, name.text()))
+  } else {
+    :either
+  }
 
-  // This comes first, so that an unknown style is refused even if the kept ones conflict.
-  asked = if command is :why(_, name) { names.find_styles(whole, [name.text()])[0] } else { none }
+  without = Set.of(names.find_styles(site, @without.map(name => name.text())))
+  trusted = Set.of(names.find_styles(site, @keep.map(name => name.text())))
+  if trusted.intersection(without).keys().first() is some(at) {
+    fail Refusal { message: "\"{site.styles[at].name}\" is given to both --without and --keep" }
+  }
+
+  question: Question = match @command {
+    :tree(_) => :tree
+    :count(_) => :count
+    :order(_, number) => :order(number, end)
+    :positions(_) => :positions(end)
+    :why(_, name) => :why(names.find_styles(site, [name.text()])[0])
+  }
+
+  (question, Wishes { without, trusted, fit: @fit })
+}
+
+// If the kept styles conflict, that's the answer to every question.
+fn print_answer(question: Question, whole: Cemetery, entries: [Entry]) -> Answer {
+  proved require if question is :order(_, end) | :positions(end) { end.is_among(whole.graves.size) }
+
   site = Cemetery { graves: whole.graves, styles: selection.kept(entries) }
-  var tree = groups.build(site.graves.size, site.styles) else return print_conflict(site)
+  tree = groups.build(site.graves.size, site.styles) else return print_conflict(site)
+  match question {
+    :tree => report.tree(site, tree, print)
+    :count => report.count(site, tree, print)
+    :order(number, end) => return print_ordering(site, tree, number, end)
+    :positions(end) => print_positions(site, tree, end)
+    :why(style) => return print_why(site, entries, style)
+  }
+
+  :other
+}
+
+fn print_ordering(site: Cemetery, tree: Group, number: Number, end: End) -> Answer {
+  proved require tree.is_tree_for(site.graves.size, site.styles), end.is_among(site.graves.size)
+
+  refuse_the_middle(site, tree, end)
+  parsed = Nat.parse_decimal(number, system.no_limit) else panic("a Number has only digits")
+  numbered = numbering.ordering(tree, parsed)
+    else fail Refusal { message: "the orderings are numbered from 1 to {numbering.count(tree)}" }
+
+  proof rules.a_reversal_is_an_ordering(numbered, site.graves.size, site.styles)
+  order = ends.read_from(end, numbered)
+  report.ordering(site, order, proof_only(end), print)
+  :ordering(order)
+}
+
+fn print_positions(site: Cemetery, take tree: Group, end: End) {
+  proved require tree.is_tree_for(site.graves.size, site.styles), end.is_among(site.graves.size)
+
+  refuse_the_middle(site, tree, end)
+  report.possible_positions(site, ends.written_from(end, tree), end, print)
+}
+
+fn refuse_the_middle(site: Cemetery, tree: Group, end: End) {
+  proved require tree.covers(site.graves.size), end.is_among(site.graves.size)
+
   if end is :nearer_to(anchor) and positions.can_be_in_the_middle(anchor, tree) {
     fail Refusal {
       message: "\"{site.graves[anchor]}\" can lie exactly in the middle, so neither end is nearer",
     }
   }
+}
 
-  match command {
-    :tree(_) => report.tree(site, tree, print)
-    :count(_) => report.count(site, tree, print)
-    :order(_, digits) => {
-      number = Nat.parse_decimal(digits, system.no_limit) else panic("a Number has only digits")
-      var order = numbering.ordering(tree, number) else fail Refusal {
-        message: "the orderings are numbered from 1 to {numbering.count(tree)}",
-      }
+// `site` has the kept styles, and `style` is an index in `entries`.
+fn print_why(site: Cemetery, entries: [Entry], style: Size) -> Answer {
+  proved require identical(site.styles, selection.kept(entries))
 
-      proof rules.a_reversal_is_an_ordering(order, site.graves.size, site.styles)
-      order = ends.read_from(end, order)
-      report.ordering(site, order, proof_only(end), print)
-      return :ordering(order)
-    }
-    :positions(_) => {
-      tree = ends.written_from(end, tree)
-      report.possible_positions(site, tree, end, print)
-    }
-    :why(_, _) => {
-      at = asked else panic("the style was looked up")
-      wider = Cemetery { graves: site.graves, styles: selection.kept_with(entries, at) }
-      if groups.build(wider.graves.size, wider.styles) is none { return print_conflict(wider) }
-      report.fits(site, entries[at].style, print)
-    }
-  }
-
+  wider = Cemetery { graves: site.graves, styles: selection.kept_with(entries, style) }
+  if groups.build(wider.graves.size, wider.styles) is none { return print_conflict(wider) }
+  report.fits(site, entries[style].style, print)
   :other
 }
 
