@@ -3,9 +3,9 @@ part of positions
 
 // The group has the anchor, and `starts` has the positions at which it can begin in the tree,
 // whichever half that puts the anchor in.
-spec fn is_placed_around(
+spec fn is_placed_with_anchor(
   anchor: Grave,
-  last: Int,
+  half: Int,
   group: Group,
   starts: [Span],
   tree: Group,
@@ -14,30 +14,30 @@ spec fn is_placed_around(
     every position: Int {
       if group.has(grave) {
         can_be_at(position, grave, tree, :nearer_to(anchor))
-          == is_paired(position, grave, anchor, last, group, starts)
+          == is_paired(position, grave, anchor, half, group, starts)
       }
     }
   }
 }
 
-// The grave can be at this position, while the position of the anchor is `last` at most.
+// The grave can be at this position, while the anchor is in the first `half` positions.
 spec fn is_paired(
   position: Int,
   grave: Grave,
   anchor: Grave,
-  last: Int,
+  half: Int,
   group: Group,
   starts: [Span],
 ) -> Bool {
   any start in 1..position + 1 {
-    include(starts, start) and can_pair(group, grave, position - start, anchor, last - start + 1)
+    include(starts, start) and can_pair(group, grave, position - start, anchor, half - start + 1)
   }
 }
 
-proof fn placing_the_tree_around(anchor: Grave, tree: Group, starts: [Span]) {
+proof fn placing_the_tree_with_anchor(anchor: Grave, tree: Group, starts: [Span]) {
   require tree.covers(tree.size), anchor < tree.size
   require starts.size == 1, starts[0].first == 1, starts[0].last == 1
-  claim is_placed_around(anchor, tree.size / 2, tree, starts, tree)
+  claim is_placed_with_anchor(anchor, tree.size / 2, tree, starts, tree)
 
   layouts.written_lays_out(tree)
   prove every grave: Grave {
@@ -53,7 +53,7 @@ proof fn placing_the_tree_around(anchor: Grave, tree: Group, starts: [Span]) {
 proof fn reaching_the_holder(
   part_starts: [Span],
   anchor: Grave,
-  last: Int,
+  half: Int,
   group: Group,
   at: Int,
   starts: [Span],
@@ -62,8 +62,8 @@ proof fn reaching_the_holder(
 ) {
   require are_starts_of(part_starts, group, at, starts), position <= Int.max_value()
   require has_an_order(group), group.parts[at].has(anchor), group.parts[at].has(grave)
-  claim is_paired(position, grave, anchor, last, group.parts[at], part_starts)
-    == is_paired(position, grave, anchor, last, group, starts)
+  claim is_paired(position, grave, anchor, half, group.parts[at], part_starts)
+    == is_paired(position, grave, anchor, half, group, starts)
 
   offset_in_its_part(group, at, grave)
 }
@@ -71,34 +71,34 @@ proof fn reaching_the_holder(
 proof fn placing_the_holder(
   part_starts: [Span],
   anchor: Grave,
-  last: Int,
+  half: Int,
   group: Group,
   at: Int,
   starts: [Span],
   tree: Group,
 ) {
-  require is_placed_around(anchor, last, group, starts, tree)
+  require is_placed_with_anchor(anchor, half, group, starts, tree)
   require are_starts_of(part_starts, group, at, starts), group.parts[at].has(anchor)
-  claim is_placed_around(anchor, last, group.parts[at], part_starts, tree)
+  claim is_placed_with_anchor(anchor, half, group.parts[at], part_starts, tree)
 
   part = group.parts[at]
   prove every grave: Grave {
     every position: Int {
       if part.has(grave) {
         can_be_at(position, grave, tree, :nearer_to(anchor))
-          == is_paired(position, grave, anchor, last, part, part_starts)
+          == is_paired(position, grave, anchor, half, part, part_starts)
       }
     }
   } by {
-    reaching_the_holder(part_starts, anchor, last, group, at, starts, grave, position)
+    reaching_the_holder(part_starts, anchor, half, group, at, starts, grave, position)
   }
 }
 
 // The other parts
 
-spec fn is_least_offset(lead: Int, grave: Grave, group: Group) -> Bool {
-  can_have_offset(group, grave, lead)
-    and every offset in 0..lead { not can_have_offset(group, grave, offset) }
+spec fn is_least_offset(least: Int, grave: Grave, group: Group) -> Bool {
+  can_have_offset(group, grave, least)
+    and every offset in 0..least { not can_have_offset(group, grave, offset) }
 }
 
 proof fn coming_first(group: Group, at: Int, fewest: Int, grave: Grave, inside: Int) {
@@ -135,22 +135,22 @@ spec fn are_starts_beside(
   are_two_parts(group.parts, at, holder.at) and every position: Int {
     include(part_starts, position) == any start in 1..position + 1 {
       include(starts, start)
-        and can_go_beside(group, at, position - start, holder.at, holder.latest - start + 1)
+        and can_go_beside(group, at, position - start, holder.at, holder.latest_start - start + 1)
     }
   }
 }
 
-spec fn Holder.suits(self, anchor: Grave, last: Int, group: Group) -> Bool {
+spec fn Holder.suits(self, anchor: Grave, half: Int, group: Group) -> Bool {
   @at < group.parts.size
     and group.parts[@at].has(anchor)
-    and is_least_offset(last - @latest, anchor, group.parts[@at])
+    and is_least_offset(half - @latest_start, anchor, group.parts[@at])
 }
 
 proof fn reaching_beside(
   part_starts: [Span],
   holder: Holder,
   anchor: Grave,
-  last: Int,
+  half: Int,
   group: Group,
   at: Int,
   starts: [Span],
@@ -158,9 +158,9 @@ proof fn reaching_beside(
   position: Int,
 ) {
   require are_starts_beside(part_starts, holder, group, at, starts), position <= Int.max_value()
-  require has_an_order(group), holder.suits(anchor, last, group), group.parts[at].has(grave)
+  require has_an_order(group), holder.suits(anchor, half, group), group.parts[at].has(grave)
   claim is_reached(position, grave, group.parts[at], part_starts)
-    == is_paired(position, grave, anchor, last, group, starts)
+    == is_paired(position, grave, anchor, half, group, starts)
 
   offset_in_its_part(group, at, grave)
   offset_in_its_part(group, holder.at, anchor)
@@ -168,8 +168,8 @@ proof fn reaching_beside(
   // The anchor does best to come as early as it can in its own part.
   prove every start in 1..position + 1 {
     every before in 0..position {
-      leaves_room(group, at, before, anchor, last - start + 1)
-        == can_go_beside(group, at, before, holder.at, holder.latest - start + 1)
+      can_go_beside_anchor(group, at, before, anchor, half - start + 1)
+        == can_go_beside(group, at, before, holder.at, holder.latest_start - start + 1)
     }
   }
 }
@@ -178,13 +178,14 @@ proof fn placing_beside(
   part_starts: [Span],
   holder: Holder,
   anchor: Grave,
-  last: Int,
+  half: Int,
   group: Group,
   at: Int,
   starts: [Span],
   tree: Group,
 ) {
-  require is_placed_around(anchor, last, group, starts, tree), holder.suits(anchor, last, group)
+  require is_placed_with_anchor(anchor, half, group, starts, tree),
+    holder.suits(anchor, half, group)
   require are_starts_beside(part_starts, holder, group, at, starts)
   claim is_placed(group.parts[at], part_starts, tree, :nearer_to(anchor))
 
@@ -197,7 +198,7 @@ proof fn placing_beside(
       }
     }
   } by {
-    reaching_beside(part_starts, holder, anchor, last, group, at, starts, grave, position)
+    reaching_beside(part_starts, holder, anchor, half, group, at, starts, grave, position)
   }
 }
 
@@ -232,12 +233,12 @@ proof fn starts_beside_in_a_shuffle(
   require are_after_others(behind, size, group.parts.without(holder.at), past_holder)
   require every position: Int {
     include(past_holder, position)
-      == (include(starts, position - holder_size) and position - holder_size <= holder.latest)
+      == (include(starts, position - holder_size) and position - holder_size <= holder.latest_start)
   }
 
   require every position: Int {
     include(spans, position)
-      == ((include(ahead, position) and position + size <= holder.latest)
+      == ((include(ahead, position) and position + size <= holder.latest_start)
         or include(behind, position))
   }
 

@@ -1,21 +1,24 @@
-// Why a grave's offsets can still be worked out a group at a time when the anchor has
-// to come early. `room` is how many places at the start of the group the anchor may take.
+// Why a grave's offsets can still be worked out a group at a time when the anchor has to come
+// early. Offsets are counted within a group, so here that means that the anchor's is below some
+// `limit`. In the whole tree the limit is `half`, and in a part it's less by the graves that go
+// before the part.
 part of positions
 
-spec fn can_pair(group: Group, grave: Grave, offset: Int, anchor: Grave, room: Int) -> Bool {
+// The grave can have this offset while the anchor's is below the limit.
+spec fn can_pair(group: Group, grave: Grave, offset: Int, anchor: Grave, limit: Int) -> Bool {
   claim if result { offset >= 0 }
 
   if group.kind is :grave(own) {
-    return own == grave and own == anchor and offset == 0 and room > 0
+    return own == grave and own == anchor and offset == 0 and limit > 0
   }
 
   any at, part in group.parts {
     part.has(grave) and any before in 0..offset + 1 {
       if part.has(anchor) {
         can_go_before(group, at, before)
-          and can_pair(part, grave, offset - before, anchor, room - before)
+          and can_pair(part, grave, offset - before, anchor, limit - before)
       } else {
-        leaves_room(group, at, before, anchor, room)
+        can_go_beside_anchor(group, at, before, anchor, limit)
           and can_have_offset(part, grave, offset - before)
       }
     }
@@ -23,73 +26,84 @@ spec fn can_pair(group: Group, grave: Grave, offset: Int, anchor: Grave, room: I
 }
 
 // That many graves can go before a part, while the anchor is early enough in another.
-spec fn leaves_room(group: Group, at: Int, before: Int, anchor: Grave, room: Int) -> Bool {
+spec fn can_go_beside_anchor(
+  group: Group,
+  at: Int,
+  before: Int,
+  anchor: Grave,
+  limit: Int,
+) -> Bool {
   require 0 <= at < group.parts.size
 
-  any held, holder in group.parts {
-    held != at and holder.has(anchor) and any lead in 0..room {
-      can_have_offset(holder, anchor, lead) and can_go_beside(group, at, before, held, room - lead)
+  any holder_at, holder in group.parts {
+    holder_at != at and holder.has(anchor) and any anchor_offset in 0..limit {
+      can_have_offset(holder, anchor, anchor_offset)
+        and can_go_beside(group, at, before, holder_at, limit - anchor_offset)
     }
   }
 }
 
-// That many graves can go before one part, while fewer than `room` go before another.
-spec fn can_go_beside(group: Group, at: Int, before: Int, held: Int, room: Int) -> Bool {
-  require are_two_parts(group.parts, at, held)
+// That many graves can go before one part, while fewer than `limit` go before the holder.
+spec fn can_go_beside(group: Group, at: Int, before: Int, holder_at: Int, limit: Int) -> Bool {
+  require are_two_parts(group.parts, at, holder_at)
 
   parts = group.parts
   if group.kind is :shuffled {
-    sizes = sizes_of(without_both(parts, at, held))
-    return (some_add_up_to(sizes, before) and before + parts[at].size < room)
-      or (some_add_up_to(sizes, before - parts[held].size) and 0 < room)
+    sizes = sizes_of(without_both(parts, at, holder_at))
+    return (some_add_up_to(sizes, before) and before + parts[at].size < limit)
+      or (some_add_up_to(sizes, before - parts[holder_at].size) and 0 < limit)
   }
 
-  (before == size_of(parts[..at]) and size_of(parts[..held]) < room)
-    or (before == size_of(parts[at + 1..]) and size_of(parts[held + 1..]) < room)
+  (before == size_of(parts[..at]) and size_of(parts[..holder_at]) < limit)
+    or (before == size_of(parts[at + 1..]) and size_of(parts[holder_at + 1..]) < limit)
 }
 
-spec fn are_two_parts(parts: [Group], at: Int, held: Int) -> Bool {
-  0 <= at < parts.size and 0 <= held < parts.size and at != held
+spec fn are_two_parts(parts: [Group], at: Int, holder_at: Int) -> Bool {
+  0 <= at < parts.size and 0 <= holder_at < parts.size and at != holder_at
 }
 
-spec fn without_both(parts: [Group], at: Int, held: Int) -> [Group] {
-  require are_two_parts(parts, at, held)
+spec fn without_both(parts: [Group], at: Int, holder_at: Int) -> [Group] {
+  require are_two_parts(parts, at, holder_at)
 
-  parts.without(held).without(if at < held { at } else { at - 1 })
+  parts.without(holder_at).without(if at < holder_at { at } else { at - 1 })
 }
 
-proof fn taking_both_out(parts: [Group], at: Int, held: Int) {
-  require are_two_parts(parts, at, held)
-  claim identical(without_both(parts, at, held), without_both(parts, held, at))
-  claim is_permutation(without_both(parts, at, held) + [parts[at]], parts.without(held))
+proof fn taking_both_out(parts: [Group], at: Int, holder_at: Int) {
+  require are_two_parts(parts, at, holder_at)
+  claim identical(without_both(parts, at, holder_at), without_both(parts, holder_at, at))
+  claim is_permutation(without_both(parts, at, holder_at) + [parts[at]], parts.without(holder_at))
 }
 
 // Each pair that's worked out occurs in some order
 
 // A way to line up a group's parts, and the indexes in it of two of them.
-spec data Line { parts: List<Group>, at: Int, held: Int }
+spec data Line { parts: List<Group>, at: Int, holder_at: Int }
 
-spec fn line_beside(group: Group, at: Int, before: Int, held: Int, room: Int) -> Line {
-  require are_two_parts(group.parts, at, held)
+spec fn line_beside(group: Group, at: Int, before: Int, holder_at: Int, limit: Int) -> Line {
+  require are_two_parts(group.parts, at, holder_at)
 
   (parts, last) = (group.parts, group.parts.size - 1)
   if group.kind is :shuffled {
-    rest = without_both(parts, at, held)
-    if some_add_up_to(sizes_of(rest), before) and before + parts[at].size < room {
+    rest = without_both(parts, at, holder_at)
+    if some_add_up_to(sizes_of(rest), before) and before + parts[at].size < limit {
       Split { early, late } = split(rest, before)
-      line = early + [parts[at]] + [parts[held]] + late
-      return Line { parts: line, at: early.size, held: early.size + 1 }
+      line = early + [parts[at]] + [parts[holder_at]] + late
+      return Line { parts: line, at: early.size, holder_at: early.size + 1 }
     }
 
-    Split { early, late } = split(rest, before - parts[held].size)
-    return Line { parts: [parts[held]] + early + [parts[at]] + late, at: early.size + 1, held: 0 }
+    Split { early, late } = split(rest, before - parts[holder_at].size)
+    return Line {
+      parts: [parts[holder_at]] + early + [parts[at]] + late,
+      at: early.size + 1,
+      holder_at: 0,
+    }
   }
 
-  if before == size_of(parts[..at]) and size_of(parts[..held]) < room {
-    return Line { parts, at, held }
+  if before == size_of(parts[..at]) and size_of(parts[..holder_at]) < limit {
+    return Line { parts, at, holder_at }
   }
 
-  Line { parts: parts.reversed(), at: last - at, held: last - held }
+  Line { parts: parts.reversed(), at: last - at, holder_at: last - holder_at }
 }
 
 // The line has the part at this index, after that many graves.
@@ -102,29 +116,33 @@ proof fn lining_up_backward(parts: [Group], at: Int) {
   claim is_lined_at(parts.reversed(), parts.size - 1 - at, parts[at], size_of(parts[at + 1..]))
 }
 
-proof fn going_beside(group: Group, at: Int, before: Int, held: Int, room: Int) {
-  require are_two_parts(group.parts, at, held), can_go_beside(group, at, before, held, room)
+proof fn going_beside(group: Group, at: Int, before: Int, holder_at: Int, limit: Int) {
+  require are_two_parts(group.parts, at, holder_at),
+    can_go_beside(group, at, before, holder_at, limit)
 
-  spec line = line_beside(group, at, before, held, room)
+  spec line = line_beside(group, at, before, holder_at, limit)
   claim can_line_up(group, line.parts)
   claim is_lined_at(line.parts, line.at, group.parts[at], before)
-  claim are_two_parts(line.parts, line.at, line.held)
-    and identical(line.parts[line.held], group.parts[held])
-    and size_of(line.parts[..line.held]) < room
+  claim are_two_parts(line.parts, line.at, line.holder_at)
+    and identical(line.parts[line.holder_at], group.parts[holder_at])
+    and size_of(line.parts[..line.holder_at]) < limit
 
   parts = group.parts
   if group.kind is :shuffled {
-    rest = without_both(parts, at, held)
-    is_first = some_add_up_to(sizes_of(rest), before) and before + parts[at].size < room
-    total = if is_first { before } else { before - parts[held].size }
+    rest = without_both(parts, at, holder_at)
+    is_first = some_add_up_to(sizes_of(rest), before) and before + parts[at].size < limit
+    total = if is_first { before } else { before - parts[holder_at].size }
     splitting(rest, total)
     early = split(rest, total).early
-    prove identical(line.parts[..line.at], if is_first { early } else { [parts[held]] + early })
-    taking_both_out(parts, at, held)
-    prove identical(parts, parts[..held] + [parts[held]] + parts[held + 1..])
+    prove identical(
+      line.parts[..line.at],
+      if is_first { early } else { [parts[holder_at]] + early },
+    )
+    taking_both_out(parts, at, holder_at)
+    prove identical(parts, parts[..holder_at] + [parts[holder_at]] + parts[holder_at + 1..])
   } else {
     lining_up_backward(parts, at)
-    lining_up_backward(parts, held)
+    lining_up_backward(parts, holder_at)
   }
 }
 
@@ -171,10 +189,10 @@ spec fn is_pair_laid(
   grave: Grave,
   offset: Int,
   anchor: Grave,
-  room: Int,
+  limit: Int,
 ) -> Bool {
   is_laid_at(graves, group, grave, offset)
-    and any at, each in graves { each == anchor and at < room }
+    and any at, each in graves { each == anchor and at < limit }
 }
 
 spec fn has_a_pair_layout(
@@ -182,9 +200,9 @@ spec fn has_a_pair_layout(
   grave: Grave,
   offset: Int,
   anchor: Grave,
-  room: Int,
+  limit: Int,
 ) -> Bool {
-  any graves: List<Grave> { is_pair_laid(graves, group, grave, offset, anchor, room) }
+  any graves: List<Grave> { is_pair_laid(graves, group, grave, offset, anchor, limit) }
 }
 
 proof fn pair_in_one_part(
@@ -194,20 +212,20 @@ proof fn pair_in_one_part(
   grave: Grave,
   offset: Int,
   anchor: Grave,
-  room: Int,
+  limit: Int,
 ) {
   require group.size <= Size.max_items(), 0 <= at < group.parts.size
   require can_go_before(group, at, before)
-  require has_a_pair_layout(group.parts[at], grave, offset - before, anchor, room - before)
-  claim has_a_pair_layout(group, grave, offset, anchor, room)
+  require has_a_pair_layout(group.parts[at], grave, offset - before, anchor, limit - before)
+  claim has_a_pair_layout(group, grave, offset, anchor, limit)
 
   part = group.parts[at]
   Split { early, late } = around(group, at, before)
   going_around(group, at, before)
   layouts.all_written_lays_out(early)
   prove every inner: List<Grave> {
-    if is_pair_laid(inner, part, grave, offset - before, anchor, room - before) {
-      has_a_pair_layout(group, grave, offset, anchor, room)
+    if is_pair_laid(inner, part, grave, offset - before, anchor, limit - before) {
+      has_a_pair_layout(group, grave, offset, anchor, limit)
     }
   } by {
     layouts.laid_out_by_halves(all_written(early), early, inner, [part])
@@ -220,33 +238,33 @@ proof fn pair_in_two_parts(
   group: Group,
   at: Int,
   before: Int,
-  held: Int,
+  holder_at: Int,
   grave: Grave,
   offset: Int,
   anchor: Grave,
-  lead: Int,
-  room: Int,
+  anchor_offset: Int,
+  limit: Int,
 ) {
-  require group.size <= Size.max_items(), are_two_parts(group.parts, at, held)
-  require can_go_beside(group, at, before, held, room - lead)
+  require group.size <= Size.max_items(), are_two_parts(group.parts, at, holder_at)
+  require can_go_beside(group, at, before, holder_at, limit - anchor_offset)
   require has_a_layout(group.parts[at], grave, offset - before)
-  require has_a_layout(group.parts[held], anchor, lead)
-  claim has_a_pair_layout(group, grave, offset, anchor, room)
+  require has_a_layout(group.parts[holder_at], anchor, anchor_offset)
+  claim has_a_pair_layout(group, grave, offset, anchor, limit)
 
-  line = line_beside(group, at, before, held, room - lead)
-  going_beside(group, at, before, held, room - lead)
+  line = line_beside(group, at, before, holder_at, limit - anchor_offset)
+  going_beside(group, at, before, holder_at, limit - anchor_offset)
   prove every a: List<Grave> {
     every b: List<Grave> {
       if is_laid_at(a, group.parts[at], grave, offset - before)
-          and is_laid_at(b, group.parts[held], anchor, lead) {
-        has_a_pair_layout(group, grave, offset, anchor, room)
+          and is_laid_at(b, group.parts[holder_at], anchor, anchor_offset) {
+        has_a_pair_layout(group, grave, offset, anchor, limit)
       }
     }
   } by {
-    (first, early, second, late) = if line.at < line.held {
-      (line.at, a, line.held, b)
+    (first, early, second, late) = if line.at < line.holder_at {
+      (line.at, a, line.holder_at, b)
     } else {
-      (line.held, b, line.at, a)
+      (line.holder_at, b, line.at, a)
     }
 
     laying_two(line.parts, first, early, second, late)
@@ -255,9 +273,9 @@ proof fn pair_in_two_parts(
   }
 }
 
-proof fn pairs_occur(group: Group, grave: Grave, offset: Int, anchor: Grave, room: Int) {
-  require group.size <= Size.max_items(), can_pair(group, grave, offset, anchor, room)
-  claim has_a_pair_layout(group, grave, offset, anchor, room)
+proof fn pairs_occur(group: Group, grave: Grave, offset: Int, anchor: Grave, limit: Int) {
+  require group.size <= Size.max_items(), can_pair(group, grave, offset, anchor, limit)
+  claim has_a_pair_layout(group, grave, offset, anchor, limit)
 
   if group.kind is :grave(_) {
     layouts.written_lays_out(group)
@@ -267,34 +285,34 @@ proof fn pairs_occur(group: Group, grave: Grave, offset: Int, anchor: Grave, roo
   prove every at, part in group.parts {
     every before in 0..offset + 1 {
       if can_go_before(group, at, before)
-          and can_pair(part, grave, offset - before, anchor, room - before) {
-        has_a_pair_layout(group, grave, offset, anchor, room)
+          and can_pair(part, grave, offset - before, anchor, limit - before) {
+        has_a_pair_layout(group, grave, offset, anchor, limit)
       }
     }
   } by {
-    pairs_occur(part, grave, offset - before, anchor, room - before)
-    pair_in_one_part(group, at, before, grave, offset, anchor, room)
+    pairs_occur(part, grave, offset - before, anchor, limit - before)
+    pair_in_one_part(group, at, before, grave, offset, anchor, limit)
   }
 
   prove every at, part in group.parts {
     every before in 0..offset + 1 {
-      if leaves_room(group, at, before, anchor, room)
+      if can_go_beside_anchor(group, at, before, anchor, limit)
           and can_have_offset(part, grave, offset - before) {
-        has_a_pair_layout(group, grave, offset, anchor, room)
+        has_a_pair_layout(group, grave, offset, anchor, limit)
       }
     }
   } by {
     offsets_occur(part, grave, offset - before)
-    prove every held, holder in group.parts {
-      every lead in 0..room {
-        if held != at
-            and can_have_offset(holder, anchor, lead)
-            and can_go_beside(group, at, before, held, room - lead) {
-          has_a_pair_layout(group, grave, offset, anchor, room)
+    prove every holder_at, holder in group.parts {
+      every anchor_offset in 0..limit {
+        if holder_at != at
+            and can_have_offset(holder, anchor, anchor_offset)
+            and can_go_beside(group, at, before, holder_at, limit - anchor_offset) {
+          has_a_pair_layout(group, grave, offset, anchor, limit)
         }
       }
     } by {
-      pair_in_two_parts(group, at, before, held, grave, offset, anchor, lead, room)
+      pair_in_two_parts(group, at, before, holder_at, grave, offset, anchor, anchor_offset, limit)
     }
   }
 }
@@ -309,34 +327,36 @@ proof fn more_ahead_of_a_later(others: [Group], early: Group, late: Group, order
   layouts.has_a_grave(early)
 }
 
-proof fn ahead_without_both(group: Group, at: Int, held: Int, order: [Grave]) {
-  require are_two_parts(group.parts, at, held)
+proof fn ahead_without_both(group: Group, at: Int, holder_at: Int, order: [Grave]) {
+  require are_two_parts(group.parts, at, holder_at)
 
-  spec (part, holder) = (group.parts[at], group.parts[held])
+  spec (part, holder) = (group.parts[at], group.parts[holder_at])
   claim size_before(group, at, order)
-    == size_ahead(without_both(group.parts, at, held), part, order)
+    == size_ahead(without_both(group.parts, at, holder_at), part, order)
       + size_ahead([holder], part, order)
 }
 
 proof fn beside_is_found(
   group: Group,
   at: Int,
-  held: Int,
+  holder_at: Int,
   grave: Grave,
-  room: Int,
+  limit: Int,
   order: [Grave],
 ) {
-  require are_two_parts(group.parts, at, held), group.parts[at].has(grave), group.permits(order)
-  require size_before(group, held, order) < room
-  claim can_go_beside(group, at, size_before(group, at, order), held, room)
+  require are_two_parts(group.parts, at, holder_at),
+    group.parts[at].has(grave),
+    group.permits(order)
+  require size_before(group, holder_at, order) < limit
+  claim can_go_beside(group, at, size_before(group, at, order), holder_at, limit)
 
-  (parts, part, holder) = (group.parts, group.parts[at], group.parts[held])
+  (parts, part, holder) = (group.parts, group.parts[at], group.parts[holder_at])
   if group.kind is :shuffled {
-    rest = without_both(parts, at, held)
-    taking_both_out(parts, at, held)
+    rest = without_both(parts, at, holder_at)
+    taking_both_out(parts, at, holder_at)
     others_ahead(rest, part, grave, order)
-    ahead_without_both(group, at, held, order)
-    ahead_without_both(group, held, at, order)
+    ahead_without_both(group, at, holder_at, order)
+    ahead_without_both(group, holder_at, at, order)
     prove part.is_apart_from(holder, order)
     if not holder.precedes(part, order, :forward) {
       more_ahead_of_a_later(rest, part, holder, order)
@@ -346,28 +366,28 @@ proof fn beside_is_found(
 
     // The same direction fixes what's ahead of both parts.
     in_line_ahead(parts, at, order, way)
-    in_line_ahead(parts, held, order, way)
+    in_line_ahead(parts, holder_at, order, way)
   }
 }
 
-proof fn pairs_are_found(group: Group, grave: Grave, anchor: Grave, room: Int, order: [Grave]) {
+proof fn pairs_are_found(group: Group, grave: Grave, anchor: Grave, limit: Int, order: [Grave]) {
   require group.has(grave), group.has(anchor), group.permits(order)
-  require count_ahead(written(group), anchor, order) < room
-  claim can_pair(group, grave, count_ahead(written(group), grave, order), anchor, room)
+  require count_ahead(written(group), anchor, order) < limit
+  claim can_pair(group, grave, count_ahead(written(group), grave, order), anchor, limit)
 
   if group.parts.find_where(part => part.has(grave)) is some(at) {
     (part, before) = (group.parts[at], size_before(group, at, order))
     offset_by_parts(group, at, grave, order)
     if part.has(anchor) {
       offset_by_parts(group, at, anchor, order)
-      pairs_are_found(group.parts[at], grave, anchor, room - before, order)
-    } else if group.parts.find_where(holder => holder.has(anchor)) is some(held) {
-      lead = count_ahead(written(group.parts[held]), anchor, order)
-      offset_by_parts(group, held, anchor, order)
-      offsets_are_found(group.parts[held], anchor, order)
+      pairs_are_found(group.parts[at], grave, anchor, limit - before, order)
+    } else if group.parts.find_where(holder => holder.has(anchor)) is some(holder_at) {
+      anchor_offset = count_ahead(written(group.parts[holder_at]), anchor, order)
+      offset_by_parts(group, holder_at, anchor, order)
+      offsets_are_found(group.parts[holder_at], anchor, order)
       offsets_are_found(part, grave, order)
-      beside_is_found(group, at, held, grave, room - lead, order)
-      prove leaves_room(group, at, before, anchor, room)
+      beside_is_found(group, at, holder_at, grave, limit - anchor_offset, order)
+      prove can_go_beside_anchor(group, at, before, anchor, limit)
     }
   }
 }
