@@ -26,13 +26,6 @@ pub proof fn only_one_way(a: Group, b: Group, order: [Grave]) {
   claim not (a.precedes(b, order, :forward) and a.precedes(b, order, :backward))
 }
 
-pub proof fn follow_by_halves(a: [Grave], b: [Grave], order: [Grave], way: Way) {
-  claim follow(a + b, order, way)
-    == (follow(a, order, way) and follow(b, order, way) and every x in a {
-      every y in b { is_ahead(x, y, order, way) }
-    })
-}
-
 pub proof fn in_line_by_halves(a: [Group], b: [Group], order: [Grave], way: Way) {
   claim are_in_line(a + b, order, way)
     == (are_in_line(a, order, way) and are_in_line(b, order, way) and all_ahead(a, b, order, way))

@@ -201,6 +201,8 @@ fn main() -> u8 {
     after Console.print returned _ { Stdout.flush returned :done }
   }
 
+  // Our own code never calls `Console.line`, but `cli.read` and `cli.report` can. So the last claim
+  // has to allow it, and without this one, what they print wouldn't be covered.
   claim if result is 0 | 1 {
     after Console.line returned _ { Stdout.flush returned :done }
   }

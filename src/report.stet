@@ -83,6 +83,8 @@ pub fn possible_positions(site: Cemetery, root: Group, end: End, print: fn(Str))
   proved require root.is_tree_for(site.graves.size, site.styles)
   proved require end.is_among(site.graves.size)
 
+  // This pads its own column, since `print_table` would need all of the rows at once. With many
+  // graves whose positions are full of gaps, those can take hundreds of megabytes.
   names = site.graves.map(printed)
   widest = names.map(name => unicode.display_width(name)).max() else panic("there are graves")
   width = max(widest, "grave".size)

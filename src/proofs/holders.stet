@@ -65,7 +65,7 @@ proof fn reaching_the_holder(
   claim is_paired(position, grave, anchor, half, group.parts[at], part_starts)
     == is_paired(position, grave, anchor, half, group, starts)
 
-  offset_in_its_part(group, at, grave)
+  no_other_part_has(group, at, grave)
 }
 
 proof fn placing_the_holder(
@@ -113,7 +113,7 @@ proof fn coming_first(group: Group, at: Int, fewest: Int, grave: Grave, inside: 
 
   claim is_least_offset(fewest + inside, grave, group)
 
-  offset_in_its_part(group, at, grave)
+  no_other_part_has(group, at, grave)
   zero_is_a_sum(sizes_of(group.parts.without(at)))
 }
 
@@ -162,8 +162,8 @@ proof fn reaching_beside(
   claim is_reached(position, grave, group.parts[at], part_starts)
     == is_paired(position, grave, anchor, half, group, starts)
 
-  offset_in_its_part(group, at, grave)
-  offset_in_its_part(group, holder.at, anchor)
+  no_other_part_has(group, at, grave)
+  no_other_part_has(group, holder.at, anchor)
 
   // The anchor does best to come as early as it can in its own part.
   prove every start in 1..position + 1 {

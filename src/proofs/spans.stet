@@ -47,7 +47,7 @@ proof fn placing_the_tree(tree: Group, starts: [Span]) {
 }
 
 // No two parts share a grave, so only the one that has it matters.
-proof fn offset_in_its_part(group: Group, at: Int, grave: Grave) {
+proof fn no_other_part_has(group: Group, at: Int, grave: Grave) {
   require has_an_order(group), 0 <= at < group.parts.size, group.parts[at].has(grave)
   claim every other, part in group.parts { other == at or not part.has(grave) }
 }
@@ -88,7 +88,7 @@ proof fn placing_a_part(
       }
     }
   } by {
-    offset_in_its_part(group, at, grave)
+    no_other_part_has(group, at, grave)
     reaching_a_part(part_starts, group, at, starts, grave, position)
   }
 }
