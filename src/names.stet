@@ -92,6 +92,10 @@ fn find(wanted: [Text], known: [Text], noun: Str) -> List<Size> {
 
   var missing = places.size
   for at, name in known {
+    invariant every _, place in places {
+      if place is some(index) { index < known.size }
+    }
+
     if missing == 0 { break }
     edit place = places.get(look_of(name)) else continue
     place = at
