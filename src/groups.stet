@@ -269,6 +269,7 @@ fn gather_reversible(take parts: List<Group>, style: ProofOnly<BitSet>) -> Group
   rest = parts.split_off(first + 1)
   spec (head, tail) = (parts, rest)
   proof {
+    // The cut is just after the first part with finds, and another has some too.
     both_halves_have_finds(head, tail, style)
     lines_that_cannot_meet(head, tail, style)
   }

@@ -57,6 +57,8 @@ pub proof fn joined_follows(stretches: [List<Grave>], line: [Group], order: [Gra
     last = line.size - 1
     joined_follows(stretches[..last], line[..last], order, way)
     joined_lists_the_line(stretches[..last], line[..last])
+
+    // The last part is in line if it comes after all of the others.
     in_line_by_halves(line[..last], [line[last]], order, way)
     prove lists(stretches[last], [line[last]])
     prove all_ahead(line[..last], [line[last]], order, way)
@@ -139,6 +141,7 @@ pub proof fn a_line_lays_out_its_group(graves: [Grave], line: [Group], group: Gr
   claim lays_out(graves, [group])
 
   if group.kind is :shuffled {
+    // Parts that are apart in one line are apart in any.
     groups.reordering(line, group.parts)
   } else {
     groups.reversing(group.parts)

@@ -305,7 +305,6 @@ proof fn one_more_in_the_shuffle(
 
   line = laid_out(parts, layout)
   prove every at in 0..parts.size + 1 { longer.has(at) }
-  prove has_each_index(longer, parts.size + 1)
   prove identical(laid_out(parts + [part], longer), line[..gap] + [part] + line[gap..])
   prove every order: List<Grave> {
     every way: Way {

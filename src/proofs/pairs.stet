@@ -399,11 +399,6 @@ proof fn pairs_are_positions(tree: Group, grave: Grave, position: Int, anchor: G
 
   if can_pair(tree, grave, position - 1, anchor, tree.size / 2) {
     pairs_occur(tree, grave, position - 1, anchor, tree.size / 2)
-    prove every graves: List<Grave> {
-      if is_pair_laid(graves, tree, grave, position - 1, anchor, tree.size / 2) {
-        can_be_at(position, grave, tree, :nearer_to(anchor))
-      }
-    }
   }
 
   prove every order: List<Grave> {

@@ -36,7 +36,6 @@ proof fn placing_the_tree(tree: Group, starts: [Span]) {
   claim is_placed(tree, starts, tree, :either)
 
   layouts.written_lays_out(tree)
-  layouts.a_layout_is_an_order(written(tree), tree)
   prove every grave: Grave {
     every position: Int {
       can_be_at(position, grave, tree, :either) == is_reached(position, grave, tree, starts)
@@ -89,6 +88,8 @@ proof fn placing_a_part(
     }
   } by {
     no_other_part_has(group, at, grave)
+
+    // So the grave reaches the same positions from the part's starts as from the group's.
     reaching_a_part(part_starts, group, at, starts, grave, position)
   }
 }
