@@ -1,7 +1,7 @@
 // What tree, count, order and positions print with no options, and what the help says.
 import server/scenarios { CommandResult, run_command }
 import ../main { commands, with_tool }
-import ./samples { disturbed }
+import ./samples { disturbed, hillside_list }
 
 test "count reads a table from a file or from standard input" with scenarios {
   with_tool(() => {
@@ -32,6 +32,7 @@ test "tree prints the groups and the count" with scenarios {
     """
   with_tool(() => {
     expect run_command("tree hillside.csv") == CommandResult { stdout }
+    expect run_command("tree -", input: hillside_list) == CommandResult { stdout }
   })
 }
 
